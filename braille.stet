@@ -1,0 +1,1 @@
+// Translates worksheets into pages of braille, and reads braille back into print.
