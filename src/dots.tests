@@ -1,0 +1,15 @@
+test "dot numbers are read in any order" {
+  expect parse("1") == [1]
+  expect parse("5-145") == [0b010000, 0b011001]
+  expect parse("654321") == [63]
+}
+
+test "anything but dot numbers is refused" {
+  expect parse(each("", "0", "7", "11", "1-", "-1", "1--2", "1 2", "a")) is none
+}
+
+test to_unicode {
+  0        => '\u{2800}'
+  0b011001 => '⠙'
+  63       => '⠿'
+}

@@ -1,0 +1,82 @@
+// The signs of Unified English Braille that don't depend on the table of contractions.
+
+import ./dots { Dots }
+
+pub const blank: Dots = 0
+pub const number_indicator: Dots = 0b111100   // Dots 3456.
+pub const capital_indicator: Dots = 0b100000  // Dot 6. Two of them begin a run of capitals.
+pub const capitals_end: Dots = 0b000100       // Dot 3, which comes after a capital indicator.
+pub const grade_1_indicator: Dots = 0b110000  // Dots 56. Two of them cover a whole word.
+pub const opening_quote: Dots = 0b100110      // Dots 236, which is also the question mark.
+pub const placeholder: Dots = 0b111001        // Dots 1456, for print that has no sign.
+
+pub type Kind = letter | digit | punctuation | unknown
+pub data Sign { print: Char, kind: Kind, cells: List<Dots> }
+
+// Each character is followed by its dot numbers.
+const letters = """
+  a 1     b 12    c 14    d 145   e 15    f 124   g 1245  h 125   i 24    j 245
+  k 13    l 123   m 134   n 1345  o 135   p 1234  q 12345 r 1235  s 234   t 2345
+  u 136   v 1236  w 2456  x 1346  y 13456 z 1356
+  á 45-34-1   é 45-34-15   í 45-34-24   ó 45-34-135   ú 45-34-136
+  à 45-16-1   è 45-16-15   ì 45-16-24   ò 45-16-135   ù 45-16-136
+  â 45-146-1  ê 45-146-15  î 45-146-24  ô 45-146-135  û 45-146-136
+  ä 45-25-1   ë 45-25-15   ï 45-25-24   ö 45-25-135   ü 45-25-136
+  ã 45-12456-1  ñ 45-12456-1345  õ 45-12456-135  ç 45-12346-14
+  """
+
+const digits = "1 1  2 12  3 14  4 145  5 15  6 124  7 1245  8 125  9 24  0 245"
+
+const punctuation = """
+  , 2       ; 23      : 25      . 256     ! 235     ? 236     ' 3       " 356
+  - 36      — 6-36    _ 46-36   / 456-34  \\ 456-16  | 456-1256  • 456-256
+  ( 5-126   ) 5-345   [ 46-126  ] 46-345  \{ 456-126  } 456-345
+  + 5-235   − 5-36    × 5-236   ÷ 5-34    = 5-2356  * 5-35    ± 456-235
+  < 4-126   > 4-345   ≤ 456-4-126  ≥ 456-4-345  ≠ 5-2356-4-156
+  $ 4-234   ¢ 4-14    £ 4-123   € 4-15    % 46-356  ° 45-245  π 46-1234
+  & 4-12346  @ 4-1    # 456-1456  ^ 4-26  ~ 4-35    ` 46-16
+  """
+
+const all: List<Sign> =
+  parse(letters, :letter) + parse(digits, :digit) + parse(punctuation, :punctuation)
+
+const by_print: Map<Char, Sign> = Map.of(all, sign => (sign.print, sign))
+
+fn parse(chart: Str, kind: Kind) -> List<Sign> {
+  chart.words().list().chunks(2).map(pair => Sign {
+    print: pair[0].char_list()[0],
+    kind,
+    cells: dots.parse(pair[1]) else panic("the chart has dot numbers"),
+  })
+}
+
+// Finds the sign of a lower-case letter, a digit or a punctuation mark.
+pub fn of_print(print: Char) -> read Sign? { by_print.get(print) }
+
+// The digits have the same cells as the letters a to j.
+pub table digit_of(cell: Dots) -> Char? {
+  0b000001 => '1'
+  0b000011 => '2'
+  0b001001 => '3'
+  0b011001 => '4'
+  0b010001 => '5'
+  0b001011 => '6'
+  0b011011 => '7'
+  0b010011 => '8'
+  0b001010 => '9'
+  0b011010 => '0'
+  else     => none
+}
+
+// A number goes on through digits, commas (dot 2) and periods (dots 256).
+pub fn continues_number(cell: Dots) -> Bool {
+  digit_of(cell) is not none or cell is 0b000010 | 0b110010
+}
+
+// These three say what may be around a word that stands alone.
+pub fn is_dash(print: Char) -> Bool { print is '-' | '—' }
+pub fn is_opening(print: Char) -> Bool { print is '(' | '[' | '{' | '"' | '\'' }
+
+pub fn is_closing(print: Char) -> Bool {
+  print is ')' | ']' | '}' | '"' | '\'' | ',' | ';' | ':' | '.' | '!' | '?'
+}
