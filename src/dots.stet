@@ -27,3 +27,8 @@ fn parse_cell(numbers: Str) -> Dots? {
 pub fn to_unicode(dots: Dots) -> Char {
   Char.of(0x2800 + u32(dots)) else panic("every pattern of dots is a character")
 }
+
+// Braille ASCII, which embossers take, has one character for each cell.
+const ascii_chart = ` A1B'K2L@CIF/MSP"E3H9O6R^DJG>NTQ,*5<-U8V.%[$+X!&;:4\0Z7(_?W]#Y)=`
+
+pub fn to_ascii(dots: Dots) -> Char { Char(ascii_chart[dots]) }

@@ -13,3 +13,11 @@ test to_unicode {
   0b011001 => '⠙'
   63       => '⠿'
 }
+
+test to_ascii {
+  0        => ' '
+  0b011001 => 'D'
+  0b111100 => '#'
+  0b110011 => '\\'
+  63       => '='
+}

@@ -1,3 +1,5 @@
+import ./cells { Cell }
+import ./dots
 import ./symbols { Symbol }
 import ./worksheet { Source, Word }
 
@@ -6,3 +8,8 @@ pub fn word_of(print: Str) -> Word {
 }
 
 pub fn symbols_of(print: Str) -> List<Symbol> { symbols.of(word_of(print)) }
+
+// Shows cells in Braille ASCII, in lower case as the UEB rules do.
+pub fn shown(cells: [Cell]) -> Text {
+  Text.from_chars(cells.map(cell => dots.to_ascii(cell.dots))).lower_ascii()
+}

@@ -1,0 +1,65 @@
+// Cells of braille, each of which knows why it's there.
+
+import ./dots { Dots }
+import ./signs
+import ./worksheet { Source }
+
+pub type Role =
+  | letter
+  | digit
+  | punctuation
+  | placeholder  // This stands for a character that has no sign.
+  | capital_indicator
+  | number_indicator
+  | grade_1_indicator
+
+// An indicator has the same source as the sign that it comes before.
+pub data Cell { dots: Dots, role: Role, source: Source? }
+
+// Whether a reader who has come to the end of these cells is in a number. One begins at dots 3456,
+// and goes on through the cells of a to j, commas and periods.
+spec fn ends_in_number(cells: [Cell]) -> Bool {
+  last = cells.last() else return false
+  if last.dots == 0b111100 { return true }
+  (looks_like_digit(last.dots) or last.dots is 0b000010 | 0b110010)
+    and ends_in_number(cells[..cells.size - 1])
+}
+
+// The cells of a to j have dot 1 or 4, no dot 3 or 6, and aren't dot 4 or dots 45 by themselves.
+spec fn looks_like_digit(dots: Dots) -> Bool {
+  (dots & 0b001001) != 0 and (dots & 0b100100) == 0 and dots is not 0b001000 | 0b011000
+}
+
+// Whether the cells that a reader takes for digits are exactly those that were meant as digits.
+pub spec fn has_clear_numbers(cells: [Cell]) -> Bool {
+  every at in 0..cells.size {
+    (cells[at].role == :digit) == (looks_like_digit(cells[at].dots) and ends_in_number(cells[..at]))
+  }
+}
+
+// Collects the cells of one word, and adds the indicators that tell digits from letters.
+pub type Writer { pub readonly cells: List<Cell> = [], is_in_number: Bool = false }
+  claim @is_in_number == ends_in_number(@cells)
+  claim has_clear_numbers(@cells)
+
+pub fn Writer.new() -> Writer { Writer {} }
+
+pub fn Writer.put(edit self, dots: Dots, role: Role, source: Source) {
+  require role != :digit or signs.digit_of(dots) is not none
+
+  if role == :digit and not @is_in_number {
+    @push(Cell { dots: signs.number_indicator, role: :number_indicator, source })
+  } else if role != :digit and @is_in_number and signs.digit_of(dots) is not none {
+    @push(Cell { dots: signs.grade_1_indicator, role: :grade_1_indicator, source })
+  }
+
+  @push(Cell { dots, role, source })
+}
+
+fn Writer.push(edit self, cell: Cell) {
+  require (cell.role == :digit) == (@is_in_number and signs.digit_of(cell.dots) is not none)
+
+  @cells.push(cell)
+  @is_in_number =
+    cell.dots == signs.number_indicator or (@is_in_number and signs.continues_number(cell.dots))
+}

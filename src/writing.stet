@@ -1,0 +1,64 @@
+// Writes one word in braille.
+
+import ./cells { Cell, Role, Writer }
+import ./signs { Kind }
+import ./symbols { CaseMark, Symbol }
+import ./worksheet { Source }
+
+pub fn write(word: [Symbol]) -> List<Cell> {
+  claim cells.has_clear_numbers(result)
+
+  var writer = Writer.new()
+  for at, symbol in word {
+    if symbols.case_mark(word, at) is some(mark) { put_case_mark(edit writer, mark, symbol.source) }
+    put_symbol(edit writer, word, at)
+  }
+
+  writer.cells
+}
+
+fn put_case_mark(edit writer: Writer, mark: CaseMark, source: Source) {
+  writer.put(signs.capital_indicator, :capital_indicator, source)
+  match mark {
+    :capital => {}
+    :capitals => writer.put(signs.capital_indicator, :capital_indicator, source)
+    :capitals_end => writer.put(signs.capitals_end, :capital_indicator, source)
+  }
+}
+
+fn put_symbol(edit writer: Writer, word: [Symbol], at: Size) {
+  symbol = word[at]
+  source = symbol.source
+  if symbol.print == '"' and symbol.is_at_opening and at + 1 < word.size {
+    writer.put(signs.opening_quote, :punctuation, source)
+    return
+  }
+
+  // Here a question mark would be read as an opening quote.
+  if symbol.print == '?' and symbol.is_at_opening {
+    writer.put(signs.grade_1_indicator, :grade_1_indicator, source)
+  }
+
+  if is_leading_point(word, at) {
+    writer.put(signs.number_indicator, :number_indicator, source)
+  }
+
+  match signs.of_print(symbol.print) {
+    some(sign) => for cell in sign.cells { writer.put(cell, role_of(sign.kind), source) }
+    none => writer.put(signs.placeholder, :placeholder, source)
+  }
+}
+
+// The point in ".5" or "$.50" belongs to the number, unlike those in "p.5" and "...5".
+fn is_leading_point(word: [Symbol], at: Size) -> Bool {
+  word[at].print == '.'
+    and word.get(at + 1)?.kind == :digit
+    and (at == 0 or (word[at - 1].kind == :punctuation and word[at - 1].print is not '.' | ','))
+}
+
+table role_of(kind: Kind) -> Role {
+  :letter      => :letter
+  :digit       => :digit
+  :punctuation => :punctuation
+  :unknown     => :placeholder
+}
