@@ -3,6 +3,8 @@
 import ./dots { Dots }
 
 pub const blank: Dots = 0
+pub const hyphen: Dots = 0b100100             // Dots 36.
+pub const continuation: Dots = 0b010000       // Dot 5, which ends a line that divides a word.
 pub const number_indicator: Dots = 0b111100   // Dots 3456.
 pub const capital_indicator: Dots = 0b100000  // Dot 6. Two of them begin a run of capitals.
 pub const capitals_end: Dots = 0b000100       // Dot 3, which comes after a capital indicator.
