@@ -8,12 +8,13 @@ pub type Role =
   | letter
   | digit
   | punctuation
-  | placeholder  // This stands for a character that has no sign.
+  | contraction(Size)  // This holds the index of its entry in the table.
+  | placeholder        // This stands for a character that has no sign.
   | capital_indicator
   | number_indicator
   | grade_1_indicator
 
-// An indicator has the same source as the sign that it comes before.
+// An indicator's source is the character that it comes before.
 pub data Cell { dots: Dots, role: Role, source: Source? }
 
 // Whether a reader who has come to the end of these cells is in a number. One begins at dots 3456,

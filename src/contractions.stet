@@ -50,6 +50,7 @@ pub type Table {
   pub readonly letter_counts: List<Size> = [],
   pub readonly cell_counts: List<Size> = [],
 }
+  claim every count in @letter_counts { count > 0 }
   claim every letters, indexes in @by_letters {
     every index in indexes { index < @entries.size and @entries[index].letters == letters }
   }
@@ -99,6 +100,8 @@ fn is_reserved(cell: Dots) -> Bool {
 }
 
 fn Table.add(edit self, entry: Entry) {
+  require not entry.letters.is_empty()
+
   index = @entries.size
   @entries.push(entry)
   @by_letters.get_or_insert(entry.letters, []).push(index)

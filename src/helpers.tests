@@ -1,5 +1,5 @@
 import ./cells { Cell }
-import ./contractions { Contraction, Places }
+import ./contractions { Contraction, Places, Table }
 import ./dots
 import ./symbols { Symbol }
 import ./worksheet { Source, Word }
@@ -19,4 +19,34 @@ pub const anywhere = Places { alone: true, start: true, middle: true, end: true 
 
 pub fn contraction(print: Str, numbers: Str, places: Places) -> Contraction {
   Contraction { print, cells: dots.parse(numbers) else panic("bad dot numbers"), places }
+}
+
+// Some of UEB's contractions, with each kind of place.
+pub fn small_table() -> Table {
+  alone = Places { alone: true }
+  in_word = Places { start: true, middle: true, end: true }
+  Table([
+    contraction("and", "12346", anywhere),
+    contraction("the", "2346", anywhere),
+    contraction("ar", "345", anywhere),
+    contraction("th", "1456", in_word),
+    contraction("en", "26", in_word),
+    contraction("ch", "16", in_word),
+    contraction("st", "34", in_word),
+    contraction("con", "25", Places { start: true }),
+    contraction("ea", "2", Places { middle: true }),
+    contraction("cc", "25", Places { middle: true }),
+    contraction("ing", "346", Places { middle: true, end: true }),
+    contraction("ence", "56-15", Places { middle: true, end: true }),
+    contraction("but", "12", alone),
+    contraction("it", "1346", alone),
+    contraction("that", "2345", alone),
+    contraction("still", "34", alone),
+    contraction("his", "236", alone),
+    contraction("about", "1-12", alone),
+    contraction("children", "16-1345", alone),
+    contraction("cone", "14-135-1345-15", alone),
+  ]) catch e {
+    panic("entry {e.entry} is bad")
+  }
 }

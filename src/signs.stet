@@ -75,10 +75,15 @@ pub fn continues_number(cell: Dots) -> Bool {
   digit_of(cell) is not none or cell is 0b000010 | 0b110010
 }
 
-// These three say what may be around a word that stands alone.
+// These say what may be around a word that stands alone.
 pub fn is_dash(print: Char) -> Bool { print is '-' | '—' }
 pub fn is_opening(print: Char) -> Bool { print is '(' | '[' | '{' | '"' | '\'' }
 
 pub fn is_closing(print: Char) -> Bool {
   print is ')' | ']' | '}' | '"' | '\'' | ',' | ';' | ':' | '.' | '!' | '?'
+}
+
+// What may follow an apostrophe, as in "you'll".
+pub fn is_ending(ending: [Char]) -> Bool {
+  ending is ['d' | 's' | 't'] | ['l', 'l'] | ['r' | 'v', 'e']
 }

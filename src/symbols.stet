@@ -86,3 +86,12 @@ pub fn case_mark(symbols: [Symbol], at: Size) -> CaseMark? {
 
 fn is_capital(symbols: [Symbol], at: Int) -> Bool { symbols.get(at)?.is_capital == true }
 pub fn is_letter(symbols: [Symbol], at: Int) -> Bool { symbols.get(at)?.kind == :letter }
+
+// Returns where the run of letters that begins at `start` ends.
+pub fn end_of_letters(symbols: [Symbol], start: Size) -> Size {
+  require start <= symbols.size
+  claim start <= result <= symbols.size
+
+  count = symbols[start..].find_where(symbol => symbol.kind != :letter) else return symbols.size
+  start + count
+}

@@ -1,20 +1,40 @@
 // Writes one word in braille.
 
 import ./cells { Cell, Role, Writer }
+import ./choosing
+import ./contractions { Table }
 import ./signs { Kind }
 import ./symbols { CaseMark, Symbol }
 import ./worksheet { Source }
 
-pub fn write(word: [Symbol]) -> List<Cell> {
+pub fn write(table: Table, word: [Symbol]) -> List<Cell> {
   claim cells.has_clear_numbers(result)
 
-  var writer = Writer.new()
-  for at, symbol in word {
-    if symbols.case_mark(word, at) is some(mark) { put_case_mark(edit writer, mark, symbol.source) }
-    put_symbol(edit writer, word, at)
+  choices = choosing.choose(table, word)
+  var writer = Writer.new(), at = 0
+  while at < word.size {
+    source = word[at].source
+    if symbols.case_mark(word, at) is some(mark) { put_case_mark(edit writer, mark, source) }
+
+    if choices[at] is some(index) {
+      put_contraction(edit writer, table, index, word, at)
+      at += table.entries[index].letters.size
+    } else {
+      put_symbol(edit writer, word, at)
+      at += 1
+    }
   }
 
   writer.cells
+}
+
+// Every contraction in a worksheet is written here.
+fn put_contraction(edit writer: Writer, table: Table, index: Size, word: [Symbol], at: Size) {
+  proved require index < table.entries.size and choosing.is_allowed(table.entries[index], word, at)
+
+  entry = table.entries[index]
+  source = Source { ..word[at].source, end: word[at + entry.letters.size - 1].source.end }
+  for cell in entry.cells { writer.put(cell, :contraction(index), source) }
 }
 
 fn put_case_mark(edit writer: Writer, mark: CaseMark, source: Source) {

@@ -1,6 +1,6 @@
-import ./helpers { shown, symbols_of }
+import ./helpers { shown, small_table, symbols_of }
 
-fn uncontracted(print: Str) -> Text { shown(write(symbols_of(print))) }
+fn uncontracted(print: Str) -> Text { shown(write(Table([]), symbols_of(print))) }
 
 test "a number has one indicator" {
   expect uncontracted("1,234.50") == "#a1bcd4ej"
@@ -32,4 +32,45 @@ test uncontracted {
   `"Why?"` => "8,why80"
   "?"      => ";8"
   "a☃"     => "a?"
+}
+
+fn contracted(print: Str) -> Text { shown(write(small_table(), symbols_of(print))) }
+
+test "a contraction keeps to its places" {
+  expect ["eat", "tea", "team"].map(contracted) == ["eat", "tea", "t1m"]
+  expect ["ingot", "sing", "singer"].map(contracted) == ["ingot", "s+", "s+er"]
+  expect ["con", "control", "bacon"].map(contracted) == ["con", "3trol", "bacon"]
+  expect ["but", "butter", "debut"].map(contracted) == ["b", "butter", "debut"]
+  expect contracted("décon") == "d^/econ"
+}
+
+test "a word sign is used only where the word stands alone" {
+  expect ["(it)", "it's", "it'll.", "it-it"].map(contracted) == [`"<x">`, "x's", "x'll4", "x-x"]
+  expect ["it/it", "it'm", "it2", ".it"].map(contracted) == ["it_/it", "it'm", "it#b", "4it"]
+  expect contracted("and/or") == "&_/or"
+}
+
+test "the shortest spelling wins, unless the table has the whole word" {
+  expect ["thence", "then", "near", "cone"].map(contracted) == ["?;e", "!n", "ne>", "cone"]
+}
+
+test "a contraction doesn't cover a capital indicator" {
+  expect ["The", "THE", "tHe", "THe"].map(contracted) == [",!", ",,!", "t,he", ",,?,'e"]
+}
+
+test "there are no contractions between a number and the next hyphen" {
+  expect ["1st", "4th-best", "3and"].map(contracted) == ["#ast", "#dth-be/", "#c;and"]
+}
+
+test "a cell leads back to the letters that it stands for" {
+  spans = write(small_table(), symbols_of("Thence")).map(cell => {
+    (cell.role, Int(cell.source?.start else -1), Int(cell.source?.end else -1))
+  })
+
+  expect spans == [
+    (:capital_indicator, 0, 1),
+    (:contraction(3), 0, 2),
+    (:contraction(11), 2, 6),
+    (:contraction(11), 2, 6),
+  ]
 }

@@ -1,0 +1,103 @@
+// Chooses the contractions for one word.
+
+import ./contractions { Entry, Position, Table }
+import ./dots { Dots }
+import ./signs
+import ./symbols { Symbol, is_letter }
+
+// Whether this entry has the letters that begin at `start`, and its table allows it there.
+pub spec fn is_allowed(entry: Entry, word: [Symbol], start: Int) -> Bool {
+  end = start + entry.letters.size
+  if not 0 <= start < end <= word.size { return false }
+
+  has_letter_before = start > 0 and word[start - 1].kind == :letter
+  has_letter_after = end < word.size and word[end].kind == :letter
+  places = entry.places
+  is_in_place = match (has_letter_before, has_letter_after) {
+    (false, true) => places.start
+    (true, true) => places.middle
+    (true, false) => places.end
+    (false, false) => places.alone
+      and (stands_alone(word, start, end) or places.start and places.middle and places.end)
+  }
+
+  is_in_place and every at, letter in entry.letters { word[start + at].print == letter }
+}
+
+// The fewest cells are best. UEB breaks a tie against cells that have no dot in the top row, so
+// that "near" has ar and not ea.
+type Cost { cells: Int = 0, lower_cells: Int = 0 }
+
+Cost is Ordered
+
+fn Cost.plus(self, cells: [Dots]) -> Cost {
+  lower_cells = cells.count(cell => (cell & 0b001001) == 0)
+  Cost { cells: @cells + cells.size, lower_cells: @lower_cells + lower_cells }
+}
+
+// For each symbol, returns the entry to use if writing reaches that symbol, or none to spell it.
+pub fn choose(table: Table, word: [Symbol]) -> List<Size?> {
+  claim result.size == word.size
+  claim every start, choice in result {
+    if choice is some(index) {
+      index < table.entries.size and is_allowed(table.entries[index], word, start)
+    }
+  }
+
+  prints = word.map(symbol => symbol.print)
+  var choices = List<Size?>.filled(word.size, none)
+  var costs = List.filled(word.size + 1, Cost {})  // The cost of the rest, from each symbol on.
+  var reach = word.size  // A contraction can't go past the letters, or over a capital indicator.
+  for start, symbol in reverse word {
+    if not is_letter(word, start + 1) or symbols.case_mark(word, start + 1) is not none {
+      reach = start + 1
+    }
+
+    costs[start] = costs[start + 1]
+    if symbol.kind != :letter or symbol.is_after_number { continue }
+
+    sign = signs.of_print(symbol.print) else panic("every letter has a sign")
+    costs[start] = costs[start + 1].plus(sign.cells)
+    for count in table.letter_counts {
+      end = start + count
+      if end > reach { break }
+
+      place = position(word, start, end)
+      index = table.find_by_letters(prints[start..end], place) else continue
+      cost = costs[end].plus(table.entries[index].cells)
+
+      // An entry for the whole word always wins, which lets a table list exceptions.
+      if cost <= costs[start] or place is :alone | :attached {
+        (costs[start], choices[start]) = (cost, index)
+      }
+    }
+  }
+
+  choices
+}
+
+fn position(word: [Symbol], start: Size, end: Size) -> Position {
+  match (is_letter(word, start - 1), is_letter(word, end)) {
+    (false, true) => :start
+    (true, true) => :middle
+    (true, false) => :end
+    (false, false) => if stands_alone(word, start, end) { :alone } else { :attached }
+  }
+}
+
+// Letters stand alone if there's a space, a hyphen or a dash on each side of them. Opening
+// punctuation may come before them, and an ending such as 's and closing punctuation after.
+pub fn stands_alone(word: [Symbol], start: Size, end: Size) -> Bool {
+  if word.get(start)?.is_at_opening != true or end > word.size { return false }
+
+  rest = without_ending(word[end..])
+  next = rest.first_where(symbol => not signs.is_closing(symbol.print)) else return true
+  signs.is_dash(next.print)
+}
+
+fn without_ending(rest: [Symbol]) -> [Symbol] {
+  if rest.first()?.print != '\'' { return rest }
+
+  end = symbols.end_of_letters(rest, 1)
+  if signs.is_ending(rest[1..end].map(symbol => symbol.print)) { rest[end..] } else { rest }
+}
