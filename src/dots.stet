@@ -32,3 +32,9 @@ pub fn to_unicode(dots: Dots) -> Char {
 const ascii_chart = ` A1B'K2L@CIF/MSP"E3H9O6R^DJG>NTQ,*5<-U8V.%[$+X!&;:4\0Z7(_?W]#Y)=`
 
 pub fn to_ascii(dots: Dots) -> Char { Char(ascii_chart[dots]) }
+
+// Some programs write ` and a to ~ in place of @ and A to ^.
+pub fn from_ascii(char: Char) -> Dots? {
+  code = try u8.of(Int(char))
+  Dots.of(try ascii_chart.bytes.find(if code is '`'..='~' { code - 32 } else { code }))
+}

@@ -21,3 +21,13 @@ test to_ascii {
   0b110011 => '\\'
   63       => '='
 }
+
+test "Braille ASCII reads back in either case" {
+  dots = Dots(each(0..64))
+  expect from_ascii(to_ascii(dots)) == dots
+  expect from_ascii(to_ascii(dots).lower_ascii()) == dots
+}
+
+test "other characters aren't Braille ASCII" {
+  expect from_ascii(each('\t', '\u{7f}', 'é')) is none
+}

@@ -1,6 +1,6 @@
 import ./cells { Cell }
 import ./contractions { Contraction, Places, Table }
-import ./dots
+import ./dots { Dots }
 import ./symbols { Symbol }
 import ./worksheet { Source, Word }
 
@@ -13,6 +13,10 @@ pub fn symbols_of(print: Str) -> List<Symbol> { symbols.of(word_of(print)) }
 // Shows cells in Braille ASCII, in lower case as the UEB rules do.
 pub fn shown(cells: [Cell]) -> Text {
   Text.from_chars(cells.map(cell => dots.to_ascii(cell.dots))).lower_ascii()
+}
+
+pub fn dots_of(ascii: Str) -> List<Dots> {
+  ascii.char_list().map(char => dots.from_ascii(char) else panic("that isn't Braille ASCII"))
 }
 
 pub const anywhere = Places { alone: true, start: true, middle: true, end: true }

@@ -44,6 +44,11 @@ const all: List<Sign> =
 
 const by_print: Map<Char, Sign> = Map.of(all, sign => (sign.print, sign))
 
+const by_cells: Map<List<Dots>, Sign> =
+  Map.of(all.filter(sign => sign.kind != :digit), sign => (sign.cells, sign))
+
+const longest_sign = all.map(sign => sign.cells.size).max() else 0
+
 fn parse(chart: Str, kind: Kind) -> List<Sign> {
   chart.words().list().chunks(2).map(pair => Sign {
     print: pair[0].char_list()[0],
@@ -54,6 +59,15 @@ fn parse(chart: Str, kind: Kind) -> List<Sign> {
 
 // Finds the sign of a lower-case letter, a digit or a punctuation mark.
 pub fn of_print(print: Char) -> read Sign? { by_print.get(print) }
+
+// Finds the longest letter or punctuation mark that these cells begin with.
+pub fn at_start_of(cells: [Dots]) -> read Sign? {
+  for size in reverse 1..=min(longest_sign, cells.size) {
+    if by_cells.get(cells[..size]) is some(sign) { return sign }
+  }
+
+  none
+}
 
 // The digits have the same cells as the letters a to j.
 pub table digit_of(cell: Dots) -> Char? {

@@ -1,0 +1,173 @@
+// Reads braille back into print. It sees only the dots and the table, as a person would, and knows
+// nothing of what the writer meant.
+
+import unicode
+import ./contractions { Position, Table }
+import ./dots { Dots }
+import ./signs
+
+// Reads one word. A cell that means nothing where it is comes back as its Unicode braille pattern.
+pub fn read_word(table: Table, cells: [Dots]) -> Text {
+  word = Scan(table, cells)
+  var reader = Reader {}
+  if cells.starts_with([signs.grade_1_indicator, signs.grade_1_indicator]) and cells.size > 2 {
+    reader = Reader { at: 2, is_grade_1_word: true }
+  }
+
+  while reader.at < cells.size { reader.step(word) }
+  reader.print
+}
+
+// What a contraction means depends on what comes after it, so that's worked out first, from the end
+// of the word. Both lists have an item for each cell, and one for the end.
+type Scan {
+  table: read Table,
+  cells: [Dots],
+  // After a letter, this would be read as more letters.
+  continues_letters: List<Bool>,
+  // There's only closing punctuation from here to the next hyphen or dash, or to the end.
+  only_closes: List<Bool>,
+}
+
+fn Scan.new(table: Table, cells: [Dots]) -> Scan {
+  nothing = List.filled(cells.size + 1, false)
+  var scan = Scan { table, cells, continues_letters: nothing, only_closes: nothing }
+  scan.only_closes[cells.size] = true
+  for at in reverse 0..cells.size {
+    sign = signs.at_start_of(cells[at..])
+    if sign is some(mark) {
+      scan.only_closes[at] = signs.is_dash(mark.print)
+        or (signs.is_closing(mark.print) and scan.only_closes[at + mark.cells.size])
+    }
+
+    scan.continues_letters[at] = if scan.capital_indicator(at) is some((_, size)) {
+      scan.continues_letters[at + size]
+    } else {
+      sign?.kind == :letter or scan.contraction(at, :letter) is not none
+    }
+  }
+
+  scan
+}
+
+type Case = lower | capital | capitals
+
+// Returns the case that an indicator here sets, and its size.
+fn Scan.capital_indicator(self, at: Size) -> (Case, Size)? {
+  if @cells.get(at) != signs.capital_indicator { return none }
+
+  next = try @cells.get(at + 1)
+  if next == signs.hyphen { return none }  // The two are a dash.
+  if next == signs.capitals_end { return (:lower, 2) }
+  if next == signs.capital_indicator { (:capitals, 2) } else { (:capital, 1) }
+}
+
+// `opening` is the start of a word, or a hyphen or dash, and any opening punctuation after it.
+type Before = opening | letter | other
+
+// Finds the longest contraction that's allowed here, unless another sign is longer.
+fn Scan.contraction(self, at: Size, before: Before) -> Size? {
+  shortest = signs.at_start_of(@cells[at..])?.cells.size else 1
+  for count in reverse @table.cell_counts {
+    if not shortest <= count <= @cells.size - at { continue }
+
+    found = @table.find_by_cells(@cells[at..at + count], @position(before, at + count))
+    if found is not none { return found }
+  }
+
+  none
+}
+
+fn Scan.position(self, before: Before, end: Size) -> Position {
+  if before == :letter {
+    return if @continues_letters[end] { :middle } else { :end }
+  }
+
+  if @continues_letters[end] { return :start }
+  if before == :opening and @only_closes[@skip_ending(end)] { :alone } else { :attached }
+}
+
+// Passes over an ending such as 's, if there's one here.
+fn Scan.skip_ending(self, at: Size) -> Size {
+  if signs.at_start_of(@cells[at..])?.print != '\'' { return at }
+
+  var end = at + 1, ending = List<Char>()
+  if @capital_indicator(end) is some((_, size)) { end += size }
+  while signs.at_start_of(@cells[end..]) is some(sign) and sign.kind == :letter {
+    ending.push(sign.print)
+    end += sign.cells.size
+  }
+
+  if signs.is_ending(ending) { end } else { at }
+}
+
+type Reader {
+  at: Size = 0,
+  print: Text = "",
+  before: Before = :opening,
+  case: Case = :lower,
+  is_in_number: Bool = false,
+  // Each of these turns contractions off: for the word, until a hyphen, or for one sign.
+  is_grade_1_word: Bool = false,
+  is_after_number: Bool = false,
+  is_grade_1_sign: Bool = false,
+}
+
+// Reads the next sign or indicator.
+fn Reader.step(edit self, word: Scan) {
+  rest = word.cells[@at..]
+  cell = rest[0]
+  @is_in_number = @is_in_number and signs.continues_number(cell)
+  may_contract = not (@is_grade_1_word or @is_after_number or @is_grade_1_sign)
+
+  if @is_in_number and signs.digit_of(cell) is some(digit) {
+    @add_other(digit, 1)
+  } else if may_contract and word.contraction(@at, @before) is some(index) {
+    entry = word.table.entries[index]
+    @add_letters(entry.letters, entry.cells.size)
+  } else if cell == signs.opening_quote and @before == :opening and not @is_grade_1_sign {
+    @add_other('"', 1)
+  } else if signs.at_start_of(rest) is some(sign) {
+    size = sign.cells.size
+    if sign.kind == :letter {
+      @add_letters([sign.print], size)
+    } else {
+      @add_other(sign.print, size)
+    }
+  } else if word.capital_indicator(@at) is some((case, size)) and rest.size > size {
+    @case = case
+    @at += size
+  } else if cell == signs.number_indicator
+      and rest.get(1) is some(next)
+      and signs.continues_number(next) {
+    (@is_in_number, @is_after_number) = (true, true)
+    @at += 1
+  } else if cell == signs.grade_1_indicator and rest.size > 1 {
+    @is_grade_1_sign = true
+    @at += 1
+  } else {
+    @add_other(dots.to_unicode(cell), 1)
+  }
+}
+
+fn Reader.add_letters(edit self, letters: [Char], cell_count: Size) {
+  for letter in letters {
+    @print.push_char(if @case == :lower { letter } else { unicode.upper_char(letter) })
+    if @case == :capital { @case = :lower }
+  }
+
+  (@before, @is_grade_1_sign) = (:letter, false)
+  @at += cell_count
+}
+
+fn Reader.add_other(edit self, print: Char, cell_count: Size) {
+  @print.push_char(print)
+  if signs.is_dash(print) {
+    (@before, @is_after_number) = (:opening, false)
+  } else if @before != :opening or not signs.is_opening(print) {
+    @before = :other
+  }
+
+  (@case, @is_grade_1_sign) = (:lower, false)
+  @at += cell_count
+}
