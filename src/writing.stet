@@ -3,17 +3,48 @@
 import ./cells { Cell, Role, Writer }
 import ./choosing
 import ./contractions { Table }
+import ./reading
 import ./signs { Kind }
 import ./symbols { CaseMark, Symbol }
 import ./worksheet { Source }
 
+// `grade_1` is spelled out too, after an indicator which says that nothing in it is a contraction.
+type Style = contracted | spelled | grade_1
+
+// Uses the shortest style that reads back correctly. The placeholder for a character that has no
+// sign can only be told from a contraction in grade 1.
 pub fn write(table: Table, word: [Symbol]) -> List<Cell> {
   claim cells.has_clear_numbers(result)
 
-  choices = choosing.choose(table, word)
+  if word.all(symbol => symbol.kind != :unknown) {
+    print = symbols.plain_print(word)
+    for style in [Style.contracted, :spelled] {
+      written = write_in(style, table, word)
+      if reading.read_word(table, written.map(cell => cell.dots)) == print { return written }
+    }
+  }
+
+  write_in(:grade_1, table, word)
+}
+
+fn write_in(style: Style, table: Table, word: [Symbol]) -> List<Cell> {
+  choices = if style == :contracted {
+    choosing.choose(table, word)
+  } else {
+    List<Size?>.filled(word.size, none)
+  }
+
   var writer = Writer.new(), at = 0
   while at < word.size {
     source = word[at].source
+    if style == :grade_1 and at == 0 {
+      for _ in 0..2 {
+        writer.put(signs.grade_1_indicator, :grade_1_indicator, source)
+      }
+    } else if style != :grade_1 and looks_contracted(table, word, choices, at) {
+      writer.put(signs.grade_1_indicator, :grade_1_indicator, source)
+    }
+
     if symbols.case_mark(word, at) is some(mark) { put_case_mark(edit writer, mark, source) }
 
     if choices[at] is some(index) {
@@ -26,6 +57,21 @@ pub fn write(table: Table, word: [Symbol]) -> List<Cell> {
   }
 
   writer.cells
+}
+
+// Whether letters that stand alone begin here, and have the cells of another word, as b has those
+// of "but".
+fn looks_contracted(table: Table, word: [Symbol], choices: [Size?], start: Size) -> Bool {
+  if word[start].kind != :letter or not word[start].is_at_opening { return false }
+
+  end = symbols.end_of_letters(word, start)
+  is_spelled = choices[start..end].all(choice => choice is none)
+  if not (is_spelled and choosing.stands_alone(word, start, end)) { return false }
+
+  letters = word[start..end].map(symbol => symbol.print)
+  index = table.find_by_cells(letters.flat_map(letter => signs.of_letter(letter)), :alone)
+    else return false
+  table.entries[index].letters != letters
 }
 
 // Every contraction in a worksheet is written here.

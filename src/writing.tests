@@ -1,4 +1,4 @@
-import ./helpers { shown, small_table, symbols_of }
+import ./helpers { anywhere, contraction, shown, small_table, symbols_of }
 
 fn uncontracted(print: Str) -> Text { shown(write(Table([]), symbols_of(print))) }
 
@@ -31,7 +31,7 @@ test uncontracted {
   "É"      => ",^/e"
   `"Why?"` => "8,why80"
   "?"      => ";8"
-  "a☃"     => "a?"
+  "a☃"     => ";;a?"
 }
 
 fn contracted(print: Str) -> Text { shown(write(small_table(), symbols_of(print))) }
@@ -73,4 +73,23 @@ test "a cell leads back to the letters that it stands for" {
     (:contraction(11), 2, 6),
     (:contraction(11), 2, 6),
   ]
+}
+
+test "letters that would be read as another word get a grade 1 indicator" {
+  expect ["b", "B.", "(b)", "ab", "x's"].map(contracted) == [";b", ";,b4", `"<;b">`, ";ab", ";x's"]
+  expect ["a", "don't", "x/b", "T-chart"].map(contracted) == ["a", "don't", "x_/b", ";,t-*>t"]
+}
+
+test "a word is spelled out if its contractions would be misread" {
+  expect ["chn", `"his"`].map(contracted) == ["chn", "8his0"]
+}
+
+test "a word is in grade 1 if its punctuation would be misread, or it has a placeholder" {
+  expect ["a,b", "the:end", ":and", "the☃"].map(contracted)
+    == [";;a1b", ";;the3end", ";;3and", ";;the?"]
+}
+
+test "a table that takes over a letter's cell doesn't change any word" {
+  table = Table([contraction("ch", "14", anywhere)])
+  expect ["chat", "cat"].map(print => shown(write(table, symbols_of(print)))) == ["cat", ";;cat"]
 }
