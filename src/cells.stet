@@ -16,6 +16,7 @@ pub type Role =
   | space  // This is between two words, and stands for the white space between them in print.
   | margin  // This and the rest come from the layout, and have no source.
   | continuation  // This ends a line whose last word goes on in the next.
+  | page_number
 
 // An indicator's source is the character that it comes before.
 pub data Cell { dots: Dots, role: Role, source: Source? }

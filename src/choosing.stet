@@ -56,7 +56,7 @@ pub fn choose(table: Table, word: [Symbol]) -> List<Size?> {
     costs[start] = costs[start + 1]
     if symbol.kind != :letter or symbol.is_after_number { continue }
 
-    costs[start] = costs[start + 1].plus(signs.of_letter(symbol.print))
+    costs[start] = costs[start + 1].plus(signs.cells_of(symbol.print))
     for count in table.letter_counts {
       end = start + count
       if end > reach { break }

@@ -60,8 +60,8 @@ fn parse(chart: Str, kind: Kind) -> List<Sign> {
 // Finds the sign of a lower-case letter, a digit or a punctuation mark.
 pub fn of_print(print: Char) -> read Sign? { by_print.get(print) }
 
-pub fn of_letter(letter: Char) -> [Dots] {
-  of_print(letter)?.cells else panic("every letter has a sign")
+pub fn cells_of(print: Char) -> [Dots] {
+  of_print(print)?.cells else panic("every letter and digit has a sign")
 }
 
 // Finds the longest letter or punctuation mark that these cells begin with.

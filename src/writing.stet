@@ -69,7 +69,7 @@ fn looks_contracted(table: Table, word: [Symbol], choices: [Size?], start: Size)
   if not (is_spelled and choosing.stands_alone(word, start, end)) { return false }
 
   letters = word[start..end].map(symbol => symbol.print)
-  index = table.find_by_cells(letters.flat_map(letter => signs.of_letter(letter)), :alone)
+  index = table.find_by_cells(letters.flat_map(letter => signs.cells_of(letter)), :alone)
     else return false
   table.entries[index].letters != letters
 }
