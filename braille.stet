@@ -4,16 +4,27 @@ import ./src/brf
 import ./src/contractions { Table }
 import ./src/lines
 import ./src/pages { BadLayout, Layout, Page, Passage }
+import ./src/proofreading { Flag }
 import ./src/symbols
 import ./src/worksheet { Block }
 import ./src/writing
 
-pub data Document { pages: List<Page> }
+// The flags are in reading order.
+pub data Document { pages: List<Page>, flags: List<Flag> }
 
-// Translates a worksheet. One that has no words has no pages.
+// Translates a worksheet, and proofreads the result. One that has no words has no pages.
 export fn translate(table: Table, blocks: [Block], layout: Layout) -> Document fails BadLayout {
   claim if succeeds {
     every page in result.pages { pages.fits(page, layout) }
+  }
+
+  claim if succeeds {
+    proofreading.are_flags_for(
+      result.flags,
+      table,
+      worksheet.words_of(blocks),
+      proofreading.words_on(proofreading.sheets_of(result.pages), layout.has_page_numbers),
+    )
   }
 
   layout.check()
@@ -24,7 +35,10 @@ export fn translate(table: Table, blocks: [Block], layout: Layout) -> Document f
     passages.push(Passage { lines: block_lines, is_heading: block is :heading(_) })
   }
 
-  Document { pages: pages.paginate(passages, layout) }
+  finished = pages.paginate(passages, layout)
+  found = proofreading.words_on(proofreading.sheets_of(finished), layout.has_page_numbers)
+  flags = proofreading.find_flags(table, worksheet.words_of(blocks), found)
+  Document { pages: finished, flags }
 }
 
 // Returns the file that an embosser takes: Braille ASCII, with CR LF after each line and a form

@@ -1,5 +1,5 @@
 import ./src/helpers { small_table }
-import ./src/worksheet { Question }
+import ./src/worksheet { Question, Source }
 
 const small_page = Layout { cells_per_line: 16, lines_per_page: 5, has_page_numbers: true }
 
@@ -29,4 +29,30 @@ test "a bad layout is refused" {
     ..small_page,
     cells_per_line: 7,
   }) fails :cells_per_line
+}
+
+test "a flag says what the word became, why, and where it is in print and in braille" {
+  blocks: List<Block> = [
+    :paragraph("It’s a long way to the last line of page one, so"),
+    :question(Question { number: 2, text: "add ½" }),
+  ]
+
+  expect translate(small_table(), blocks, small_page).flags == [
+    Flag {
+      print: "It’s",
+      read_back: "It's",
+      reason: :typography,
+      source: Source { block: 0, part: :text, start: 0, end: 6 },
+      page: 1,
+      line: 1,
+    },
+    Flag {
+      print: "½",
+      read_back: "⠹",
+      reason: :no_sign,
+      source: Source { block: 1, part: :text, start: 4, end: 6 },
+      page: 2,
+      line: 1,
+    },
+  ]
 }

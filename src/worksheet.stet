@@ -15,6 +15,12 @@ pub data Source { block: Size, part: Part, start: Size, end: Size }
 // Print between spaces, with its punctuation.
 pub data Word { print: Text, source: Source }
 
+pub fn words_of(blocks: [Block]) -> List<Word> {
+  var words = List<Word>()
+  for index, block in blocks { words.append(block.words(index)) }
+  words
+}
+
 // Returns the words of the block that's at `index` in its worksheet.
 pub fn Block.words(self, index: Size) -> List<Word> {
   match self {
