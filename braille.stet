@@ -1,7 +1,8 @@
 // Translates worksheets into pages of braille, and reads braille back into print.
 
-import ./src/brf
+import ./src/brf { NotBraille }
 import ./src/contractions { Table }
+import ./src/dots { Dots }
 import ./src/lines
 import ./src/pages { BadLayout, Layout, Page, Passage }
 import ./src/proofreading { Flag }
@@ -44,3 +45,12 @@ export fn translate(table: Table, blocks: [Block], layout: Layout) -> Document f
 // Returns the file that an embosser takes: Braille ASCII, with CR LF after each line and a form
 // feed after each page.
 export fn Document.brf(self) -> Text { brf.write(@pages) }
+
+// Reads an embosser's file back into print, line for line, with a form feed after each page.
+// Margins are left out, and a divided word is whole on the line where it begins.
+export fn read_brf(table: Table, file: Str, has_page_numbers: Bool) -> Text fails NotBraille {
+  proofreading.read_sheets(table, brf.parse(file), has_page_numbers)
+}
+
+// Reads a line of cells back into print, with one space between words.
+export fn read_cells(table: Table, cells: [Dots]) -> Text { proofreading.read_line(table, cells) }

@@ -1,4 +1,4 @@
-import ./src/helpers { small_table }
+import ./src/helpers { dots_of, small_table }
 import ./src/worksheet { Question, Source }
 
 const small_page = Layout { cells_per_line: 16, lines_per_page: 5, has_page_numbers: true }
@@ -55,4 +55,22 @@ test "a flag says what the word became, why, and where it is in print and in bra
       line: 1,
     },
   ]
+}
+
+test "an embosser's file reads back line for line" {
+  file = "  ,! ,SEA\r\n\r\n#A4 #ABC\"\r\n     #A\r\n\u{c}  DE;A x\n     #B\n"
+  expect read_brf(small_table(), file, true) == "The Sea\n\n1. 12345a\n1\n\u{c}it\n2\n\u{c}"
+  expect read_brf(small_table(), "", true) == ""
+}
+
+test "a continuation indicator with nothing after it is shown" {
+  expect read_brf(small_table(), "CAT\"\r\n\u{c}", false) == "cat⠐\n\u{c}"
+}
+
+test "a file that isn't braille is refused" {
+  expect read_brf(small_table(), "A\u{c}B\nC\tD", false) fails NotBraille { page: 2, line: 2 }
+}
+
+test "a line of cells reads back" {
+  expect read_cells(small_table(), dots_of("  ,x's  #c;a4 ")) == "It's 3a."
 }

@@ -2,8 +2,9 @@
 
 import ./dots
 import ./pages { Page }
+import ./proofreading { Sheet }
 
-const form_feed = '\u{c}'
+const form_feed: Ascii = '\u{c}'
 
 pub fn write(pages: [Page]) -> Text {
   var text = ""
@@ -13,8 +14,31 @@ pub fn write(pages: [Page]) -> Text {
       text.add("\r\n")
     }
 
-    text.push_char(form_feed)
+    text.push(form_feed)
   }
 
   text
+}
+
+// Says where a file has a character that isn't Braille ASCII. Both are counted from 1.
+pub data NotBraille { page: Size, line: Size }
+
+// A line may end in LF or in CR LF, and the last page needs no form feed.
+pub fn parse(text: Str) -> List<Sheet> fails NotBraille {
+  var page_texts = text.split(form_feed).list()
+  if page_texts.last() == "" { page_texts.pop() }
+
+  var sheets = List<Sheet>()
+  for page, page_text in page_texts {
+    var sheet = Sheet { lines: [] }
+    for line, ascii in page_text.lines() {
+      sheet.lines.push(ascii.char_list().map(char => {
+        dots.from_ascii(char) else fail NotBraille { page: page + 1, line: line + 1 }
+      }))
+    }
+
+    sheets.push(sheet)
+  }
+
+  sheets
 }

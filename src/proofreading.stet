@@ -100,3 +100,29 @@ fn reason_for(word: Word, read_back: Str) -> Reason {
   if meant.any(symbol => symbol.kind == :unknown) { return :no_sign }
   if read_back == symbols.plain_print(meant) { :typography } else { :misread }
 }
+
+// Returns a line of print for each line of braille, with a form feed after each page. A divided
+// word is whole on the line where it begins.
+pub fn read_sheets(table: Table, sheets: [Sheet], has_page_numbers: Bool) -> Text {
+  var print = sheets.map(sheet => List.filled(sheet.lines.size, List<Text>()))
+  for word in words_on(sheets, has_page_numbers) {
+    print[word.page - 1][word.line - 1].push(reading.read_word(table, word.cells))
+  }
+
+  var text = ""
+  for page, sheet in sheets {
+    for line, cells in sheet.lines {
+      is_number = has_page_numbers and line == sheet.lines.size - 1
+      text.add(if is_number { read_line(table, cells) } else { print[page][line].join(" ") })
+      text.add("\n")
+    }
+
+    text.add("\u{c}")
+  }
+
+  text
+}
+
+pub fn read_line(table: Table, line: [Dots]) -> Text {
+  words_in(line).map(cells => reading.read_word(table, cells)).join(" ")
+}
