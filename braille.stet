@@ -7,6 +7,7 @@ import ./src/lines
 import ./src/pages { BadLayout, Layout, Page, Passage }
 import ./src/proofreading { Flag }
 import ./src/symbols
+import ./src/table_text
 import ./src/worksheet { Block }
 import ./src/writing
 

@@ -34,9 +34,24 @@ pub type Problem =
   | no_places
   | reserved_cell
   | same_cells_as(Size)  // This holds the number of the earlier entry.
+  | bad_dots             // Only a table's text can have these last two.
+  | unknown_place
 
 // Says which entry of a table was refused, counting from 1.
 pub data BadTable { entry: Size, problem: Problem }
+
+// Says what's wrong with the entry, in English.
+export fn BadTable.message(self) -> Text {
+  match @problem {
+    :not_letters => "the print has to be lower-case letters"
+    :no_cells => "there are no cells"
+    :no_places => "there's no place where it's allowed"
+    :reserved_cell => "the cells can't include a blank or dots 6, 36 or 3456, or end with dot 5"
+    :same_cells_as(other) => "entry {other} has the same cells in the same position"
+    :bad_dots => "the dots have to be numbers from 1 to 6, with a hyphen between cells"
+    :unknown_place => "a place has to be alone, start, middle, end or anywhere"
+  }
+}
 
 pub data Entry { letters: List<Char>, cells: List<Dots>, places: Places }
 

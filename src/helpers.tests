@@ -2,6 +2,7 @@ import ./cells { Cell }
 import ./contractions { Contraction, Places, Table }
 import ./dots { Dots }
 import ./symbols { Symbol }
+import ./table_text
 import ./worksheet { Source, Word }
 
 pub fn word_of(print: Str) -> Word {
@@ -53,4 +54,10 @@ pub fn small_table() -> Table {
   ]) catch e {
     panic("entry {e.entry} is bad")
   }
+}
+
+const sample_text: [u8] = embed "../tables/sample.txt"
+
+pub fn sample_table() -> Table {
+  table_text.parse_table(sample_text.utf8_lossy()) catch e { panic("line {e.entry} is bad") }
 }

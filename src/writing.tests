@@ -1,4 +1,4 @@
-import ./helpers { anywhere, contraction, shown, small_table, symbols_of }
+import ./helpers { anywhere, contraction, sample_table, shown, small_table, symbols_of }
 
 fn uncontracted(print: Str) -> Text { shown(write(Table([]), symbols_of(print))) }
 
@@ -92,4 +92,18 @@ test "a word is in grade 1 if its punctuation would be misread, or it has a plac
 test "a table that takes over a letter's cell doesn't change any word" {
   table = Table([contraction("ch", "14", anywhere)])
   expect ["chat", "cat"].map(print => shown(write(table, symbols_of(print)))) == ["cat", ";;cat"]
+}
+
+fn in_ueb(print: Str) -> Text {
+  table = sample_table()
+  print.words().map(word => shown(write(table, symbols_of(word)))).join(" ")
+}
+
+test in_ueb {
+  "You can't go with the children."  => ",y c't g ) ! *n4"
+  "Which question was the hardest?"  => `,: "q 0 ! h>de/8`
+  "Find the distance to the station" => ",f9d ! 4t.e to ! /a;n"
+  "the office, the coffee, the best" => "! (fice1 ! c(fee1 ! be/"
+  "St. Louis, U.S.A."                => ",st4 ,l\\is1 ,u4,s4,a4"
+  "5 + x = ?"                        => `#e "6 ;x "7 ;8`
 }

@@ -1,0 +1,28 @@
+import ./helpers { anywhere, contraction }
+
+test "a table's text gives the same table as its entries" {
+  text = "\u{feff}# Signs\r\nthe 2346 anywhere\r\n\n  ence\t56-15 middle end # a suffix\ncon 25 start alone"
+  expected = Table([
+    contraction("the", "2346", anywhere),
+    contraction("ence", "56-15", Places { middle: true, end: true }),
+    contraction("con", "25", Places { alone: true, start: true }),
+  ])
+
+  expect parse_table(text).entries == expected.entries
+}
+
+fn refusal(text: Str) -> Text {
+  _ = parse_table(text) catch e { return "{e.entry}: {e.message()}" }
+  "none"
+}
+
+test refusal {
+  ""                              => "none"
+  "\nthe"                         => "2: there are no cells"
+  "the 2347 end"                  => "1: the dots have to be numbers from 1 to 6, with a hyphen between cells"
+  "the 2346"                      => "1: there's no place where it's allowed"
+  "the 2346 first"                => "1: a place has to be alone, start, middle, end or anywhere"
+  "#\nThe 2346 end"               => "2: the print has to be lower-case letters"
+  "ble 3456 end"                  => "1: the cells can't include a blank or dots 6, 36 or 3456, or end with dot 5"
+  "\nbut 12 alone\n\nby 12 alone" => "4: entry 2 has the same cells in the same position"
+}
