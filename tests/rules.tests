@@ -1,0 +1,202 @@
+// Checks the rules in NOTES.md on generated worksheets and tables. These checks work from the print
+// and the finished pages, and use none of the library's own helpers for the rule that they check.
+
+import unicode
+import ../braille { Document, read_brf, translate }
+import ../src/cells { Cell }
+import ../src/contractions { Contraction, Places, Table }
+import ../src/dots { Dots }
+import ../src/helpers { dots_of, sample_table }
+import ../src/pages { Layout }
+import ../src/worksheet { Block, Part, Question }
+
+// Worksheets are made of a few pieces that are likely to clash.
+const spaces: List<Text> = [" ", " ", " ", "\u{a0}\n"]
+
+const visible =
+  `a b e s t k A B T É ea the ing st his con ence 1 20 . , : ? ! ' " - — ( ) / _ ’ … ☃`
+
+const pieces: List<Text> = spaces + visible.words().map(piece => "{piece}")
+
+type Piece = Int where 0 <= it < 39
+type Kind = heading | paragraph | question
+data Draft { kind: Kind, pieces: List<Piece> }
+
+type Width = Int where 8 <= it <= 24
+type Height = Int where 2 <= it <= 8
+data Shape { width: Width, height: Height, has_page_numbers: Bool }
+
+// Tables give a few prints the cells of letters, of punctuation and of indicators.
+const prints: List<Text> = ["a", "ab", "ea", "st", "the", "th", "be", "ing"]
+const signs: List<Text> = ["a", "b", "1", "4", "8", "'", ";", ";a", ";;", "\"a", "!", "a1"]
+
+type PrintIndex = Int where 0 <= it < 8
+type SignIndex = Int where 0 <= it < 12
+data Row { print: PrintIndex, sign: SignIndex, places: Places }
+
+fn block_of(draft: Draft) -> Block {
+  text = draft.pieces.map(piece => pieces[piece]).join("")
+  match draft.kind {
+    :heading => :heading(text)
+    :paragraph => :paragraph(text)
+    :question => :question(Question { number: draft.pieces.size, text })
+  }
+}
+
+// Leaves out the rows that a table refuses.
+fn table_of(rows: [Row]) -> Table {
+  var entries = List<Contraction>()
+  for row in rows {
+    cells = dots_of(signs[row.sign])
+    entries.push(Contraction { print: prints[row.print], cells, places: row.places })
+    _ = Table(entries) catch _ { _ = entries.pop() }
+  }
+
+  Table(entries)
+}
+
+fn print_of(block: Block, part: Part) -> Text {
+  match block {
+    :question(question) => if part == :label { "{question.number}." } else { question.text }
+    :heading(text) | :paragraph(text) => if part == :label { "" } else { text }
+  }
+}
+
+fn check_rules(table: Table, blocks: [Block], shape: Shape) {
+  has_page_numbers = shape.has_page_numbers
+  layout = Layout { cells_per_line: shape.width, lines_per_page: shape.height, has_page_numbers }
+  document = translate(table, blocks, layout)
+  cells = document.pages
+    .flat_map(page => page.lines.flat_map(line => line.cells))
+    .filter(cell => cell.role is not :margin | :continuation | :page_number)
+
+  check_sizes(document.brf(), shape)
+  check_flags(table, blocks, document, has_page_numbers)
+  check_sources(blocks, cells)
+  for cell in cells { check_cell(table, blocks, cell) }
+}
+
+fn check_sizes(file: Str, shape: Shape) {
+  for page in file.split_inclusive('\u{c}') {
+    lines = page.trim_suffix("\u{c}").lines()
+    expect lines.size == shape.height and lines.all(line => line.size <= shape.width)
+  }
+}
+
+// The embosser's file has the worksheet's words in order, and those that differ are the flags.
+fn check_flags(table: Table, blocks: [Block], document: Document, has_page_numbers: Bool) {
+  print = blocks.map(block => "{print_of(block, :label)} {print_of(block, :text)}").join(" ")
+  words = unicode.words(print)
+  var count = 0, differences = List<Text>()
+  for page, text in read_brf(table, document.brf(), has_page_numbers).split_inclusive('\u{c}') {
+    var lines = text.trim_suffix("\u{c}").lines()
+    if has_page_numbers { expect lines.pop() == "{page + 1}" }
+    for line, found in lines {
+      for word in found.words() {
+        if word != words[count] {
+          differences.push("{page + 1}:{line + 1} {words[count]} {word}")
+        }
+
+        count += 1
+      }
+    }
+  }
+
+  expect count == words.size
+  expect document.flags.map(flag => "{flag.page}:{flag.line} {flag.print} {flag.read_back}")
+    == differences
+
+  expect document.flags.all(flag => flag.reason != :misread)
+}
+
+// Apart from white space, the signs' sources cover all the print, once and in order.
+fn check_sources(blocks: [Block], cells: [Cell]) {
+  var sources = cells
+    .filter(cell => cell.role is :letter | :digit | :punctuation | :contraction(_) | :placeholder)
+    .map(cell => cell.source else panic("a sign has no source"))
+
+  sources.dedup()
+  expect sources.is_sorted_by(source => (source.block, source.part == :text, source.start))
+  for index, block in blocks {
+    for part in Part.all {
+      print = print_of(block, part)
+      covered = sources.filter(source => source.block == index and source.part == part)
+      expect covered.map(source => print[source.start..source.end]).join("")
+        == unicode.words(print).join("")
+    }
+  }
+}
+
+// A cell's role suits its print, and a contraction is in a place that its entry allows.
+fn check_cell(table: Table, blocks: [Block], cell: Cell) {
+  source = cell.source else panic("a cell of text has no source")
+  text = print_of(blocks[source.block], source.part)
+  print = text[source.start..source.end]
+  match cell.role {
+    :letter => expect print.char_count() == 1 and print.char_list().all(unicode.is_letter)
+    :digit => expect cell.dots == dots_of("jabcdefghi")[print.to_int() else panic("not a digit")]
+    :placeholder => expect print == "☃"
+    :space => expect print != "" and unicode.trim(print) == ""
+    :contraction(index) => {
+      entry = table.entries[index]
+      expect unicode.lower(print).char_list() == entry.letters and entry.cells.has(cell.dots)
+      expect is_allowed(entry.places, text[..source.start], text[source.end..])
+    }
+    else => expect print != "" and unicode.trim(print) == print
+  }
+}
+
+fn is_allowed(places: Places, before: Str, after: Str) -> Bool {
+  has_letter_before = before.char_list().last_items(1).any(unicode.is_letter)
+  has_letter_after = after.char_list().first_items(1).any(unicode.is_letter)
+  if has_letter_before {
+    return if has_letter_after { places.middle } else { places.end }
+  }
+
+  if has_letter_after { return places.start }
+  places.alone and (is_alone(before, after) or (places.start and places.middle and places.end))
+}
+
+fn is_alone(before: Str, after: Str) -> Bool {
+  left = unicode.split_suffix_where(before, char => not is_gap(char)).1
+  right =
+    unicode.split_prefix_where(after, char => not is_gap(char)).0.lower_ascii().replace("’", "'")
+  left.char_list().all(char => "(\"'’".contains("{char}"))
+    and ["", "'s", "'t", "'d", "'ll", "'re", "'ve"].any(ending => {
+      right.strip_prefix(ending) is some(rest)
+        and rest.char_list().all(char => ".,:?!'\")…".contains("{char}"))
+    })
+}
+
+fn is_gap(char: Char) -> Bool { char.is_space() or char is '-' | '—' }
+
+test "every piece, print and sign can be drawn" {
+  expect (pieces.size, prints.size, signs.size) == (39, 8, 12)
+}
+
+test "the rules hold with the sample table" (drafts: List<Draft>, shape: Shape) {
+  check_rules(sample_table(), drafts.map(block_of), shape)
+}
+
+test "the rules hold with any table" (rows: List<Row>, drafts: List<Draft>, shape: Shape) {
+  check_rules(table_of(rows), drafts.map(block_of), shape)
+}
+
+test "the rules hold for every word of three pieces" {
+  set_time_limit(120s)
+  table = sample_table()
+  for first in pieces {
+    blocks =
+      pieces.map(second => Block.paragraph(pieces.map(third => first + second + third).join(" ")))
+    check_rules(table, blocks, Shape { width: 9, height: 8, has_page_numbers: true })
+  }
+}
+
+test "any text is translated, and only its unknown characters and typography are flagged" (
+  text: Text,
+) {
+  layout = Layout { cells_per_line: 12, lines_per_page: 4, has_page_numbers: true }
+  table = sample_table()
+  blocks: List<Block> = [:paragraph(text)]
+  check_flags(table, blocks, translate(table, blocks, layout), true)
+}
