@@ -1,0 +1,57 @@
+# Tests the built caller. Its arguments are that program and a folder to work in.
+set -eu
+
+emboss=$1
+table=$PWD/tables/sample.txt
+garden=$PWD/examples/garden.txt
+cd "$2"
+
+# run STATUS ARGUMENTS leaves the program's output in the files out and err.
+run() {
+  expected=$1
+  shift
+  status=0
+  "$emboss" "$@" > out 2> err || status=$?
+  [ "$status" = "$expected" ] || { echo "emboss $* exited with $status"; cat err; exit 1; }
+}
+
+# has FILE FORMAT compares a file with what printf makes.
+has() { printf "$2" | diff - "$1"; }
+
+printf '# The Sea\r\n\r\n1. Is 3a near x?\r\n' > sea.txt
+run 0 write "$table" sea.txt 16 5
+has out '    ,! ,SEA\r\n\r\n#A4 ,IS #C;A NE>\r\n  ;X8\r\n              #A\r\n\f'
+has err ''
+mv out sea.brf
+run 0 read "$table" sea.brf
+has out 'The Sea\n\n1. Is 3a near\nx?\n1\n\f'
+
+printf '\n7. the' > short.txt
+run 0 map "$table" short.txt 8 2
+has out '1:1:1 ⠼ number-indicator 2 "7"\n1:1:2 ⠛ digit 2 "7"\n1:1:3 ⠲ punctuation 2 "."
+1:1:5 ⠮ contraction 2 "the"\n1:2:7 ⠼ page-number\n1:2:8 ⠁ page-number\n'
+
+# Typography is reported, and a character that has no sign also changes the exit status.
+run 0 write "$table" "$garden"
+has err "$garden:7: typography: plant’s reads back as plant's (page 1, line 12)
+$garden:7: typography: ________ reads back as _ (page 1, line 12)\n"
+printf 'Add ½ cup' > half.txt
+run 3 write "$table" half.txt
+has err 'half.txt:1: no sign: ½ reads back as ⠹ (page 1, line 1)\n'
+
+: > empty.txt
+run 0 write empty.txt empty.txt
+has out ''
+
+run 2 write "$table"
+run 1 write "$table" missing.txt
+run 1 write "$table" sea.txt 7 25
+has err 'emboss: layout: a line has to have 8 to 1000 cells\n'
+printf 'but 12 alone\nby 12 alone\n' > clash.txt
+run 1 write clash.txt sea.txt
+has err 'emboss: clash.txt:2: entry 1 has the same cells in the same position\n'
+printf 'caf\351' > latin1.txt
+run 1 write "$table" latin1.txt
+grep -q "check that it's UTF-8" err
+run 1 read "$table" half.txt
+has err "emboss: half.txt: page 1, line 1 isn't Braille ASCII\n"

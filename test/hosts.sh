@@ -1,0 +1,19 @@
+#!/bin/sh
+# Builds the library and its C callers, and runs their tests. It runs in the package's folder.
+set -eu
+
+work=$(mktemp -d)
+trap 'rm -rf "$work"' EXIT
+
+stet build --lib c braille.stet -o "$work/c"
+
+# compile NAME [FLAGS] builds hosts/c/NAME.c.
+compile() {
+  name=$1
+  shift
+  cc -Wall -Wextra -Werror "$@" -I"$work/c" "hosts/c/$name.c" "$work/c/braille_try.c" \
+    "$work/c/libbraille.a" -pthread -o "$work/$name"
+}
+
+compile emboss -O2
+sh hosts/c/emboss_test.sh "$work/emboss" "$work"
