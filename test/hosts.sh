@@ -17,3 +17,7 @@ compile() {
 
 compile emboss -O2
 sh hosts/c/emboss_test.sh "$work/emboss" "$work"
+sh hosts/c/large_test.sh "$work/emboss" "$work"
+
+compile api_test -O2
+"$work/api_test"

@@ -1,0 +1,29 @@
+# Runs large worksheets through the built caller, and checks that they come back unchanged. Its
+# arguments are that program and a folder to work in.
+set -eu
+
+emboss=$1
+table=$PWD/tables/sample.txt
+cd "$2"
+
+# repeat COUNT TEXT
+repeat() { awk -v count="$1" -v text="$2" 'BEGIN { while (count--) printf "%s", text }'; }
+
+# Work that grew with the square of a word's length would take far longer than these time limits.
+round_trip() {
+  timeout 60 "$emboss" write "$table" large.txt > large.brf
+  tr -d '\r\f' < large.brf | awk 'length > 40 { exit 1 } END { if (NR % 25) exit 1 }'
+  timeout 60 "$emboss" read "$table" large.brf > large.print
+  tr -d '\f' < large.print | awk 'NR % 25 { for (i = 1; i <= NF; i++) print $i }' > found
+  awk '{ for (i = 1; i <= NF; i++) print $i }' large.txt | cmp - found
+}
+
+# About 1,300 pages.
+repeat 15000 '12. Which of the children in Room 4B planted "3.5" rows of beans?\n' > large.txt
+round_trip
+
+# Single words that fill hundreds of pages.
+for piece in 1 the aB b- '"' "a'" '(b' 3a,; do
+  { repeat 200000 "$piece"; echo a; } > large.txt
+  round_trip
+done
