@@ -36,7 +36,7 @@ pub data Passage { lines: List<Line>, is_heading: Bool }
 
 type Row { line: Line, stays_with_next: Bool }
 
-pub fn paginate(passages: [Passage], layout: Layout) -> List<Page> fails BadLayout {
+pub fn paginate(take passages: List<Passage>, layout: Layout) -> List<Page> fails BadLayout {
   require layout.cells_per_line >= 0, layout.lines_per_page > Int(layout.has_page_numbers)
   proved require every passage in passages { are_narrow(passage.lines, layout) }
 
@@ -48,7 +48,7 @@ pub fn paginate(passages: [Passage], layout: Layout) -> List<Page> fails BadLayo
   rows = rows_of(passages)
   groups = group_sizes(rows)
   var pages = List<Page>(), body = List<Line>()
-  for at, row in rows {
+  for at, row in take rows {
     invariant every page in pages { fits(page, layout) }
     invariant body.size <= room and are_narrow(body, layout)
 
@@ -64,17 +64,18 @@ pub fn paginate(passages: [Passage], layout: Layout) -> List<Page> fails BadLayo
 }
 
 // A heading has a blank line on each side, and stays with the first line after it.
-fn rows_of(passages: [Passage]) -> List<Row> {
+fn rows_of(take passages: List<Passage>) -> List<Row> {
   var rows = List<Row>(), is_after_heading = false
-  for passage in passages {
+  for passage in take passages {
     if passage.lines.is_empty() { continue }
 
     if passage.is_heading or is_after_heading {
       rows.push(Row { line: Line { cells: [] }, stays_with_next: is_after_heading })
     }
 
-    for line in passage.lines { rows.push(Row { line, stays_with_next: passage.is_heading }) }
-    is_after_heading = passage.is_heading
+    Passage { lines: own_lines, is_heading } = take passage
+    for line in take own_lines { rows.push(Row { line, stays_with_next: is_heading }) }
+    is_after_heading = is_heading
   }
 
   rows
