@@ -62,7 +62,7 @@ pub fn Writer.put(edit self, dots: Dots, role: Role, source: Source) {
 }
 
 fn Writer.push(edit self, cell: Cell) {
-  require (cell.role == :digit) == (@is_in_number and signs.digit_of(cell.dots) is not none)
+  proved require (cell.role == :digit) == (@is_in_number and signs.digit_of(cell.dots) is not none)
 
   @cells.push(cell)
   @is_in_number =

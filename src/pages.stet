@@ -40,6 +40,7 @@ pub fn paginate(take passages: List<Passage>, layout: Layout) -> List<Page> fail
   require layout.cells_per_line >= 0, layout.lines_per_page > Int(layout.has_page_numbers)
   proved require every passage in passages { are_narrow(passage.lines, layout) }
 
+  claim succeeds or (layout.has_page_numbers and fails :too_many_pages)
   claim if succeeds {
     every page in result { fits(page, layout) }
   }
