@@ -34,8 +34,7 @@ fn Scan.new(table: Table, cells: [Dots]) -> Scan {
   var scan = Scan { table, cells, continues_letters: nothing, only_closes: nothing }
   scan.only_closes[cells.size] = true
   for at in reverse 0..cells.size {
-    sign = signs.at_start_of(cells[at..])
-    if sign is some(mark) {
+    if signs.at_start_of(cells[at..]) is some(mark) {
       scan.only_closes[at] = signs.is_dash(mark.print)
         or (signs.is_closing(mark.print) and scan.only_closes[at + mark.cells.size])
     }
@@ -43,7 +42,7 @@ fn Scan.new(table: Table, cells: [Dots]) -> Scan {
     scan.continues_letters[at] = if scan.capital_indicator(at) is some((_, size)) {
       scan.continues_letters[at + size]
     } else {
-      sign?.kind == :letter or scan.contraction(at, :letter) is not none
+      scan.has_letters(at, :letter)
     }
   }
 
@@ -64,6 +63,10 @@ fn Scan.capital_indicator(self, at: Size) -> (Case, Size)? {
 
 // `opening` is the start of a word, or a hyphen or dash, and any opening punctuation after it.
 type Before = opening | letter | other
+
+fn Scan.has_letters(self, at: Size, before: Before) -> Bool {
+  signs.at_start_of(@cells[at..])?.kind == :letter or @contraction(at, before) is not none
+}
 
 // Finds the longest contraction that's allowed here, unless another sign is longer.
 fn Scan.contraction(self, at: Size, before: Before) -> Size? {
@@ -134,7 +137,8 @@ fn Reader.step(edit self, word: Scan) {
     } else {
       @add_other(sign.print, size)
     }
-  } else if word.capital_indicator(@at) is some((case, size)) and rest.size > size {
+  } else if word.capital_indicator(@at) is some((case, size))
+      and word.has_letters(@at + size, @before) {
     @case = case
     @at += size
   } else if cell == signs.number_indicator

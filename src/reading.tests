@@ -31,6 +31,7 @@ test "grade 1 indicators turn contractions off" {
 
 test "a cell that means nothing is shown as it is" {
   expect ["+", "a#", "a,", ";", ";;a?"].map(read_ascii) == ["⠬", "a⠼", "a⠠", "⠰", "a⠹"]
+  expect ["a,4", ",#a", ",,,cat"].map(read_ascii) == ["a⠠.", "⠠1", "⠠CAT"]
 }
 
 test "any cells can be read" (cells: List<Dots>) {
