@@ -16,3 +16,38 @@
 4. Every word that reads back differently is flagged.
 5. Nothing in my worksheet is lost, repeated or moved.
 6. Every cell leads me back to the print that it stands for.
+
+## Other rules
+**Tables**
+- An entry can't have a blank cell or dots 6, 36 or 3456, or end with dot 5, since those always mean
+  something else. That rules out a few contractions from before UEB, such as ble and ation.
+- If two entries have the same print in one position, the first is written and both are read.
+- Between spellings of the same length, the one with fewer cells that lack a top dot wins.
+
+**Words**
+- Any white space separates words, including a line break or a no-break space.
+- Capitals are marked word by word, and never as a passage. No contraction covers an indicator.
+- A number goes on through commas and periods, so the b in "3.b" is marked. A capital indicator
+  counts as that mark.
+- There are no contractions from a digit to the next space, hyphen or dash.
+- Letters that stand alone and have another word's cells, such as b or ab, get a grade 1 indicator.
+- A word whose contractions would be misread is spelled out. If it would still be misread, as "a,b"
+  would, it also gets the grade 1 word indicator.
+- Curly quotes are written as straight ones, single quotes as apostrophes, an en dash as an em dash,
+  an ellipsis as three periods, and a run of underscores as one. A word that changes in just those
+  ways is flagged as `typography`.
+- There are signs for ASCII, common accented letters, and a few marks for math and money. Any other
+  character, such as ½ or a combining accent, becomes dots 1456 in an uncontracted word, which is
+  flagged as `no_sign`.
+- When reading, a cell that has no meaning where it is comes back as its Unicode braille pattern.
+
+**Pages**
+- A line has 8 to 1,000 cells. A page has 1 to 1,000 lines, and at least 2 if it's numbered.
+- A page's number, counted from 1, is at the right of its last line, which holds nothing else.
+- A paragraph's first line is indented by two cells, and so are a question's later lines. A question
+  keeps the number that it's given.
+- A heading is centered, with a blank line on each side except at the top of a page. It stays with
+  the line after it if one page can hold both.
+- An empty heading or paragraph takes no room, and an empty question is just its label.
+- A word is divided only if a whole line can't hold it, and each line that it goes on from ends with
+  dot 5.

@@ -1,3 +1,102 @@
 # Braille worksheet pages
 
-A library for C programs that translates worksheets into paged braille. SPEC.md describes it.
+A library for C programs that turns headings, paragraphs and numbered questions into pages of
+braille, using your table of contractions. Letters, punctuation and indicators are those of Unified
+English Braille (UEB). Every cell says which print it stands for, and the finished pages are read
+back so that any word that differs is flagged. Your program keeps the files and the embosser.
+
+## Try it
+hosts/c/emboss.c is a small caller. In its worksheets each line is a block, where `# ` begins a
+heading and `1. ` a question.
+
+```sh
+stet release braille.stet --lib c -o dist
+cc -O2 -Idist hosts/c/emboss.c dist/braille_try.c dist/libbraille.a -pthread -o dist/emboss
+
+dist/emboss write tables/sample.txt examples/garden.txt > dist/garden.brf  # 40 cells by 25 lines
+dist/emboss read tables/sample.txt dist/garden.brf                         # back into print
+dist/emboss map tables/sample.txt examples/garden.txt 32 10                # each cell and its print
+```
+
+Flags go to standard error, and the exit status is 3 if any is for more than typography.
+
+## Call it
+```c
+#include <stdio.h>
+#include <string.h>
+#include "braille.h"
+
+int main(void) {
+  const char *rules = "the 2346 anywhere\nea 2 middle\n", *text = "Read the map at 3b.";
+  braille_TableOrBadTable table = braille_parse_table((braille_Str){rules, strlen(rules)});
+  if (table.kind != braille_TableOrBadTable_ok) return 1;
+
+  braille_Block block = {.kind = braille_Block_question, .question = {1, {text, strlen(text), 0}}};
+  braille_Layout layout = {.cells_per_line = 40, .lines_per_page = 25, .has_page_numbers = true};
+  braille_DocumentOrBadLayout made = braille_translate(&table.ok, (braille_BlockSlice){&block, 1}, &layout);
+  if (made.kind != braille_DocumentOrBadLayout_ok) return 1;
+
+  braille_Text file = braille_Document_brf(&made.ok);
+  fwrite(file.data, 1, file.size, stdout);  // #A4 ,R1D ! MAP AT #C;B4
+  fprintf(stderr, "%zu words to check\n", made.ok.flags.size);
+
+  braille_drop_Text(&file);
+  braille_drop_Document(&made.ok);
+  braille_drop_Table(&table.ok);
+}
+```
+
+| `braille_`… | What it does |
+|-|-|
+| `parse_table`, `Table_new` | Checks a table, given as text or as structs. Threads can share the result. |
+| `BadTable_message` | Says why an entry was refused. |
+| `translate` | Returns the pages and the flags. A page has lines, and a line has cells. |
+| `Document_brf` | Returns the embosser's file, in Braille ASCII. |
+| `read_brf`, `read_cells` | Reads such a file, or a line of cells, back into print. |
+
+A cell has its `dots` (dot n is bit n − 1), its `role`, and its `source`, which is a block and a range
+of bytes in that block's text or label. Only margins, page numbers and the mark that ends a divided
+word's line have no source. dist/braille.h documents every field.
+
+A call aborts if it's given text that isn't UTF-8, a cell above 63 or a negative question number. To
+get a status instead, use its `braille_try_` form, as emboss.c does. Translating 8,000 full-size
+pages at once takes about 2 seconds and 620 MB.
+
+## The table
+Each line has lower-case letters, their cells as dot numbers, and the places where they're allowed,
+as in `ence 56-15 middle end`. `#` begins a comment.
+
+| Place | The letters are |
+|-|-|
+| `alone` | a whole word, with a space, hyphen or dash on each side. Brackets, quotes, closing punctuation and an ending such as 's may come between. |
+| `start` | followed by a letter, and don't follow one |
+| `middle` | between letters |
+| `end` | after a letter, and aren't followed by one |
+| `anywhere` | in any of those, or a whole word that isn't alone, as in "and/or" |
+
+Each word gets the spelling with the fewest cells. An entry for the whole word always wins, which is
+how a table lists exceptions. tables/sample.txt has most of UEB's contractions, but no transcriber
+has checked it.
+
+## What's proved
+- **Positions.** Each contraction that's written matches the word's letters, in a place that its
+  entry allows. Which characters are letters, whether a whole word stands alone, and reading a
+  table's text are only tested.
+- **Digits.** In the cells written for a word, those that a reader would take for digits are exactly
+  those that were written as digits. Dividing a long word between lines is only tested.
+- **Sizes.** Every page has exactly the lines that you asked for, and no line has too many cells. A
+  worksheet is refused only for a size that's out of range, or a page number too long for its line.
+- **Flags.** A word is flagged exactly when the library's reader, given just the dots on the finished
+  pages, gets something other than its print. The reader itself, and finding the words in the print
+  and on the pages, are only tested.
+
+These are about calls that return. It isn't proved that no call panics.
+
+## What's checked on every call, or only tested
+Each call checks that the pages have as many words as the print, and panics if not. They're then
+compared in order, so a word that was changed or moved is flagged.
+
+The cells' sources, capitals, the choice of the shortest spelling, indents and page breaks, a flag's
+reason and location, the embosser's file and the C caller are only tested. The tests have examples
+in UEB, generated worksheets and tables, and worksheets of over a thousand pages. Nothing has been
+compared with another translator.
