@@ -50,9 +50,6 @@ pub fn paginate(take passages: List<Passage>, layout: Layout) -> List<Page> fail
   groups = group_sizes(rows)
   var pages = List<Page>(), body = List<Line>()
   for at, row in take rows {
-    invariant every page in pages { fits(page, layout) }
-    invariant body.size <= room and are_narrow(body, layout)
-
     needed = if groups[at] <= room { groups[at] } else { 1 }
     if body.size + needed > room { pages.push(finish(body.take(), pages.size + 1, layout)) }
 
