@@ -56,7 +56,7 @@ int main(void) {
 
 A cell has its `dots` (dot n is bit n − 1), its `role`, and its `source`, which is a block and a range
 of bytes in that block's text or label. Only margins, page numbers and the mark that ends a divided
-word's line have no source. dist/braille.h documents every field.
+word's line have no source. dist/braille.h has all the types.
 
 A call aborts if it's given text that isn't UTF-8, a cell above 63 or a negative question number. To
 get a status instead, use its `braille_try_` form, as emboss.c does. Translating 8,000 full-size
