@@ -22,6 +22,20 @@ test to_ascii {
   63       => '='
 }
 
+// The file is written and read by one chart, so reading it back can't show a slip in that chart.
+// These are the cells that glibc's `iconv -f BRF` gives for the characters from the space to _.
+test "each character of Braille ASCII is the cell that an embosser makes of it" {
+  embossed = "\u{2800}⠮⠐⠼⠫⠩⠯⠄⠷⠾⠡⠬⠠⠤⠨⠌⠴⠂⠆⠒⠲⠢⠖⠶⠦⠔⠱⠰⠣⠿⠜⠹⠈⠁⠃⠉⠙⠑⠋⠛⠓⠊⠚⠅⠇⠍⠝⠕⠏⠟⠗⠎⠞⠥⠧⠺⠭⠽⠵⠪⠳⠻⠘⠸".char_list()
+  at = each(0..64)
+  (ascii, dots) = (Char(u8(32 + at)), Dots(Int(embossed[at]) - 0x2800))
+  expect to_ascii(dots) == ascii and from_ascii(ascii) == dots
+}
+
+test "the characters from ` to ~ are read as those from @ to ^" {
+  code = each(96..127)
+  expect from_ascii(Char(u8(code))) == from_ascii(Char(u8(code - 32)))
+}
+
 test "Braille ASCII reads back in either case" {
   dots = Dots(each(0..64))
   expect from_ascii(to_ascii(dots)) == dots
