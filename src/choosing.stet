@@ -10,18 +10,46 @@ pub spec fn is_allowed(entry: Entry, word: [Symbol], start: Int) -> Bool {
   end = start + entry.letters.size
   if not 0 <= start < end <= word.size { return false }
 
-  has_letter_before = start > 0 and word[start - 1].kind == :letter
-  has_letter_after = end < word.size and word[end].kind == :letter
+  has_letter_before = start > 0 and signs.is_letter(word[start - 1].print)
+  has_letter_after = end < word.size and signs.is_letter(word[end].print)
   places = entry.places
   is_in_place = match (has_letter_before, has_letter_after) {
     (false, true) => places.start
     (true, true) => places.middle
     (true, false) => places.end
-    (false, false) => places.alone
-      and (stands_alone(word, start, end) or places.start and places.middle and places.end)
+    (false, false) =>
+      places.alone and (is_alone(word, start, end) or places.start and places.middle and places.end)
   }
 
   is_in_place and every at, letter in entry.letters { word[start + at].print == letter }
+}
+
+// What it means to stand alone. These three work from the print and list their own marks, so that a
+// slip in `stands_alone` or its helpers can't change them.
+spec fn is_alone(word: [Symbol], start: Int, end: Int) -> Bool {
+  0 <= end <= word.size
+    and symbols.opens(word, start)
+    and closes(word, end + ending_size(word[end..]))
+}
+
+spec fn ending_size(rest: [Symbol]) -> Int {
+  match rest.map(symbol => symbol.print) {
+    ['\'', 'd' | 's' | 't', ..] => 2
+    ['\'', 'l', 'l', ..] | ['\'', 'r', 'e', ..] | ['\'', 'v', 'e', ..] => 3
+    else => 0
+  }
+}
+
+// Whether there's only closing punctuation from `at` to the next hyphen or dash, or to the end.
+spec fn closes(word: [Symbol], at: Int) -> Bool {
+  decreases word.size - at
+
+  if not 0 <= at < word.size { return at == word.size }
+  match word[at].print {
+    '-' | '—' => true
+    ')' | ']' | '}' | '"' | '\'' | ',' | ';' | ':' | '.' | '!' | '?' => closes(word, at + 1)
+    else => false
+  }
 }
 
 // The fewest cells are best. UEB breaks a tie against cells that have no dot in the top row, so
@@ -37,6 +65,7 @@ fn Cost.plus(self, cells: [Dots]) -> Cost {
 
 // For each symbol, returns the entry to use if writing reaches that symbol, or none to spell it.
 pub fn choose(table: Table, word: [Symbol]) -> List<Size?> {
+  proved require symbols.are_sound(word)
   claim result.size == word.size
   claim every start, choice in result {
     if choice is some(index) {
@@ -87,16 +116,40 @@ fn position(word: [Symbol], start: Size, end: Size) -> Position {
 // Letters stand alone if there's a space, a hyphen or a dash on each side of them. Opening
 // punctuation may come before them, and an ending such as 's and closing punctuation after.
 pub fn stands_alone(word: [Symbol], start: Size, end: Size) -> Bool {
+  claim if symbols.are_sound(word) and start < end <= word.size {
+    result == is_alone(word, start, end)
+  }
+
   if word.get(start)?.is_at_opening != true or end > word.size { return false }
 
   rest = without_ending(word[end..])
+  proof closes_at_first_other(word, word.size - rest.size)
   next = rest.first_where(symbol => not signs.is_closing(symbol.print)) else return true
   signs.is_dash(next.print)
 }
 
 fn without_ending(rest: [Symbol]) -> [Symbol] {
+  claim result.size <= rest.size and result == rest[rest.size - result.size..]
+  claim if every symbol in rest { (symbol.kind == :letter) == signs.is_letter(symbol.print) } {
+    size = ending_size(rest)
+    has_more_letters = size < rest.size and signs.is_letter(rest[size].print)
+    result.size == rest.size - if has_more_letters { 0 } else { size }
+  }
+
   if rest.first()?.print != '\'' { return rest }
 
   end = symbols.end_of_letters(rest, 1)
   if signs.is_ending(rest[1..end].map(symbol => symbol.print)) { rest[end..] } else { rest }
+}
+
+proof fn closes_at_first_other(word: [Symbol], at: Int) {
+  require 0 <= at <= word.size
+  decreases word.size - at
+  claim closes(word, at)
+    == match word[at..].find_where(symbol => not signs.is_closing(symbol.print)) {
+      some(next) => signs.is_dash(word[at + next].print)
+      none => true
+    }
+
+  if at < word.size { closes_at_first_other(word, at + 1) }
 }

@@ -15,6 +15,16 @@ pub const placeholder: Dots = 0b111001        // Dots 1456, for print that has n
 pub type Kind = letter | digit | punctuation | unknown
 pub data Sign { print: Char, kind: Kind, cells: List<Dots> }
 
+// The lower-case letters that have signs. Claims use this list, and not the chart.
+pub fn is_letter(print: Char) -> Bool {
+  print is 'a'..='z' | 'à'..='ä' | 'ç'..='ï' | 'ñ'..='ö' | 'ù'..='ü'
+}
+
+// The chart is too large for the prover to work through, so the build checks what proofs rely on.
+type Chart { by_print: Map<Char, Sign> }
+  where (every print, sign in by_print { (sign.kind == :letter) == is_letter(print) })
+    and every print in 'a'..='ü' { by_print.has(print) or not is_letter(print) }
+
 // Each character is followed by its dot numbers.
 const letters = """
   a 1     b 12    c 14    d 145   e 15    f 124   g 1245  h 125   i 24    j 245
@@ -42,15 +52,15 @@ const punctuation = """
 const all: List<Sign> =
   parse(letters, :letter) + parse(digits, :digit) + parse(punctuation, :punctuation)
 
-const by_print: Map<Char, Sign> = Map.of(all, sign => (sign.print, sign))
+const chart = Chart { by_print: Map.of(all, sign => (sign.print, sign)) }
 
 const by_cells: Map<List<Dots>, Sign> =
   Map.of(all.filter(sign => sign.kind != :digit), sign => (sign.cells, sign))
 
 const longest_sign = all.map(sign => sign.cells.size).max() else 0
 
-fn parse(chart: Str, kind: Kind) -> List<Sign> {
-  chart.words().list().chunks(2).map(pair => Sign {
+fn parse(text: Str, kind: Kind) -> List<Sign> {
+  text.words().list().chunks(2).map(pair => Sign {
     print: pair[0].char_list()[0],
     kind,
     cells: dots.parse(pair[1]) else panic("the chart has dot numbers"),
@@ -58,7 +68,11 @@ fn parse(chart: Str, kind: Kind) -> List<Sign> {
 }
 
 // Finds the sign of a lower-case letter, a digit or a punctuation mark.
-pub fn of_print(print: Char) -> read Sign? { by_print.get(print) }
+pub fn of_print(print: Char) -> read Sign? {
+  claim (result?.kind == :letter) == is_letter(print)
+
+  chart.by_print.get(print)
+}
 
 pub fn cells_of(print: Char) -> [Dots] {
   of_print(print)?.cells else panic("every letter and digit has a sign")

@@ -2,7 +2,7 @@ test "every printable ASCII character has a sign" {
   for code in 33..127 { expect of_print(Char(u8(code)).lower_ascii()) is not none }
 }
 
-test "no character is listed twice" { expect by_print.size == all.size }
+test "no character is listed twice" { expect chart.by_print.size == all.size }
 
 test "only a digit shares its cells with another sign" {
   others = all.filter(sign => sign.kind != :digit)
@@ -18,6 +18,6 @@ test "a digit's cell reads as that digit, and no other cell does" {
 }
 
 test "the alphabet is Braille's" {
-  cells = "abcdefghijklmnopqrstuvwxyz".char_list().flat_map(letter => by_print[letter].cells)
+  cells = "abcdefghijklmnopqrstuvwxyz".char_list().flat_map(letter => chart.by_print[letter].cells)
   expect Text.from_chars(cells.map(dots.to_unicode)) == "⠁⠃⠉⠙⠑⠋⠛⠓⠊⠚⠅⠇⠍⠝⠕⠏⠟⠗⠎⠞⠥⠧⠺⠭⠽⠵"
 }

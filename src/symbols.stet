@@ -26,7 +26,27 @@ table lookalike(char: Char) -> Str? {
   else                     => none
 }
 
+// Whether there's only opening punctuation between `at` and the last hyphen or dash, or the start
+// of the word. It lists the marks itself, so that a slip in the code's lists can't change it.
+pub spec fn opens(word: [Symbol], at: Int) -> Bool {
+  decreases at
+
+  if not 0 < at <= word.size { return at == 0 }
+  before = word[at - 1].print
+  before is '-' | '—' or (before is '(' | '[' | '{' | '"' | '\'' and opens(word, at - 1))
+}
+
+// Whether what each symbol says of its kind and its place is true of the print.
+pub spec fn are_sound(word: [Symbol]) -> Bool {
+  every at, symbol in word {
+    (symbol.kind == :letter) == signs.is_letter(symbol.print)
+      and symbol.is_at_opening == opens(word, at)
+  }
+}
+
 pub fn of(word: Word) -> List<Symbol> {
+  claim are_sound(result)
+
   var symbols = List<Symbol>()
   for (offset, char) in unicode.char_indices(word.print) {
     start = word.source.start + offset

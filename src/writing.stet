@@ -14,6 +14,7 @@ type Style = contracted | spelled | grade_1
 // Uses the shortest style that reads back correctly. The placeholder for a character that has no
 // sign can only be told from a contraction in grade 1.
 pub fn write(table: Table, word: [Symbol]) -> List<Cell> {
+  proved require symbols.are_sound(word)
   claim cells.has_clear_numbers(result)
 
   if word.all(symbol => symbol.kind != :unknown) {
@@ -28,6 +29,8 @@ pub fn write(table: Table, word: [Symbol]) -> List<Cell> {
 }
 
 fn write_in(style: Style, table: Table, word: [Symbol]) -> List<Cell> {
+  proved require symbols.are_sound(word)
+
   choices = if style == :contracted {
     choosing.choose(table, word)
   } else {
