@@ -1,7 +1,5 @@
 // A worksheet in print, and the words that it's made of.
 
-import unicode
-
 pub data Question { number: Size, text: Text }
 pub type Block = heading(Text) | paragraph(Text) | question(Question)
 
@@ -15,34 +13,120 @@ pub data Source { block: Size, part: Part, start: Size, end: Size }
 // Print between spaces, with its punctuation.
 pub data Word { print: Text, source: Source }
 
+// Whether these are all the words of a worksheet, each once and in order.
+pub spec fn are_words_of(words: [Word], blocks: [Block]) -> Bool {
+  decreases blocks.size
+
+  block = blocks.last() else return words.is_empty()
+  index = blocks.size - 1
+  any start in 0..=words.size {
+    are_words_of(words[..start], blocks[..index]) and are_block_words(words[start..], block, index)
+  }
+}
+
+spec fn are_block_words(words: [Word], block: Block, index: Int) -> Bool {
+  match block {
+    :heading(text) | :paragraph(text) => are_words_in(words, text, index, :text)
+    :question(question) => any start in 0..=words.size {
+      are_words_in(words[..start], "{question.number}.", index, :label)
+        and are_words_in(words[start..], question.text, index, :text)
+    }
+  }
+}
+
+// Whether these are all the words of a text, in order, and each says where it is.
+spec fn are_words_in(words: [Word], text: [u8], block: Int, part: Part) -> Bool {
+  last = words.last() else return is_white_space(text)
+  source = last.source
+  source.block == block
+    and source.part == part
+    and source.start < source.end <= text.size
+    and last.print == text[source.start..source.end]
+    and utf8_chars(last.print).all(code => not is_space(code))
+    and is_white_space(text[source.end..])
+    and (words.size == 1 or words[words.size - 2].source.end < source.start)
+    and are_words_in(words[..words.size - 1], text[..source.start], block, part)
+}
+
+spec fn is_white_space(text: [u8]) -> Bool { is_utf8(text) and utf8_chars(text).all(is_space) }
+
+// Unicode's White_Space characters.
+spec fn is_space(code: Int) -> Bool {
+  code is 9..=13 | 0x20 | 0x85 | 0xa0 | 0x1680 | 0x2000..=0x200a | 0x2028 | 0x2029 | 0x202f | 0x205f
+    | 0x3000
+}
+
 pub fn words_of(blocks: [Block]) -> List<Word> {
+  claim are_words_of(result, blocks)
+
   var words = List<Word>()
-  for index, block in blocks { words.append(block.words(index)) }
+  for index, block in blocks {
+    invariant are_words_of(words, blocks[..index])
+
+    spec before = words
+    words.append(block.words(index))
+    prove words[..before.size] == before and are_block_words(words[before.size..], block, index)
+  }
+
   words
 }
 
 // Returns the words of the block that's at `index` in its worksheet.
 pub fn Block.words(self, index: Size) -> List<Word> {
+  claim are_block_words(result, self, index)
+
   match self {
     :heading(text) | :paragraph(text) => split(text, index, :text)
-    :question(question) =>
-      split("{question.number}.", index, :label) + split(question.text, index, :text)
+    :question(question) => {
+      label = split("{question.number}.", index, :label)
+      spec start = label.size
+      words = label + split(question.text, index, :text)
+      prove are_words_in(words[..start], "{question.number}.", index, :label)
+      prove are_words_in(words[start..], question.text, index, :text)
+      words
+    }
   }
 }
 
 fn split(text: Str, block: Size, part: Part) -> List<Word> {
-  var words = List<Word>()
-  for (start, char) in unicode.char_indices(text) {
-    if char.is_space() { continue }
+  claim are_words_in(result, text, block, part)
 
+  var words = List<Word>(), end: Size = 0
+  for char in text.chars {
+    invariant end <= text.size and _rest == text.bytes[end..]
+    invariant are_words_in(words, text.bytes[..end], block, part)
+
+    start = end
+    end += char.utf8_size()
+    prove text.bytes[start..end] == "{char}"
+    prove utf8_chars("{char}") == [Int(char)]
+    prove char.is_space() == is_space(Int(char))
+    if char.is_space() {
+      proof space_follows(words, text.bytes[..start], "{char}", block, part)
+      prove text.bytes[..end] == text.bytes[..start] + "{char}".bytes
+      continue
+    }
+
+    spec before = words
     if words.last()?.source.end != start {
       words.push(Word { print: "", source: Source { block, part, start, end: start } })
     }
 
     edit word = words[words.size - 1]
+    proof utf8_chars_join(word.print, "{char}")
     word.print.push_char(char)
-    word.source.end = start + char.utf8_size()
+    word.source.end = end
   }
 
   words
+}
+
+proof fn space_follows(words: [Word], text: [u8], space: [u8], block: Int, part: Part) {
+  require are_words_in(words, text, block, part), is_white_space(space)
+  claim are_words_in(words, text + space, block, part)
+
+  end = words.last()?.source.end else 0
+  utf8_join(text[end..], space)
+  utf8_chars_join(text[end..], space)
+  prove (text + space)[end..] == text[end..] + space
 }

@@ -1,3 +1,5 @@
+import unicode
+
 test "a question's words begin with its label" {
   expect Block.question(Question { number: 12, text: " Café\u{a0}au\n" }).words(3) == [
     Word { print: "12.", source: Source { block: 3, part: :label, start: 0, end: 3 } },
