@@ -44,21 +44,86 @@ pub spec fn are_sound(word: [Symbol]) -> Bool {
   }
 }
 
+// Whether these are a word's symbols, with nothing lost, repeated or moved.
+pub spec fn are_symbols_of(symbols: [Symbol], word: Word) -> Bool {
+  are_sound(symbols) and cover(symbols, word, word.print.size)
+}
+
+// Whether these stand for the first `size` bytes of a word, each once and in order, and each says
+// where its own bytes are.
+spec fn cover(symbols: [Symbol], word: Word, size: Int) -> Bool {
+  decreases symbols.size
+
+  last = symbols.last() else return size == 0
+  start = last.source.start - word.source.start
+  if not 0 <= start < size <= word.print.size { return false }
+
+  print = word.print.bytes[start..size]
+  count = if print == "…" { 3 } else { 1 }
+  last.source.block == word.source.block
+    and last.source.part == word.source.part
+    and last.source.end == word.source.start + size
+    and count <= symbols.size
+    and (every at in symbols.size - count..symbols.size {
+      symbols[at].source == last.source and stands_for(symbols[at], print)
+    })
+    and cover(symbols[..symbols.size - count], word, start)
+}
+
+spec fn stands_for(symbol: Symbol, print: [u8]) -> Bool {
+  if symbol.is_capital {
+    return signs.is_letter(symbol.print) and print == "{unicode.upper_char(symbol.print)}"
+  }
+
+  match symbol.print {
+    '_' => print.all(byte => byte == '_')
+    '\'' => print == "'" or print == "‘" or print == "’"
+    '"' => print == "\"" or print == "“" or print == "”"
+    '-' => print == "-" or print == "\u{2010}" or print == "\u{2011}"
+    '—' => print == "—" or print == "–"
+    '.' => print == "." or print == "…"
+    '…' => false
+    else => print == "{symbol.print}" and not is_capital_letter(symbol.print)
+  }
+}
+
+spec fn is_capital_letter(char: Char) -> Bool {
+  lower = unicode.lower_char(char)
+  lower != char and signs.is_letter(lower) and unicode.upper_char(lower) == char
+}
+
 pub fn of(word: Word) -> List<Symbol> {
-  claim are_sound(result)
+  claim are_symbols_of(result, word)
 
-  var symbols = List<Symbol>()
-  for (offset, char) in unicode.char_indices(word.print) {
-    start = word.source.start + offset
-    source = Source { ..word.source, start, end: start + char.utf8_size() }
+  var symbols = List<Symbol>(), end = word.source.start
+  for char in word.print.chars {
+    invariant 0 <= end - word.source.start <= word.print.size
+    invariant _rest == word.print.bytes[end - word.source.start..]
+    invariant are_sound(symbols)
+    invariant cover(symbols, word, end - word.source.start)
 
+    source = Source { ..word.source, start: end, end: end + char.utf8_size() }
+    end = source.end
+    spec before = symbols
+    spec (from, to) = (source.start - word.source.start, end - word.source.start)
+    prove word.print.bytes[from..to] == "{char}"
     if char == '_' and symbols.last()?.print == '_' {
       // A blank to fill in is one sign, however long it is in print.
       symbols[symbols.size - 1].source.end = source.end
+      prove cover(symbols, word, to)
     } else if lookalike(char) is some(plain) {
       for each_char in plain.chars { symbols.push(next(symbols.last(), each_char, source)) }
+      prove symbols.size == before.size + if char == '…' { 3 } else { 1 }
+      prove symbols[..before.size] == before
+      prove every at in before.size..symbols.size {
+        symbols[at].source == source and stands_for(symbols[at], "{char}")
+      }
+
+      prove cover(symbols, word, to)
     } else {
       symbols.push(next(symbols.last(), char, source))
+      prove ("{char}" == "…") == (char == '…')
+      prove cover(symbols, word, to)
     }
   }
 
@@ -66,6 +131,10 @@ pub fn of(word: Word) -> List<Symbol> {
 }
 
 fn next(previous: Symbol?, char: Char, source: Source) -> Symbol {
+  claim result.source == source
+  claim if char != '…' { stands_for(result, "{char}") }
+  claim if char is '\'' | '"' | '-' | '.' | '—' { result.print == char and not result.is_capital }
+
   lower = unicode.lower_char(char)
   is_capital = lower != char and unicode.upper_char(lower) == char and kind_of(lower) == :letter
   print = if is_capital { lower } else { char }
