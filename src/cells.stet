@@ -42,6 +42,14 @@ pub spec fn has_clear_numbers(cells: [Cell]) -> Bool {
   }
 }
 
+// Whether a reader would take these for one whole word: there are some, none is blank, and the last
+// isn't dot 5, which would join them to the next line.
+pub spec fn are_one_word(cells: [Cell]) -> Bool {
+  cells.size > 0
+    and cells[cells.size - 1].dots != 0b010000
+    and every cell in cells { cell.dots != 0 }
+}
+
 // Collects the cells of one word, and adds the indicators that tell digits from letters.
 pub type Writer { pub readonly cells: List<Cell> = [], is_in_number: Bool = false }
   claim @is_in_number == ends_in_number(@cells)

@@ -20,10 +20,26 @@ pub fn is_letter(print: Char) -> Bool {
   print is 'a'..='z' | 'à'..='ä' | 'ç'..='ï' | 'ñ'..='ö' | 'ù'..='ü'
 }
 
+// Whether a reader would keep these cells in one word: there are some, none is blank, and the last
+// isn't dot 5, which would join them to the next line.
+pub spec fn are_unbroken(cells: [Dots]) -> Bool {
+  cells.size > 0 and not cells.has(0) and cells[cells.size - 1] != 0b010000
+}
+
+fn Sign.is_sound(self, print: Char) -> Bool {
+  (@kind == :letter) == is_letter(print)
+    and (@kind == :digit) == (print is '0'..='9')
+    and @kind != :unknown
+    and @cells.last() is some(last)
+    and last != continuation
+    and not @cells.has(blank)
+}
+
 // The chart is too large for the prover to work through, so the build checks what proofs rely on.
 type Chart { by_print: Map<Char, Sign> }
-  where (every print, sign in by_print { (sign.kind == :letter) == is_letter(print) })
-    and every print in 'a'..='ü' { by_print.has(print) or not is_letter(print) }
+  where (every print, sign in by_print { sign.is_sound(print) }) and every print in '"'..='ü' {
+    by_print.has(print) or not (is_letter(print) or print is '"' | '0'..='9')
+  }
 
 // Each character is followed by its dot numbers.
 const letters = """
@@ -70,6 +86,9 @@ fn parse(text: Str, kind: Kind) -> List<Sign> {
 // Finds the sign of a lower-case letter, a digit or a punctuation mark.
 pub fn of_print(print: Char) -> read Sign? {
   claim (result?.kind == :letter) == is_letter(print)
+  claim (result?.kind == :digit) == (print is '0'..='9')
+  claim print != '"' or result is not none
+  claim if result is some(sign) { sign.kind != :unknown and are_unbroken(sign.cells) }
 
   chart.by_print.get(print)
 }

@@ -3,8 +3,10 @@
 import ./cells { Cell, Role, Writer }
 import ./choosing
 import ./contractions { Table }
+import ./dots { Dots }
 import ./reading
 import ./signs { Kind }
+import ./spelling
 import ./symbols { CaseMark, Symbol }
 import ./worksheet { Source }
 
@@ -16,6 +18,8 @@ type Style = contracted | spelled | grade_1
 pub fn write(table: Table, word: [Symbol]) -> List<Cell> {
   proved require symbols.are_sound(word)
   claim cells.has_clear_numbers(result)
+  claim spelling.spell(result, table, word, word.size)
+  claim word.is_empty() or cells.are_one_word(result)
 
   if word.all(symbol => symbol.kind != :unknown) {
     print = symbols.plain_print(word)
@@ -30,6 +34,9 @@ pub fn write(table: Table, word: [Symbol]) -> List<Cell> {
 
 fn write_in(style: Style, table: Table, word: [Symbol]) -> List<Cell> {
   proved require symbols.are_sound(word)
+  claim cells.has_clear_numbers(result)
+  claim spelling.spell(result, table, word, word.size)
+  claim word.is_empty() or cells.are_one_word(result)
 
   choices = if style == :contracted {
     choosing.choose(table, word)
@@ -39,9 +46,15 @@ fn write_in(style: Style, table: Table, word: [Symbol]) -> List<Cell> {
 
   var writer = Writer.new(), at = 0
   while at < word.size {
+    invariant 0 <= at <= word.size and spelling.spell(writer.cells, table, word, at)
+    invariant (at == 0 and writer.cells.is_empty()) or cells.are_one_word(writer.cells)
+
+    spec (before, start) = (writer.cells, at)
     source = word[at].source
     if style == :grade_1 and at == 0 {
       for _ in 0..2 {
+        invariant spelling.adds_marks(writer.cells, before, source)
+
         writer.put(signs.grade_1_indicator, :grade_1_indicator, source)
       }
     } else if style != :grade_1 and looks_contracted(table, word, choices, at) {
@@ -50,6 +63,8 @@ fn write_in(style: Style, table: Table, word: [Symbol]) -> List<Cell> {
 
     if symbols.case_mark(word, at) is some(mark) { put_case_mark(edit writer, mark, source) }
 
+    spec marked = writer.cells
+    prove spelling.adds_marks(marked, before, source)
     if choices[at] is some(index) {
       put_contraction(edit writer, table, index, word, at)
       at += table.entries[index].letters.size
@@ -57,6 +72,9 @@ fn write_in(style: Style, table: Table, word: [Symbol]) -> List<Cell> {
       put_symbol(edit writer, word, at)
       at += 1
     }
+
+    proof spelling.marks_may_come_first(writer.cells, marked, before, table, word, start, at)
+    prove writer.cells[..before.size] == before
   }
 
   writer.cells
@@ -80,13 +98,28 @@ fn looks_contracted(table: Table, word: [Symbol], choices: [Size?], start: Size)
 // Every contraction in a worksheet is written here.
 fn put_contraction(edit writer: Writer, table: Table, index: Size, word: [Symbol], at: Size) {
   proved require index < table.entries.size and choosing.is_allowed(table.entries[index], word, at)
+  spec end = at + table.entries[index].letters.size
+  claim spelling.adds_symbols(writer.cells, old writer.cells, table, word, at, end)
 
   entry = table.entries[index]
   source = Source { ..word[at].source, end: word[at + entry.letters.size - 1].source.end }
-  for cell in entry.cells { writer.put(cell, :contraction(index), source) }
+  put_sign(edit writer, entry.cells, :contraction(index), source)
+}
+
+fn put_sign(edit writer: Writer, sign: [Dots], role: Role, source: Source) {
+  proved require role is not :capital_indicator | :number_indicator | :grade_1_indicator
+  claim spelling.adds_sign(writer.cells, old writer.cells, sign, role, source)
+
+  for at, cell in sign {
+    invariant spelling.adds_sign(writer.cells, old writer.cells, sign[..at], role, source)
+
+    writer.put(cell, role, source)
+  }
 }
 
 fn put_case_mark(edit writer: Writer, mark: CaseMark, source: Source) {
+  claim spelling.adds_marks(writer.cells, old writer.cells, source)
+
   writer.put(signs.capital_indicator, :capital_indicator, source)
   match mark {
     :capital => {}
@@ -96,10 +129,14 @@ fn put_case_mark(edit writer: Writer, mark: CaseMark, source: Source) {
 }
 
 fn put_symbol(edit writer: Writer, word: [Symbol], at: Size) {
+  claim every table: Table {
+    spelling.adds_symbols(writer.cells, old writer.cells, table, word, at, at + 1)
+  }
+
   symbol = word[at]
   source = symbol.source
   if symbol.print == '"' and symbol.is_at_opening and at + 1 < word.size {
-    writer.put(signs.opening_quote, :punctuation, source)
+    put_sign(edit writer, [signs.opening_quote], :punctuation, source)
     return
   }
 
@@ -112,9 +149,17 @@ fn put_symbol(edit writer: Writer, word: [Symbol], at: Size) {
     writer.put(signs.number_indicator, :number_indicator, source)
   }
 
+  spec marked = writer.cells
+  prove spelling.adds_marks(marked, old writer.cells, source)
   match signs.of_print(symbol.print) {
-    some(sign) => for cell in sign.cells { writer.put(cell, role_of(sign.kind), source) }
-    none => writer.put(signs.placeholder, :placeholder, source)
+    some(sign) => put_sign(edit writer, sign.cells, role_of(sign.kind), source)
+    none => put_sign(edit writer, [signs.placeholder], :placeholder, source)
+  }
+
+  prove every table: Table {
+    spelling.adds_symbols(writer.cells, old writer.cells, table, word, at, at + 1)
+  } by {
+    spelling.marks_may_come_first(writer.cells, marked, old writer.cells, table, word, at, at + 1)
   }
 }
 

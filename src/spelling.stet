@@ -1,0 +1,136 @@
+// Says what it means for cells to spell a word. Only claims use this, and it shares nothing with
+// the writer but the chart of signs.
+
+import ./cells { Cell, Role }
+import ./choosing
+import ./contractions { Table }
+import ./dots { Dots }
+import ./signs
+import ./symbols { Symbol }
+import ./worksheet { Source }
+
+// Whether these cells are the signs for a word's first `count` symbols, each once and in order.
+pub spec fn spell(written: [Cell], table: Table, word: [Symbol], count: Int) -> Bool {
+  decreases count
+
+  if not 0 < count <= word.size { return count == 0 and written.is_empty() }
+  any start in 0..count {
+    any cut in 0..written.size {
+      spell(written[..cut], table, word, start)
+        and is_sign_for(written[cut..], table, word, start, count)
+    }
+  }
+}
+
+// Whether these cells are one sign for the symbols from `start` to `end`, with any indicators, and
+// each leads back to that print. An indicator may lead to just its first character.
+spec fn is_sign_for(written: [Cell], table: Table, word: [Symbol], start: Int, end: Int) -> Bool {
+  if not 0 <= start < end <= word.size { return false }
+  last = written.last() else return false
+
+  first = word[start].source
+  source = Source { ..first, end: word[end - 1].source.end }
+  is_right_sign(sign_in(written), last.role, table, word, start, end) and every cell in written {
+    if is_indicator(cell) {
+      cell.source == first or cell.source == source
+    } else {
+      cell.role == last.role and cell.source == source
+    }
+  }
+}
+
+spec fn is_right_sign(
+  sign: [Dots],
+  role: Role,
+  table: Table,
+  word: [Symbol],
+  start: Int,
+  end: Int,
+) -> Bool {
+  if role is :contraction(index) {
+    return index < table.entries.size
+      and choosing.is_allowed(table.entries[index], word, start)
+      and end == start + table.entries[index].letters.size
+      and sign == table.entries[index].cells
+  }
+
+  0 <= start < word.size and end == start + 1 and is_plain_sign(sign, role, word[start].print)
+}
+
+spec fn is_plain_sign(sign: [Dots], role: Role, print: Char) -> Bool {
+  listed = signs.of_print(print) else return role == :placeholder and sign == [0b111001]
+  if signs.is_letter(print) { return role == :letter and sign == listed.cells }
+  if print is '0'..='9' { return role == :digit and sign == listed.cells }
+  role == :punctuation and (sign == listed.cells or (print == '"' and sign == [0b100110]))
+}
+
+spec fn sign_in(written: [Cell]) -> [Dots] {
+  written.filter(cell => not is_indicator(cell)).map(cell => cell.dots)
+}
+
+// Whether this cell has an indicator's role, and that indicator's dots.
+spec fn is_indicator(cell: Cell) -> Bool {
+  match cell.role {
+    :capital_indicator => cell.dots is 0b100000 | 0b000100
+    :number_indicator => cell.dots == 0b111100
+    :grade_1_indicator => cell.dots == 0b110000
+    else => false
+  }
+}
+
+// The rest describes the writer's steps, for its proof.
+
+// Whether `now` is `before`, and then only indicators for this print.
+pub spec fn adds_marks(now: [Cell], before: [Cell], source: Source) -> Bool {
+  before.is_prefix_of(now)
+    and every at in before.size..now.size { is_indicator(now[at]) and now[at].source == source }
+}
+
+// Whether `now` is `before`, and then this sign with any indicators, all for this print.
+pub spec fn adds_sign(
+  now: [Cell],
+  before: [Cell],
+  sign: [Dots],
+  role: Role,
+  source: Source,
+) -> Bool {
+  before.is_prefix_of(now)
+    and sign_in(now[before.size..]) == sign
+    and (sign.is_empty() or now.last() == Cell { dots: sign[sign.size - 1], role, source })
+    and every at in before.size..now.size {
+      now[at].source == source
+        and (is_indicator(now[at]) or (now[at].role == role and sign.has(now[at].dots)))
+    }
+}
+
+// Whether `now` is `before`, and then a sign for the symbols from `start` to `end`.
+pub spec fn adds_symbols(
+  now: [Cell],
+  before: [Cell],
+  table: Table,
+  word: [Symbol],
+  start: Int,
+  end: Int,
+) -> Bool {
+  before.is_prefix_of(now)
+    and is_sign_for(now[before.size..], table, word, start, end)
+    and cells.are_one_word(now[before.size..])
+}
+
+pub proof fn marks_may_come_first(
+  now: [Cell],
+  marked: [Cell],
+  before: [Cell],
+  table: Table,
+  word: [Symbol],
+  start: Int,
+  end: Int,
+) {
+  require adds_symbols(now, marked, table, word, start, end),
+    adds_marks(marked, before, word[start].source)
+  claim adds_symbols(now, before, table, word, start, end)
+
+  prove now[before.size..] == marked[before.size..] + now[marked.size..]
+  prove sign_in(marked[before.size..]).is_empty()
+  prove sign_in(now[before.size..]) == sign_in(now[marked.size..])
+}
