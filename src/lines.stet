@@ -1,6 +1,7 @@
 // Breaks a block's words into lines.
 
 import ./cells { Cell }
+import ./flow
 import ./signs
 import ./worksheet { Block, Source }
 
@@ -16,7 +17,10 @@ pub const min_width = 2 * heading_margin + 2
 // A heading is centered. A paragraph indents its first line, and a question all but its first.
 pub fn of_block(block: Block, words: [List<Cell>], width: Size) -> List<Line> {
   require width >= min_width
+  proved require every word in words { cells.are_one_word(word) }
   claim every line in result { line.cells.size <= width }
+  claim flow.of(result) == flow.of_words(words)
+  claim every line in result { flow.has_true_gaps(line.cells) }
 
   match block {
     :heading(_) => wrap(words, 0, 0, width - 2 * heading_margin).map(line => centered(line, width))
@@ -27,7 +31,11 @@ pub fn of_block(block: Block, words: [List<Cell>], width: Size) -> List<Line> {
 
 fn centered(line: Line, width: Size) -> Line {
   require line.cells.size <= width
+  claim result.cells.size <= width
+  claim flow.along(result.cells) == flow.along(line.cells)
+  claim if flow.has_true_gaps(line.cells) { flow.has_true_gaps(result.cells) }
 
+  proof flow.margin_is_passed_over(margin((width - line.cells.size) / 2), line.cells)
   Line { cells: margin((width - line.cells.size) / 2) + line.cells }
 }
 
@@ -37,29 +45,78 @@ pub fn margin(size: Size) -> List<Cell> {
 
 fn wrap(words: [List<Cell>], first_indent: Size, later_indent: Size, width: Size) -> List<Line> {
   require first_indent + 2 <= width, later_indent + 2 <= width
+  proved require every word in words { cells.are_one_word(word) }
   claim every line in result { line.cells.size <= width }
+  claim flow.of(result) == flow.of_words(words)
+  claim every line in result { flow.has_true_gaps(line.cells) }
 
   var lines = List<Line>()
-  for word in words {
+  for at, word in words {
+    invariant flow.of(lines) == flow.of_words(words[..at])
+    invariant every line in lines { line.cells.size <= width and flow.has_true_gaps(line.cells) }
+    invariant if lines.last() is some(line) {
+      line.cells.last() is some(end) and end.dots is not 0 | 0b010000
+    }
+
+    spec before = lines
     if edit lines.last() is some(last) and last.cells.size + 1 + word.size <= width {
-      last.cells.push(space_between(last.cells, word))
-      last.cells.extend(word)
+      add_word(edit last, word)
+      prove before == before[..before.size - 1] + [before[before.size - 1]]
+      prove lines == before[..before.size - 1] + [lines[before.size - 1]]
       continue
     }
 
     // The word begins a line, and is divided only if a whole line can't hold it.
     var rest = word[..], start = if lines.is_empty() { first_indent } else { later_indent }
     while start + rest.size > width {
+      invariant cells.are_one_word(rest) and (start == first_indent or start == later_indent)
+      invariant flow.of(lines) + rest == flow.of(before) + word
+      invariant every line in lines { line.cells.size <= width and flow.has_true_gaps(line.cells) }
+
       cut = division(rest, width - start - 1)
-      continuation = Cell { dots: signs.continuation, role: :continuation, source: none }
-      lines.push(Line { cells: margin(start) + rest[..cut] + [continuation] })
+      lines.push(divided_line(start, rest[..cut]))
       (rest, start) = (rest[cut..], later_indent)
     }
 
-    lines.push(Line { cells: margin(start) + rest })
+    lines.push(new_line(start, rest))
   }
 
   lines
+}
+
+fn new_line(start: Size, word: [Cell]) -> Line {
+  proved require cells.are_one_word(word)
+  claim result.cells.size == start + word.size and result.cells.last() == word.last()
+  claim flow.along(result.cells) == word + [flow.gap] and flow.has_true_gaps(result.cells)
+
+  proof flow.run_is_kept(word)
+  proof flow.margin_is_passed_over(margin(start), word)
+  Line { cells: margin(start) + word }
+}
+
+fn divided_line(start: Size, piece: [Cell]) -> Line {
+  proved require every cell in piece { cell.dots != 0 }
+  claim result.cells.size == start + piece.size + 1
+  claim flow.along(result.cells) == piece and flow.has_true_gaps(result.cells)
+
+  continuation = Cell { dots: signs.continuation, role: :continuation, source: none }
+  proof flow.run_is_kept(piece + [continuation])
+  proof flow.margin_is_passed_over(margin(start), piece + [continuation])
+  prove margin(start) + piece + [continuation] == margin(start) + (piece + [continuation])
+  Line { cells: margin(start) + piece + [continuation] }
+}
+
+fn add_word(edit line: Line, word: [Cell]) {
+  proved require line.cells.last() is some(end) and end.dots is not 0 | 0b010000
+  proved require cells.are_one_word(word) and flow.has_true_gaps(line.cells)
+  claim line.cells.size == old line.cells.size + 1 + word.size and line.cells.last() == word.last()
+  claim flow.along(line.cells) == flow.along(old line.cells) + word + [flow.gap]
+  claim flow.has_true_gaps(line.cells)
+
+  space = space_between(line.cells, word)
+  proof flow.word_follows(line.cells, space, word)
+  line.cells.push(space)
+  line.cells.extend(word)
 }
 
 // The space after a question's label isn't in the print, so it counts as a margin.

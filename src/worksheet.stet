@@ -74,6 +74,7 @@ pub fn words_of(blocks: [Block]) -> List<Word> {
 // Returns the words of the block that's at `index` in its worksheet.
 pub fn Block.words(self, index: Size) -> List<Word> {
   claim are_block_words(result, self, index)
+  claim every word in result { word.print.size > 0 }
 
   match self {
     :heading(text) | :paragraph(text) => split(text, index, :text)
@@ -90,6 +91,7 @@ pub fn Block.words(self, index: Size) -> List<Word> {
 
 fn split(text: Str, block: Size, part: Part) -> List<Word> {
   claim are_words_in(result, text, block, part)
+  claim every word in result { word.print.size > 0 }
 
   var words = List<Word>(), end: Size = 0
   for char in text.chars {

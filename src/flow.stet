@@ -1,0 +1,90 @@
+// Says what a reader meets in going along some lines. Only claims use this. It goes by the dots
+// alone, as the reader has to, and not by the cells' roles.
+
+import ./cells { Cell }
+import ./lines { Line }
+import ./worksheet { Source }
+
+// This stands for any blank between words, and for the end of a line.
+pub const gap = Cell { dots: 0, role: :margin, source: none }
+
+// The cells of some lines, as one run. Indents are passed over, and a word goes on in the next line
+// if its own ends with dot 5.
+pub spec fn of(some_lines: [Line]) -> [Cell] { some_lines.flat_map(line => along(line.cells)) }
+
+pub spec fn along(line: [Cell]) -> [Cell] {
+  first = line.find_where(cell => cell.dots != 0) else return []
+  if line[line.size - 1].dots == 0b010000 {
+    with_gaps(line[first..line.size - 1])
+  } else {
+    with_gaps(line[first..]) + [gap]
+  }
+}
+
+spec fn with_gaps(run: [Cell]) -> [Cell] {
+  run.map(cell => if cell.dots == 0 { gap } else { cell })
+}
+
+// The run that has just these words.
+pub spec fn of_words(words: [List<Cell>]) -> [Cell] { words.flat_map(word => word + [gap]) }
+
+// Whether the cells that `along` passes over or replaces have the right roles and sources.
+pub spec fn has_true_gaps(line: [Cell]) -> Bool {
+  (every at, cell in line { cell.dots != 0 or is_true_blank(line, at) })
+    and if line.last() is some(last) and last.dots == 0b010000 {
+      last.role == :continuation and last.source is none
+    }
+}
+
+// A blank between two cells of one text leads to the print between theirs. Any other is a margin.
+spec fn is_true_blank(line: [Cell], at: Int) -> Bool {
+  if not 0 <= at < line.size { return false }
+
+  blank = line[at]
+  if 0 < at < line.size - 1
+      and line[at - 1].source is some(left)
+      and line[at + 1].source is some(right)
+      and left.part == right.part {
+    blank.role == :space and blank.source == Source { ..left, start: left.end, end: right.start }
+  } else {
+    blank.role == :margin and blank.source is none
+  }
+}
+
+// The rest is for the proof of line breaking.
+
+pub proof fn margin_is_passed_over(margin: [Cell], line: [Cell]) {
+  require every cell in margin { cell == gap }
+  claim along(margin + line) == along(line)
+  claim if has_true_gaps(line) { has_true_gaps(margin + line) }
+
+  if line.find_where(cell => cell.dots != 0) is some(first) {
+    find_at(margin + line, cell => cell.dots != 0, margin.size + first)
+    prove (margin + line)[margin.size + first..] == line[first..]
+    prove (margin + line)[margin.size + first..margin.size + line.size - 1]
+      == line[first..line.size - 1]
+  }
+
+  if has_true_gaps(line) {
+    prove every at in 0..line.size {
+      if line[at].dots == 0 { is_true_blank(margin + line, margin.size + at) }
+    }
+  }
+}
+
+pub proof fn run_is_kept(run: [Cell]) {
+  require run.size > 0, every cell in run { cell.dots != 0 }
+  claim along(run)
+    == if run[run.size - 1].dots == 0b010000 { run[..run.size - 1] } else { run + [gap] }
+}
+
+pub proof fn word_follows(line: [Cell], blank: Cell, word: [Cell]) {
+  require line.last() is some(last) and last.dots is not 0 | 0b010000
+  require blank.dots == 0, cells.are_one_word(word)
+  claim along(line + [blank] + word) == along(line) + word + [gap]
+
+  if line.find_where(cell => cell.dots != 0) is some(first) {
+    find_at(line + [blank] + word, cell => cell.dots != 0, first)
+    prove with_gaps((line + [blank] + word)[first..]) == with_gaps(line[first..]) + [gap] + word
+  }
+}
