@@ -36,6 +36,10 @@ pub spec fn has_true_gaps(line: [Cell]) -> Bool {
     }
 }
 
+pub spec fn have_true_gaps(some_lines: [Line]) -> Bool {
+  every line in some_lines { has_true_gaps(line.cells) }
+}
+
 // A blank between two cells of one text leads to the print between theirs. Any other is a margin.
 spec fn is_true_blank(line: [Cell], at: Int) -> Bool {
   if not 0 <= at < line.size { return false }
@@ -51,7 +55,7 @@ spec fn is_true_blank(line: [Cell], at: Int) -> Bool {
   }
 }
 
-// The rest is for the proof of line breaking.
+// The rest is for the proofs of line and page breaking.
 
 pub proof fn margin_is_passed_over(margin: [Cell], line: [Cell]) {
   require every cell in margin { cell == gap }
@@ -87,4 +91,9 @@ pub proof fn word_follows(line: [Cell], blank: Cell, word: [Cell]) {
     find_at(line + [blank] + word, cell => cell.dots != 0, first)
     prove with_gaps((line + [blank] + word)[first..]) == with_gaps(line[first..]) + [gap] + word
   }
+}
+
+pub proof fn empty_lines_add_nothing(some_lines: [Line]) {
+  require every line in some_lines { line.cells.is_empty() }
+  claim of(some_lines).is_empty()
 }

@@ -20,7 +20,7 @@ pub fn of_block(block: Block, words: [List<Cell>], width: Size) -> List<Line> {
   proved require every word in words { cells.are_one_word(word) }
   claim every line in result { line.cells.size <= width }
   claim flow.of(result) == flow.of_words(words)
-  claim every line in result { flow.has_true_gaps(line.cells) }
+  claim flow.have_true_gaps(result)
 
   match block {
     :heading(_) => wrap(words, 0, 0, width - 2 * heading_margin).map(line => centered(line, width))
@@ -48,7 +48,7 @@ fn wrap(words: [List<Cell>], first_indent: Size, later_indent: Size, width: Size
   proved require every word in words { cells.are_one_word(word) }
   claim every line in result { line.cells.size <= width }
   claim flow.of(result) == flow.of_words(words)
-  claim every line in result { flow.has_true_gaps(line.cells) }
+  claim flow.have_true_gaps(result)
 
   var lines = List<Line>()
   for at, word in words {

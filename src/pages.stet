@@ -1,6 +1,7 @@
 // Puts lines on pages of a fixed size.
 
 import ./cells { Cell }
+import ./flow
 import ./lines { Line }
 import ./signs
 
@@ -31,25 +32,61 @@ spec fn are_narrow(some_lines: [Line], layout: Layout) -> Bool {
   every line in some_lines { line.cells.size <= layout.cells_per_line }
 }
 
+// What a reader meets in going through some pages, and passing over their numbers.
+pub spec fn flow_of(pages: [Page], layout: Layout) -> [Cell] {
+  pages.flat_map(page => flow.of(text_lines(page, layout)))
+}
+
+spec fn text_lines(page: Page, layout: Layout) -> [Line] {
+  page.lines[..max(page.lines.size - Int(layout.has_page_numbers), 0)]
+}
+
+// Whether the cells that `flow_of` passes over or replaces have the right roles and sources.
+pub spec fn has_true_gaps(page: Page, layout: Layout) -> Bool {
+  flow.have_true_gaps(text_lines(page, layout))
+    and if layout.has_page_numbers and page.lines.last() is some(line) { has_no_print(line) }
+}
+
+spec fn has_no_print(line: Line) -> Bool {
+  every cell in line.cells { cell.role is :margin | :page_number and cell.source is none }
+}
+
 // The lines of one block.
 pub data Passage { lines: List<Line>, is_heading: Bool }
 
+pub spec fn flow_of_passages(passages: [Passage]) -> [Cell] {
+  passages.flat_map(passage => flow.of(passage.lines))
+}
+
 type Row { line: Line, stays_with_next: Bool }
+
+spec fn flow_of_rows(rows: [Row]) -> [Cell] { rows.flat_map(row => flow.along(row.line.cells)) }
 
 pub fn paginate(take passages: List<Passage>, layout: Layout) -> List<Page> fails BadLayout {
   require layout.cells_per_line >= 0, layout.lines_per_page > Int(layout.has_page_numbers)
   proved require every passage in passages { are_narrow(passage.lines, layout) }
+  proved require every passage in passages { flow.have_true_gaps(passage.lines) }
 
   claim succeeds or (layout.has_page_numbers and fails :too_many_pages)
   claim if succeeds {
     every page in result { fits(page, layout) }
   }
 
+  claim if succeeds { flow_of(result, layout) == flow_of_passages(old passages) }
+  claim if succeeds {
+    every page in result { has_true_gaps(page, layout) }
+  }
+
   room = layout.lines_per_page - Int(layout.has_page_numbers)
   rows = rows_of(passages)
   groups = group_sizes(rows)
   var pages = List<Page>(), body = List<Line>()
+  spec all_rows = rows
   for at, row in take rows {
+    invariant flow_of(pages, layout) + flow.of(body) == flow_of_rows(all_rows[..at])
+    invariant body.size <= room and are_narrow(body, layout) and flow.have_true_gaps(body)
+    invariant every page in pages { fits(page, layout) and has_true_gaps(page, layout) }
+
     needed = if groups[at] <= room { groups[at] } else { 1 }
     if body.size + needed > room { pages.push(finish(body.take(), pages.size + 1, layout)) }
 
@@ -63,8 +100,15 @@ pub fn paginate(take passages: List<Passage>, layout: Layout) -> List<Page> fail
 
 // A heading has a blank line on each side, and stays with the first line after it.
 fn rows_of(take passages: List<Passage>) -> List<Row> {
+  claim flow_of_rows(result) == flow_of_passages(old passages)
+  claim every row in result {
+    row.line.cells.is_empty() or any passage in old passages { passage.lines.has(row.line) }
+  }
+
   var rows = List<Row>(), is_after_heading = false
-  for passage in take passages {
+  for at, passage in take passages {
+    invariant flow_of_rows(rows) == flow_of_passages((old passages)[..at])
+
     if passage.lines.is_empty() { continue }
 
     if passage.is_heading or is_after_heading {
@@ -72,7 +116,14 @@ fn rows_of(take passages: List<Passage>) -> List<Row> {
     }
 
     Passage { lines: own_lines, is_heading } = take passage
-    for line in take own_lines { rows.push(Row { line, stays_with_next: is_heading }) }
+    spec (before, all_lines) = (flow_of_rows(rows), own_lines)
+    prove before == flow_of_passages((old passages)[..at])
+    for count, line in take own_lines {
+      invariant flow_of_rows(rows) == before + flow.of(all_lines[..count])
+
+      rows.push(Row { line, stays_with_next: is_heading })
+    }
+
     is_after_heading = is_heading
   }
 
@@ -94,16 +145,23 @@ fn group_sizes(rows: [Row]) -> List<Int> {
 fn finish(take body: List<Line>, number: Int, layout: Layout) -> Page fails BadLayout {
   proved require body.size <= layout.lines_per_page - Int(layout.has_page_numbers)
   proved require layout.cells_per_line >= 0 and are_narrow(body, layout)
-  claim if succeeds { fits(result, layout) }
+  proved require flow.have_true_gaps(body)
+  claim if succeeds { fits(result, layout) and has_true_gaps(result, layout) }
+  claim if succeeds { flow.of(text_lines(result, layout)) == flow.of(old body) }
 
   var page = Page { lines: body }
   page.lines.grow_to(layout.lines_per_page - Int(layout.has_page_numbers), Line { cells: [] })
+  spec filled = page.lines
+  prove filled == old body + filled[(old body).size..]
+  proof flow.empty_lines_add_nothing(filled[(old body).size..])
+  prove flow.of(filled) == flow.of(old body)
   if layout.has_page_numbers { page.lines.push(number_line(number, layout.cells_per_line)) }
+  prove text_lines(page, layout) == filled
   page
 }
 
 fn number_line(number: Int, width: Int) -> Line fails BadLayout {
-  claim if succeeds { result.cells.size == width }
+  claim if succeeds { result.cells.size == width and has_no_print(result) }
 
   digits = "{number}".char_list().flat_map(digit => signs.cells_of(digit))
   if 1 + digits.size > width { fail :too_many_pages }
