@@ -1,14 +1,17 @@
 // Translates worksheets into pages of braille, and reads braille back into print.
 
 import ./src/brf { NotBraille }
+import ./src/cells { Cell }
 import ./src/contractions { Table }
 import ./src/dots { Dots }
+import ./src/flow
 import ./src/lines
 import ./src/pages { BadLayout, Layout, Page, Passage }
 import ./src/proofreading { Flag }
+import ./src/spelling
 import ./src/symbols
 import ./src/table_text
-import ./src/worksheet { Block }
+import ./src/worksheet { Block, Word }
 import ./src/writing
 
 // The flags are in reading order.
@@ -26,6 +29,17 @@ export fn translate(table: Table, blocks: [Block], layout: Layout) -> Document f
     every page in result.pages { pages.fits(page, layout) }
   }
 
+  // The pages have the signs for all the print, each once and in order, and every contraction is in
+  // a place that its entry allows. Each of those cells leads back to its own print.
+  claim if succeeds {
+    spelling.spell_blocks(pages.flow_of(result.pages, layout), table, blocks)
+  }
+
+  // A space leads back to the print between its neighbors, and the layout's cells lead nowhere.
+  claim if succeeds {
+    every page in result.pages { pages.has_true_gaps(page, layout) }
+  }
+
   claim if succeeds {
     proofreading.are_flags_for(
       result.flags,
@@ -38,15 +52,38 @@ export fn translate(table: Table, blocks: [Block], layout: Layout) -> Document f
   layout.check()
   var passages = List<Passage>()
   for index, block in blocks {
-    words = block.words(index).map(word => writing.write(table, symbols.of(word)))
-    block_lines = lines.of_block(block, words, layout.cells_per_line)
+    invariant spelling.spell_blocks(pages.flow_of_passages(passages), table, blocks[..index])
+
+    spec before = pages.flow_of_passages(passages)
+    block_lines = lines.of_block(block, write_block(table, block, index), layout.cells_per_line)
     passages.push(Passage { lines: block_lines, is_heading: block is :heading(_) })
+    spec run = pages.flow_of_passages(passages)
+    prove run[..before.size] == before
+      and spelling.spell_block(run[before.size..], table, block, index)
   }
 
   finished = pages.paginate(passages, layout)
   found = proofreading.words_on(proofreading.sheets_of(finished), layout.has_page_numbers)
   flags = proofreading.find_flags(table, worksheet.words_of(blocks), found)
   Document { pages: finished, flags }
+}
+
+// Returns the cells of each of a block's words.
+fn write_block(table: Table, block: Block, index: Size) -> List<List<Cell>> {
+  claim spelling.spell_block(flow.of_words(result), table, block, index)
+  claim every word in result { cells.are_one_word(word) }
+
+  words = block.words(index)
+  written = words.map(word => write_word(table, word))
+  proof spelling.words_add_up(written, table, words)
+  written
+}
+
+fn write_word(table: Table, word: Word) -> List<Cell> {
+  proved require word.print.size > 0
+  claim spelling.spell_word(result, table, word)
+
+  writing.write(table, symbols.of(word))
 }
 
 // Returns the file that an embosser takes: Braille ASCII, with CR LF after each line and a form

@@ -1,13 +1,48 @@
-// Says what it means for cells to spell a word. Only claims use this, and it shares nothing with
-// the writer but the chart of signs.
+// Says what it means for cells to spell a worksheet. Only claims use this, and it shares nothing
+// with the writer but the chart of signs.
 
 import ./cells { Cell, Role }
 import ./choosing
 import ./contractions { Table }
 import ./dots { Dots }
+import ./flow
 import ./signs
 import ./symbols { Symbol }
-import ./worksheet { Source }
+import ./worksheet { Block, Source, Word }
+
+// Whether a run of cells has the words of these blocks, each once and in order, and nothing else.
+pub spec fn spell_blocks(run: [Cell], table: Table, blocks: [Block]) -> Bool {
+  decreases blocks.size
+
+  block = blocks.last() else return run.is_empty()
+  index = blocks.size - 1
+  any cut in 0..=run.size {
+    spell_blocks(run[..cut], table, blocks[..index])
+      and spell_block(run[cut..], table, block, index)
+  }
+}
+
+pub spec fn spell_block(run: [Cell], table: Table, block: Block, index: Int) -> Bool {
+  any words: List<Word> {
+    worksheet.are_block_words(words, block, index) and spell_words(run, table, words)
+  }
+}
+
+pub spec fn spell_words(run: [Cell], table: Table, words: [Word]) -> Bool {
+  decreases words.size
+
+  word = words.last() else return run.is_empty()
+  run.last() == flow.gap and any cut in 0..run.size {
+    spell_words(run[..cut], table, words[..words.size - 1])
+      and spell_word(run[cut..run.size - 1], table, word)
+  }
+}
+
+pub spec fn spell_word(written: [Cell], table: Table, word: Word) -> Bool {
+  cells.are_one_word(written) and any found: List<Symbol> {
+    symbols.are_symbols_of(found, word) and spell(written, table, found, found.size)
+  }
+}
 
 // Whether these cells are the signs for a word's first `count` symbols, each once and in order.
 pub spec fn spell(written: [Cell], table: Table, word: [Symbol], count: Int) -> Bool {
@@ -133,4 +168,19 @@ pub proof fn marks_may_come_first(
   prove now[before.size..] == marked[before.size..] + now[marked.size..]
   prove sign_in(marked[before.size..]).is_empty()
   prove sign_in(now[before.size..]) == sign_in(now[marked.size..])
+}
+
+pub proof fn words_add_up(written: [List<Cell>], table: Table, words: [Word]) {
+  require written.size == words.size,
+    every at, word in words { spell_word(written[at], table, word) }
+  decreases words.size
+  claim spell_words(flow.of_words(written), table, words)
+
+  if not words.is_empty() {
+    count = words.size - 1
+    words_add_up(written[..count], table, words[..count])
+    (run, before) = (flow.of_words(written), flow.of_words(written[..count]))
+    prove run == before + written[count] + [flow.gap]
+    prove run[..before.size] == before and run[before.size..run.size - 1] == written[count]
+  }
 }

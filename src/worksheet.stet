@@ -24,7 +24,7 @@ pub spec fn are_words_of(words: [Word], blocks: [Block]) -> Bool {
   }
 }
 
-spec fn are_block_words(words: [Word], block: Block, index: Int) -> Bool {
+pub spec fn are_block_words(words: [Word], block: Block, index: Int) -> Bool {
   match block {
     :heading(text) | :paragraph(text) => are_words_in(words, text, index, :text)
     :question(question) => any start in 0..=words.size {
