@@ -35,6 +35,10 @@ export fn translate(table: Table, blocks: [Block], layout: Layout) -> Document f
     spelling.spell_blocks(pages.flow_of(result.pages, layout), table, blocks)
   }
 
+  // A reader takes for digits exactly the cells that are digits, even in a number that's divided
+  // between lines or pages.
+  claim if succeeds { cells.has_clear_numbers(pages.flow_of(result.pages, layout)) }
+
   // A space leads back to the print between its neighbors, and the layout's cells lead nowhere.
   claim if succeeds {
     every page in result.pages { pages.has_true_gaps(page, layout) }
@@ -62,6 +66,7 @@ export fn translate(table: Table, blocks: [Block], layout: Layout) -> Document f
       and spelling.spell_block(run[before.size..], table, block, index)
   }
 
+  proof spelling.blocks_have_clear_numbers(pages.flow_of_passages(passages), table, blocks)
   finished = pages.paginate(passages, layout)
   found = proofreading.words_on(proofreading.sheets_of(finished), layout.has_page_numbers)
   flags = proofreading.find_flags(table, worksheet.words_of(blocks), found)

@@ -76,3 +76,29 @@ fn Writer.push(edit self, cell: Cell) {
   @is_in_number =
     cell.dots == signs.number_indicator or (@is_in_number and signs.continues_number(cell.dots))
 }
+
+// A blank ends any number, so the cells after it are read as they would be by themselves.
+pub proof fn numbers_stay_clear(before: [Cell], after: [Cell]) {
+  require has_clear_numbers(before), has_clear_numbers(after)
+  require before.is_empty() or before[before.size - 1].dots == 0
+  claim has_clear_numbers(before + after)
+
+  prove every at in 0..before.size { (before + after)[..at] == before[..at] }
+  prove every at in 0..after.size {
+    ends_in_number((before + after)[..before.size + at]) == ends_in_number(after[..at])
+  } by {
+    number_starts_afresh(before, after[..at])
+    prove (before + after)[..before.size + at] == before + after[..at]
+  }
+}
+
+proof fn number_starts_afresh(before: [Cell], after: [Cell]) {
+  require before.is_empty() or before[before.size - 1].dots == 0
+  decreases after.size
+  claim ends_in_number(before + after) == ends_in_number(after)
+
+  if not after.is_empty() {
+    number_starts_afresh(before, after[..after.size - 1])
+    prove (before + after)[..before.size + after.size - 1] == before + after[..after.size - 1]
+  }
+}

@@ -39,7 +39,7 @@ pub spec fn spell_words(run: [Cell], table: Table, words: [Word]) -> Bool {
 }
 
 pub spec fn spell_word(written: [Cell], table: Table, word: Word) -> Bool {
-  cells.are_one_word(written) and any found: List<Symbol> {
+  cells.are_one_word(written) and cells.has_clear_numbers(written) and any found: List<Symbol> {
     symbols.are_symbols_of(found, word) and spell(written, table, found, found.size)
   }
 }
@@ -183,4 +183,55 @@ pub proof fn words_add_up(written: [List<Cell>], table: Table, words: [Word]) {
     prove run == before + written[count] + [flow.gap]
     prove run[..before.size] == before and run[before.size..run.size - 1] == written[count]
   }
+}
+
+// Numbers that are clear in each word are clear in the whole run.
+pub proof fn blocks_have_clear_numbers(run: [Cell], table: Table, blocks: [Block]) {
+  require spell_blocks(run, table, blocks)
+  decreases blocks.size
+  claim is_clear(run)
+
+  if blocks.last() is some(block) {
+    index = blocks.size - 1
+    prove every cut in 0..=run.size {
+      if spell_blocks(run[..cut], table, blocks[..index])
+          and spell_block(run[cut..], table, block, index) {
+        is_clear(run)
+      }
+    } by {
+      blocks_have_clear_numbers(run[..cut], table, blocks[..index])
+      prove every words: List<Word> {
+        if spell_words(run[cut..], table, words) { is_clear(run[cut..]) }
+      } by {
+        words_have_clear_numbers(run[cut..], table, words)
+      }
+
+      cells.numbers_stay_clear(run[..cut], run[cut..])
+      prove run == run[..cut] + run[cut..]
+    }
+  }
+}
+
+proof fn words_have_clear_numbers(run: [Cell], table: Table, words: [Word]) {
+  require spell_words(run, table, words)
+  decreases words.size
+  claim is_clear(run)
+
+  if words.last() is some(word) {
+    earlier = words[..words.size - 1]
+    prove every cut in 0..run.size {
+      if spell_words(run[..cut], table, earlier)
+          and spell_word(run[cut..run.size - 1], table, word) {
+        is_clear(run)
+      }
+    } by {
+      words_have_clear_numbers(run[..cut], table, earlier)
+      cells.numbers_stay_clear(run[..cut], run[cut..run.size - 1])
+      prove run == run[..cut] + run[cut..run.size - 1] + [flow.gap]
+    }
+  }
+}
+
+spec fn is_clear(run: [Cell]) -> Bool {
+  cells.has_clear_numbers(run) and (run.is_empty() or run.last() == flow.gap)
 }
