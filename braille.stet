@@ -93,7 +93,11 @@ fn write_word(table: Table, word: Word) -> List<Cell> {
 
 // Returns the file that an embosser takes: Braille ASCII, with CR LF after each line and a form
 // feed after each page.
-export fn Document.brf(self) -> Text { brf.write(@pages) }
+export fn Document.brf(self) -> Text {
+  claim result == brf.file_for(@pages)
+
+  brf.write(@pages)
+}
 
 // Reads an embosser's file back into print, line for line, with a form feed after each page.
 // Margins are left out, and a divided word is whole on the line where it begins.

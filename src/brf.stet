@@ -1,12 +1,24 @@
 // Braille Ready Format, which is what embossers take.
 
+import ./cells { Cell }
 import ./dots
 import ./pages { Page }
 import ./proofreading { Sheet }
 
 const form_feed: Ascii = '\u{c}'
 
+// One character for each cell, with CR LF after each line and a form feed after each page.
+pub spec fn file_for(pages: [Page]) -> [u8] {
+  pages.flat_map(page => page.lines.flat_map(line => ascii_for(line.cells) + [13, 10]) + [12])
+}
+
+spec fn ascii_for(cells: [Cell]) -> [u8] {
+  cells.flat_map(cell => "{dots.to_ascii(cell.dots)}".bytes)
+}
+
 pub fn write(pages: [Page]) -> Text {
+  claim result == file_for(pages)
+
   var text = ""
   for page in pages {
     for line in page.lines {
