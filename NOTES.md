@@ -47,7 +47,8 @@
 - A paragraph's first line is indented by two cells, and so are a question's later lines. A question
   keeps the number that it's given.
 - A heading is centered, with a blank line on each side except at the top of a page. It stays with
-  the line after it if one page can hold both.
+  the line after it if one page can hold both. Headings in a row count as one, and if no page can
+  hold them all with that line, the last ones stay with it.
 - An empty heading or paragraph takes no room, and an empty question is just its label.
 - A word is divided only if a whole line can't hold it, and each line that it goes on from ends with
   dot 5.

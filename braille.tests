@@ -19,6 +19,13 @@ test "a worksheet becomes an embosser's file" {
   expect translate(small_table(), blocks, small_page).brf() == expected
 }
 
+test "a number goes on across lines and pages, and a letter after it is still marked" {
+  layout = Layout { cells_per_line: 8, lines_per_page: 2, has_page_numbers: true }
+  document = translate(small_table(), [:paragraph("1234,567,890.12ab")], layout)
+  expect document.brf().words().list() == [`#ABCD"`, "#A", `1EFG1HI"`, "#B", "J4AB;AB", "#C"]
+  expect document.flags.is_empty()
+}
+
 test "a worksheet with no words has no pages" {
   expect translate(small_table(), [], small_page).pages.is_empty()
   expect translate(small_table(), [:heading(""), :paragraph(" ")], small_page).brf() == ""

@@ -73,6 +73,7 @@ fn check_rules(table: Table, blocks: [Block], shape: Shape) {
   check_sizes(document.brf(), shape)
   check_flags(table, blocks, document, has_page_numbers)
   check_sources(blocks, cells)
+  check_lines(blocks, document, shape.width)
   for cell in cells { check_cell(table, blocks, cell) }
 }
 
@@ -125,6 +126,49 @@ fn check_sources(blocks: [Block], cells: [Cell]) {
         == unicode.words(print).join("")
     }
   }
+}
+
+// Each block has its own lines, which are indented as its kind asks.
+fn check_lines(blocks: [Block], document: Document, width: Int) {
+  lines = document.pages
+    .flat_map(page => page.lines.map(line => line.cells))
+    .filter(line => line.any(cell => cell.source is not none))
+
+  for own in lines.chunks_by(line => blocks_in(line)) {
+    [index] = blocks_in(own[0]) else panic("a line has two blocks")
+    for at, line in own {
+      text = without_margin(line)
+      (indent, room) = match blocks[index] {
+        :heading(_) => ((width - text.size) / 2, width - 6)
+        :paragraph(_) => if at == 0 { (2, width - 2) } else { (0, width) }
+        :question(_) => if at == 0 { (0, width) } else { (2, width - 2) }
+      }
+
+      expect line.size == indent + text.size and text.size <= room and text.last()?.dots != 0
+      check_break(text, own[at + 1..], room)
+    }
+  }
+}
+
+// A line ends only when the next word won't fit, and a word is divided only if the line has no
+// other.
+fn check_break(text: [Cell], later: [List<Cell>], room: Int) {
+  next = without_margin(later.first() else return)
+  next_word = next.split_where(cell => cell.dots == 0)[0]
+  if text.last()?.role == :continuation {
+    expect text.all(cell => cell.dots != 0)
+    expect next.last()?.role == :continuation or text.size - 1 + next_word.size > room
+  } else {
+    expect next.last()?.role == :continuation or text.size + 1 + next_word.size > room
+  }
+}
+
+fn blocks_in(line: [Cell]) -> List<Size> {
+  Set.of(line.filter_map(cell => cell.source?.block)).keys()
+}
+
+fn without_margin(line: [Cell]) -> [Cell] {
+  line[(line.find_where(cell => cell.dots != 0) else 0)..]
 }
 
 // A cell's role suits its print, and a contraction is in a place that its entry allows.
