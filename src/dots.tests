@@ -8,6 +8,8 @@ test "anything but dot numbers is refused" {
   expect parse(each("", "0", "7", "11", "1-", "-1", "1--2", "1 2", "a")) is none
 }
 
+test "a cell has only six dots" { expect Dots.of(63) == 63 and Dots.of(64) is none }
+
 test to_unicode {
   0        => '\u{2800}'
   0b011001 => '⠙'

@@ -32,6 +32,11 @@ test "grade 1 indicators turn contractions off" {
 test "a cell that means nothing is shown as it is" {
   expect ["+", "a#", "a,", ";", ";;a?"].map(read_ascii) == ["⠬", "a⠼", "a⠠", "⠰", "a⠹"]
   expect ["a,4", ",#a", ",,,cat"].map(read_ascii) == ["a⠠.", "⠠1", "⠠CAT"]
+  expect ["#k", ";;"].map(read_ascii) == ["⠼k", "⠰"]
+}
+
+test "nothing is a contraction between a number and the next hyphen" {
+  expect ["#d!", "#dk!-!"].map(read_ascii) == ["4⠮", "4k⠮-the"]
 }
 
 test "any cells can be read" (cells: List<Dots>) {

@@ -8,6 +8,7 @@ test "a number has one indicator" {
   expect uncontracted("3-4") == "#c-#d"
   expect uncontracted("$.50") == "@s#4ej"
   expect uncontracted("p.5") == "p4#e"
+  expect [".5", ".a5", "...5"].map(uncontracted) == ["#4e", "4a#e", "444#e"]
 }
 
 test "a letter after a digit is marked just when it could be read as one" {
@@ -30,6 +31,8 @@ test uncontracted {
   "McCoy"  => ",mc,coy"
   "É"      => ",^/e"
   `"Why?"` => "8,why80"
+  `"a`     => "8a"
+  `a-"`    => "a-0"
   "?"      => ";8"
   "a☃"     => ";;a?"
 }
@@ -54,12 +57,18 @@ test "the shortest spelling wins, unless the table has the whole word" {
   expect ["thence", "then", "near", "cone"].map(contracted) == ["?;e", "!n", "ne>", "cone"]
 }
 
+test "between spellings that are as good, the one with the longer contraction first wins" {
+  table = Table([contraction("ab", "16", anywhere), contraction("bc", "146", anywhere)])
+  expect shown(write(table, symbols_of("abc"))) == "*c"
+}
+
 test "a contraction doesn't cover a capital indicator" {
   expect ["The", "THE", "tHe", "THe"].map(contracted) == [",!", ",,!", "t,he", ",,?,'e"]
 }
 
 test "there are no contractions between a number and the next hyphen" {
   expect ["1st", "4th-best", "3and"].map(contracted) == ["#ast", "#dth-be/", "#c;and"]
+  expect ["4the-best", "4(thence)-the"].map(contracted) == ["#dthe-be/", `#d"<thence">-!`]
 }
 
 test "a cell leads back to the letters that it stands for" {
