@@ -1,6 +1,8 @@
 // Says what it means for cells to spell a worksheet. Only claims use this, and it shares nothing
 // with the writer but the chart of signs.
 
+part proofs/spelling
+
 import ./cells { Cell, Role }
 import ./choosing
 import ./contractions { Table }
@@ -111,127 +113,4 @@ spec fn is_indicator(cell: Cell) -> Bool {
     :grade_1_indicator => cell.dots == 0b110000
     else => false
   }
-}
-
-// The rest describes the writer's steps, for its proof.
-
-// Whether `now` is `before`, and then only indicators for this print.
-pub spec fn adds_marks(now: [Cell], before: [Cell], source: Source) -> Bool {
-  before.is_prefix_of(now)
-    and every at in before.size..now.size { is_indicator(now[at]) and now[at].source == source }
-}
-
-// Whether `now` is `before`, and then this sign with any indicators, all for this print.
-pub spec fn adds_sign(
-  now: [Cell],
-  before: [Cell],
-  sign: [Dots],
-  role: Role,
-  source: Source,
-) -> Bool {
-  before.is_prefix_of(now)
-    and sign_in(now[before.size..]) == sign
-    and (sign.is_empty() or now.last() == Cell { dots: sign[sign.size - 1], role, source })
-    and every at in before.size..now.size {
-      now[at].source == source
-        and (is_indicator(now[at]) or (now[at].role == role and sign.has(now[at].dots)))
-    }
-}
-
-// Whether `now` is `before`, and then a sign for the symbols from `start` to `end`.
-pub spec fn adds_symbols(
-  now: [Cell],
-  before: [Cell],
-  table: Table,
-  word: [Symbol],
-  start: Int,
-  end: Int,
-) -> Bool {
-  before.is_prefix_of(now)
-    and is_sign_for(now[before.size..], table, word, start, end)
-    and cells.are_one_word(now[before.size..])
-}
-
-pub proof fn marks_may_come_first(
-  now: [Cell],
-  marked: [Cell],
-  before: [Cell],
-  table: Table,
-  word: [Symbol],
-  start: Int,
-  end: Int,
-) {
-  require adds_symbols(now, marked, table, word, start, end),
-    adds_marks(marked, before, word[start].source)
-  claim adds_symbols(now, before, table, word, start, end)
-
-  prove now[before.size..] == marked[before.size..] + now[marked.size..]
-  prove sign_in(marked[before.size..]).is_empty()
-  prove sign_in(now[before.size..]) == sign_in(now[marked.size..])
-}
-
-pub proof fn words_add_up(written: [List<Cell>], table: Table, words: [Word]) {
-  require written.size == words.size,
-    every at, word in words { spell_word(written[at], table, word) }
-  decreases words.size
-  claim spell_words(flow.of_words(written), table, words)
-
-  if not words.is_empty() {
-    count = words.size - 1
-    words_add_up(written[..count], table, words[..count])
-    (run, before) = (flow.of_words(written), flow.of_words(written[..count]))
-    prove run == before + written[count] + [flow.gap]
-    prove run[..before.size] == before and run[before.size..run.size - 1] == written[count]
-  }
-}
-
-// Numbers that are clear in each word are clear in the whole run.
-pub proof fn blocks_have_clear_numbers(run: [Cell], table: Table, blocks: [Block]) {
-  require spell_blocks(run, table, blocks)
-  decreases blocks.size
-  claim is_clear(run)
-
-  if blocks.last() is some(block) {
-    index = blocks.size - 1
-    prove every cut in 0..=run.size {
-      if spell_blocks(run[..cut], table, blocks[..index])
-          and spell_block(run[cut..], table, block, index) {
-        is_clear(run)
-      }
-    } by {
-      blocks_have_clear_numbers(run[..cut], table, blocks[..index])
-      prove every words: List<Word> {
-        if spell_words(run[cut..], table, words) { is_clear(run[cut..]) }
-      } by {
-        words_have_clear_numbers(run[cut..], table, words)
-      }
-
-      cells.numbers_stay_clear(run[..cut], run[cut..])
-      prove run == run[..cut] + run[cut..]
-    }
-  }
-}
-
-proof fn words_have_clear_numbers(run: [Cell], table: Table, words: [Word]) {
-  require spell_words(run, table, words)
-  decreases words.size
-  claim is_clear(run)
-
-  if words.last() is some(word) {
-    earlier = words[..words.size - 1]
-    prove every cut in 0..run.size {
-      if spell_words(run[..cut], table, earlier)
-          and spell_word(run[cut..run.size - 1], table, word) {
-        is_clear(run)
-      }
-    } by {
-      words_have_clear_numbers(run[..cut], table, earlier)
-      cells.numbers_stay_clear(run[..cut], run[cut..run.size - 1])
-      prove run == run[..cut] + run[cut..run.size - 1] + [flow.gap]
-    }
-  }
-}
-
-spec fn is_clear(run: [Cell]) -> Bool {
-  cells.has_clear_numbers(run) and (run.is_empty() or run.last() == flow.gap)
 }
