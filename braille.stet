@@ -56,6 +56,7 @@ export fn translate(table: Table, blocks: [Block], layout: Layout) -> Document f
   layout.check()
   var passages = List<Passage>()
   for index, block in blocks {
+    // The passages so far spell the blocks so far.
     invariant spelling.spell_blocks(pages.flow_of_passages(passages), table, blocks[..index])
 
     spec before = pages.flow_of_passages(passages)

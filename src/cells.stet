@@ -83,22 +83,7 @@ pub proof fn numbers_stay_clear(before: [Cell], after: [Cell]) {
   require before.is_empty() or before[before.size - 1].dots == 0
   claim has_clear_numbers(before + after)
 
-  prove every at in 0..before.size { (before + after)[..at] == before[..at] }
   prove every at in 0..after.size {
     ends_in_number((before + after)[..before.size + at]) == ends_in_number(after[..at])
-  } by {
-    number_starts_afresh(before, after[..at])
-    prove (before + after)[..before.size + at] == before + after[..at]
-  }
-}
-
-proof fn number_starts_afresh(before: [Cell], after: [Cell]) {
-  require before.is_empty() or before[before.size - 1].dots == 0
-  decreases after.size
-  claim ends_in_number(before + after) == ends_in_number(after)
-
-  if not after.is_empty() {
-    number_starts_afresh(before, after[..after.size - 1])
-    prove (before + after)[..before.size + after.size - 1] == before + after[..after.size - 1]
   }
 }

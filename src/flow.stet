@@ -1,8 +1,6 @@
 // Says what a reader meets in going along some lines. Only claims use this. It goes by the dots
 // alone, as the reader has to, and not by the cells' roles.
 
-part proofs/flow
-
 import ./cells { Cell }
 import ./lines { Line }
 import ./worksheet { Source }
@@ -55,4 +53,9 @@ spec fn is_true_blank(line: [Cell], at: Int) -> Bool {
   } else {
     blank.role == :margin and blank.source is none
   }
+}
+
+pub proof fn empty_lines_add_nothing(some_lines: [Line]) {
+  require every line in some_lines { line.cells.is_empty() }
+  claim of(some_lines).is_empty()
 }

@@ -35,7 +35,6 @@ fn centered(line: Line, width: Size) -> Line {
   claim flow.along(result.cells) == flow.along(line.cells)
   claim if flow.has_true_gaps(line.cells) { flow.has_true_gaps(result.cells) }
 
-  proof flow.margin_is_passed_over(margin((width - line.cells.size) / 2), line.cells)
   Line { cells: margin((width - line.cells.size) / 2) + line.cells }
 }
 
@@ -89,8 +88,6 @@ fn new_line(start: Size, word: [Cell]) -> Line {
   claim result.cells.size == start + word.size and result.cells.last() == word.last()
   claim flow.along(result.cells) == word + [flow.gap] and flow.has_true_gaps(result.cells)
 
-  proof flow.run_is_kept(word)
-  proof flow.margin_is_passed_over(margin(start), word)
   Line { cells: margin(start) + word }
 }
 
@@ -100,9 +97,6 @@ fn divided_line(start: Size, piece: [Cell]) -> Line {
   claim flow.along(result.cells) == piece and flow.has_true_gaps(result.cells)
 
   continuation = Cell { dots: signs.continuation, role: :continuation, source: none }
-  proof flow.run_is_kept(piece + [continuation])
-  proof flow.margin_is_passed_over(margin(start), piece + [continuation])
-  prove margin(start) + piece + [continuation] == margin(start) + (piece + [continuation])
   Line { cells: margin(start) + piece + [continuation] }
 }
 
@@ -114,7 +108,6 @@ fn add_word(edit line: Line, word: [Cell]) {
   claim flow.has_true_gaps(line.cells)
 
   space = space_between(line.cells, word)
-  proof flow.word_follows(line.cells, space, word)
   line.cells.push(space)
   line.cells.extend(word)
 }

@@ -146,6 +146,7 @@ fn finish(take body: List<Line>, number: Int, layout: Layout) -> Page fails BadL
   proved require body.size <= layout.lines_per_page - Int(layout.has_page_numbers)
   proved require layout.cells_per_line >= 0 and are_narrow(body, layout)
   proved require flow.have_true_gaps(body)
+  claim succeeds or (layout.has_page_numbers and fails :too_many_pages)
   claim if succeeds { fits(result, layout) and has_true_gaps(result, layout) }
   claim if succeeds { flow.of(text_lines(result, layout)) == flow.of(old body) }
 

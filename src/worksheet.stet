@@ -61,8 +61,6 @@ pub fn words_of(blocks: [Block]) -> List<Word> {
 
   var words = List<Word>()
   for index, block in blocks {
-    invariant are_words_of(words, blocks[..index])
-
     spec before = words
     words.append(block.words(index))
     prove words[..before.size] == before and are_block_words(words[before.size..], block, index)
@@ -82,7 +80,6 @@ pub fn Block.words(self, index: Size) -> List<Word> {
       label = split("{question.number}.", index, :label)
       spec start = label.size
       words = label + split(question.text, index, :text)
-      prove are_words_in(words[..start], "{question.number}.", index, :label)
       prove are_words_in(words[start..], question.text, index, :text)
       words
     }
@@ -102,7 +99,6 @@ fn split(text: Str, block: Size, part: Part) -> List<Word> {
     end += char.utf8_size()
     prove text.bytes[start..end] == "{char}"
     prove utf8_chars("{char}") == [Int(char)]
-    prove char.is_space() == is_space(Int(char))
     if char.is_space() {
       proof space_follows(words, text.bytes[..start], "{char}", block, part)
       prove text.bytes[..end] == text.bytes[..start] + "{char}".bytes
@@ -129,6 +125,4 @@ proof fn space_follows(words: [Word], text: [u8], space: [u8], block: Int, part:
 
   end = words.last()?.source.end else 0
   utf8_join(text[end..], space)
-  utf8_chars_join(text[end..], space)
-  prove (text + space)[end..] == text[end..] + space
 }

@@ -51,10 +51,6 @@ pub proof fn marks_may_come_first(
   require adds_symbols(now, marked, table, word, start, end),
     adds_marks(marked, before, word[start].source)
   claim adds_symbols(now, before, table, word, start, end)
-
-  prove now[before.size..] == marked[before.size..] + now[marked.size..]
-  prove sign_in(marked[before.size..]).is_empty()
-  prove sign_in(now[before.size..]) == sign_in(now[marked.size..])
 }
 
 pub proof fn words_add_up(written: [List<Cell>], table: Table, words: [Word]) {
@@ -67,7 +63,6 @@ pub proof fn words_add_up(written: [List<Cell>], table: Table, words: [Word]) {
     count = words.size - 1
     words_add_up(written[..count], table, words[..count])
     (run, before) = (flow.of_words(written), flow.of_words(written[..count]))
-    prove run == before + written[count] + [flow.gap]
     prove run[..before.size] == before and run[before.size..run.size - 1] == written[count]
   }
 }
@@ -94,7 +89,6 @@ pub proof fn blocks_have_clear_numbers(run: [Cell], table: Table, blocks: [Block
       }
 
       cells.numbers_stay_clear(run[..cut], run[cut..])
-      prove run == run[..cut] + run[cut..]
     }
   }
 }
@@ -114,7 +108,6 @@ proof fn words_have_clear_numbers(run: [Cell], table: Table, words: [Word]) {
     } by {
       words_have_clear_numbers(run[..cut], table, earlier)
       cells.numbers_stay_clear(run[..cut], run[cut..run.size - 1])
-      prove run == run[..cut] + run[cut..run.size - 1] + [flow.gap]
     }
   }
 }
