@@ -79,24 +79,47 @@ how a table lists exceptions. tables/sample.txt has most of UEB's contractions, 
 has checked it.
 
 ## What's proved
-- **Positions.** Each contraction that's written matches the word's letters, in a place that its
-  entry allows. Which characters are letters, whether a whole word stands alone, and reading a
-  table's text are only tested.
-- **Digits.** In the cells written for a word, those that a reader would take for digits are exactly
-  those that were written as digits. Dividing a long word between lines is only tested.
-- **Sizes.** Every page has exactly the lines that you asked for, and no line has too many cells. A
-  worksheet is refused only for a size that's out of range, or a page number too long for its line.
-- **Flags.** A word is flagged exactly when the library's reader, given just the dots on the finished
-  pages, gets something other than its print. The reader itself, and finding the words in the print
-  and on the pages, are only tested.
+These are claimed of the pages that `translate` returns, for any table, worksheet and layout. The
+first three take the cells as a reader meets them, who passes over indents and page numbers and joins
+a word whose line ends with dot 5.
 
-These are about calls that return. It isn't proved that no call panics.
+- **Nothing is lost, repeated or moved.** The pages have the worksheet's words in order, and each
+  word has the signs for its characters in order, with only indicators between them. A sign is a
+  contraction, the chart's sign for a character or its plainer form, or the placeholder if the chart
+  has none. The chart's dots are only tested. So is which indicators a word gets, apart from what
+  the rule on digits needs, and that includes its capitals.
+- **Positions.** Each contraction has its entry's cells and matches the print, in a place that the
+  entry allows. The claim has its own lists of letters, and of what may be around a word that stands
+  alone. A table has just the entries that it was given, but reading them from text is only tested.
+  So is that a contraction is used wherever it should be.
+- **Digits.** The cells that a reader would take for digits are exactly those that stand for digits
+  in the print, even in a number that's divided between lines or pages. Page numbers are only tested.
+- **Sources.** Each cell of a sign leads to exactly the bytes that it stands for, and an indicator to
+  those of its sign or to their first character. A space leads to the print between the cells on
+  either side, and the layout's own cells lead nowhere. That two blocks never share a line is only
+  tested.
+- **Sizes.** Every page has exactly the lines that you asked for, and no line has too many cells. A
+  size that's in range is never refused, unless a page's number is too long for its line.
+- **Flags.** A word is flagged exactly when the library's reader, given just the dots on the finished
+  pages, gets something other than its print. The reader itself, and how it finds the words on the
+  pages, are only tested.
+
+The embosser's file has one character for each cell of those pages, and the same line and page ends.
+Which character goes with which cell is only tested.
+
+All this is about calls that return. It isn't proved that no call panics. The claims are at the top
+of `translate` in braille.stet, and src/spelling.stet and src/flow.stet define their main terms.
 
 ## What's checked on every call, or only tested
-Each call checks that the pages have as many words as the print, and panics if not. They're then
-compared in order, so a word that was changed or moved is flagged.
+Each call checks that the reader finds as many words on the pages as the print has, and panics if
+not. Each word is also read back as it's written, and is spelled out if it would be misread.
 
-The cells' sources, capitals, the choice of the shortest spelling, indents and page breaks, a flag's
-reason and location, the embosser's file and the C caller are only tested. The tests have examples
-in UEB, generated worksheets and tables, and worksheets of over a thousand pages. Nothing has been
-compared with another translator.
+Besides what's named above, the choice of the shortest spelling, indents, where lines and pages
+break, the order of the flags, their reasons and locations, reading a file back and the C caller are
+only tested. The tests have examples in UEB, generated worksheets and tables, a search of every
+spelling of short words, and worksheets of over a thousand pages.
+
+The writer and the reader share their charts, so a wrong sign would never be flagged. To catch one,
+tests/charts.tests spells out every sign and every entry of the sample table a second time. Both
+copies are from memory, and neither has been compared with another translator or checked by a
+transcriber. The chart of Braille ASCII agrees with glibc's. Nothing checks the dots in your own table.
