@@ -80,11 +80,11 @@ has checked it.
 
 ## What's proved
 These are claimed of the pages that `translate` returns, for any table, worksheet and layout. The
-first three take the cells as a reader meets them, who passes over indents and page numbers and joins
+first four take the cells as a reader meets them, who passes over indents and page numbers and joins
 a word whose line ends with dot 5.
 
 - **Nothing is lost, repeated or moved.** The pages have the worksheet's words in order, and each
-  word has the signs for its characters in order, with only indicators between them. A sign is a
+  word has the signs for its characters in order, and nothing else but indicators. A sign is a
   contraction, the chart's sign for a character or its plainer form, or the placeholder if the chart
   has none. The chart's dots are only tested. So is which indicators a word gets, apart from what
   the rule on digits needs, and that includes its capitals.
@@ -122,4 +122,5 @@ spelling of short words, and worksheets of over a thousand pages.
 The writer and the reader share their charts, so a wrong sign would never be flagged. To catch one,
 tests/charts.tests spells out every sign and every entry of the sample table a second time. Both
 copies are from memory, and neither has been compared with another translator or checked by a
-transcriber. The chart of Braille ASCII agrees with glibc's. Nothing checks the dots in your own table.
+transcriber. The chart of Braille ASCII agrees with glibc's. A wrong sign in your own table
+isn't flagged either.
