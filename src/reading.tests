@@ -29,6 +29,10 @@ test "grade 1 indicators turn contractions off" {
   expect [";,b", ";ab", ";x-x", ";;x-a1b"].map(read_ascii) == ["B", "ab", "x-it", "x-a,b"]
 }
 
+test "dots 236 are a question mark in a grade 1 word, and a quote after dots 45" {
+  expect [";;8a", ";;a-8", ";;^8a0", "^8a0"].map(read_ascii) == ["?a", "a-?", `"a"`, `"a"`]
+}
+
 test "a cell that means nothing is shown as it is" {
   expect ["+", "a#", "a,", ";", ";;a?"].map(read_ascii) == ["⠬", "a⠼", "a⠠", "⠰", "a⠹"]
   expect ["a,4", ",#a", ",,,cat"].map(read_ascii) == ["a⠠.", "⠠1", "⠠CAT"]

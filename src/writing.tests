@@ -98,6 +98,11 @@ test "a word is in grade 1 if its punctuation would be misread, or it has a plac
     == [";;a1b", ";;the3end", ";;3and", ";;the?"]
 }
 
+test "in a grade 1 word dots 236 are a question mark, so an opening quote takes two cells" {
+  expect ["?½", "?—a,b", "a,b-?"].map(contracted) == [";;8?", ";;8,-a1b", ";;a1b-8"]
+  expect [`"a,b"`, `"½`, `a,b—"c"`].map(contracted) == [";;^8a1b0", ";;^8?", ";;a1b,-^8c0"]
+}
+
 test "a table that takes over a letter's cell doesn't change any word" {
   table = Table([contraction("ch", "14", anywhere)])
   expect ["chat", "cat"].map(print => shown(write(table, symbols_of(print)))) == ["cat", ";;cat"]
