@@ -6,7 +6,7 @@ import ../braille { Document, read_brf, translate }
 import ../src/cells { Cell }
 import ../src/contractions { Contraction, Places, Table }
 import ../src/dots { Dots }
-import ../src/helpers { dots_of, sample_table }
+import ../src/helpers { dots_of, sample_table, shown }
 import ../src/pages { Layout }
 import ../src/worksheet { Block, Part, Question }
 
@@ -75,6 +75,10 @@ fn check_rules(table: Table, blocks: [Block], shape: Shape) {
   check_sources(blocks, cells)
   check_lines(blocks, document, shape.width)
   for cell in cells { check_cell(table, blocks, cell) }
+  for word in words_of(document) {
+    check_indicators(word)
+    check_dots_236(blocks, word)
+  }
 }
 
 fn check_sizes(file: Str, shape: Shape) {
@@ -171,6 +175,53 @@ fn without_margin(line: [Cell]) -> [Cell] {
   line[(line.find_where(cell => cell.dots != 0) else 0)..]
 }
 
+// The cells of each word, with a divided one joined.
+fn words_of(document: Document) -> List<List<Cell>> {
+  var words: List<List<Cell>> = [[]]
+  for line in document.pages.flat_map(page => page.lines.map(line => line.cells)) {
+    if line.all(cell => cell.source is none) { continue }
+
+    for cell in without_margin(line) {
+      if cell.dots == 0 {
+        words.push([])
+      } else if cell.role != :continuation {
+        words[words.size - 1].push(cell)
+      }
+    }
+
+    if line.last()?.role != :continuation { words.push([]) }
+  }
+
+  words.filter(word => not word.is_empty())
+}
+
+// Indicators mean something else in other combinations. Three of a kind begin a passage, which goes
+// on past the word.
+fn check_indicators(word: [Cell]) {
+  runs = word.split_where(cell => {
+    cell.role is not :capital_indicator | :number_indicator | :grade_1_indicator
+  })
+
+  for at, run in runs {
+    expect ["", "#", ",", ",,", ",'", ";", ";,", ";,,"].has(shown(run))
+      or (at == 0 and [";;", ";;#", ";;,", ";;,,"].has(shown(run)))
+  }
+}
+
+// By themselves, dots 236 open a quotation where they begin a word, and not in grade 1. Anywhere
+// else they're a question mark.
+fn check_dots_236(blocks: [Block], word: [Cell]) {
+  is_grade_1_word = shown(word.first_items(2)) == ";;" and word[1].role == :grade_1_indicator
+  for sign in word.chunks_by(cell => cell.source) {
+    if sign.last()?.role != :punctuation or shown(sign).trim_chars(";") != "8" { continue }
+
+    source = sign[0].source else panic("a sign has no source")
+    text = print_of(blocks[source.block], source.part)
+    is_quote = begins_word(text[..source.start]) and sign.size == 1 and not is_grade_1_word
+    expect text[source.start..source.end] == if is_quote { "\"" } else { "?" }
+  }
+}
+
 // A cell's role suits its print, and a contraction is in a place that its entry allows.
 fn check_cell(table: Table, blocks: [Block], cell: Cell) {
   source = cell.source else panic("a cell of text has no source")
@@ -202,14 +253,17 @@ fn is_allowed(places: Places, before: Str, after: Str) -> Bool {
 }
 
 fn is_alone(before: Str, after: Str) -> Bool {
-  left = unicode.split_suffix_where(before, char => not is_gap(char)).1
   right =
     unicode.split_prefix_where(after, char => not is_gap(char)).0.lower_ascii().replace("’", "'")
+  begins_word(before) and ["", "'s", "'t", "'d", "'ll", "'re", "'ve"].any(ending => {
+    right.strip_prefix(ending) is some(rest)
+      and rest.char_list().all(char => ".,:?!'\")…".contains("{char}"))
+  })
+}
+
+fn begins_word(before: Str) -> Bool {
+  left = unicode.split_suffix_where(before, char => not is_gap(char)).1
   left.char_list().all(char => "(\"'’".contains("{char}"))
-    and ["", "'s", "'t", "'d", "'ll", "'re", "'ve"].any(ending => {
-      right.strip_prefix(ending) is some(rest)
-        and rest.char_list().all(char => ".,:?!'\")…".contains("{char}"))
-    })
 }
 
 fn is_gap(char: Char) -> Bool { char.is_space() or char is '-' | '—' }
