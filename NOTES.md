@@ -33,7 +33,8 @@
 - There are no contractions from a digit to the next space, hyphen or dash.
 - Letters that stand alone and have another word's cells, such as b or ab, get a grade 1 indicator.
 - A word whose contractions would be misread is spelled out. If it would still be misread, as "a,b"
-  would, it also gets the grade 1 word indicator.
+  would, it also gets the grade 1 word indicator. In such a word dots 236 are always a question
+  mark, so an opening quote is dots 45-236.
 - Curly quotes are written as straight ones, single quotes as apostrophes, an en dash as an em dash,
   an ellipsis as three periods, and a run of underscores as one. A word that changes in just those
   ways is flagged as `typography`.

@@ -128,8 +128,10 @@ fn Reader.step(edit self, word: Scan) {
   } else if may_contract and word.contraction(@at, @before) is some(index) {
     entry = word.table.entries[index]
     @add_letters(entry.letters, entry.cells.size)
-  } else if cell == signs.opening_quote and @before == :opening and not @is_grade_1_sign {
+  } else if cell == signs.opening_quote and @before == :opening and may_contract {
     @add_other('"', 1)
+  } else if rest.starts_with(signs.long_opening_quote) {
+    @add_other('"', signs.long_opening_quote.size)
   } else if signs.at_start_of(rest) is some(sign) {
     size = sign.cells.size
     if sign.kind == :letter {

@@ -12,6 +12,9 @@ pub const grade_1_indicator: Dots = 0b110000  // Dots 56. Two of them cover a wh
 pub const opening_quote: Dots = 0b100110      // Dots 236, which is also the question mark.
 pub const placeholder: Dots = 0b111001        // Dots 1456, for print that has no sign.
 
+// Dots 45-236, for an opening quote where dots 236 would be read as a question mark.
+pub const long_opening_quote: List<Dots> = [0b011000, opening_quote]
+
 pub type Kind = letter | digit | punctuation | unknown
 pub data Sign { print: Char, kind: Kind, cells: List<Dots> }
 

@@ -98,7 +98,8 @@ spec fn is_plain_sign(sign: [Dots], role: Role, print: Char) -> Bool {
   listed = signs.of_print(print) else return role == :placeholder and sign == [0b111001]
   if signs.is_letter(print) { return role == :letter and sign == listed.cells }
   if print is '0'..='9' { return role == :digit and sign == listed.cells }
-  role == :punctuation and (sign == listed.cells or (print == '"' and sign == [0b100110]))
+  is_opening_quote = sign == [0b100110] or sign == [0b011000, 0b100110]
+  role == :punctuation and (sign == listed.cells or (print == '"' and is_opening_quote))
 }
 
 spec fn sign_in(written: [Cell]) -> [Dots] {

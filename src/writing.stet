@@ -69,7 +69,7 @@ fn write_in(style: Style, table: Table, word: [Symbol]) -> List<Cell> {
       put_contraction(edit writer, table, index, word, at)
       at += table.entries[index].letters.size
     } else {
-      put_symbol(edit writer, word, at)
+      put_symbol(edit writer, style, word, at)
       at += 1
     }
 
@@ -128,20 +128,23 @@ fn put_case_mark(edit writer: Writer, mark: CaseMark, source: Source) {
   }
 }
 
-fn put_symbol(edit writer: Writer, word: [Symbol], at: Size) {
+fn put_symbol(edit writer: Writer, style: Style, word: [Symbol], at: Size) {
   claim every table: Table {
     spelling.adds_symbols(writer.cells, old writer.cells, table, word, at, at + 1)
   }
 
   symbol = word[at]
   source = symbol.source
+
+  // Dots 236 are read as an opening quote here, and anywhere else as a question mark.
+  is_place_for_quote = symbol.is_at_opening and style != :grade_1
   if symbol.print == '"' and symbol.is_at_opening and at + 1 < word.size {
-    put_sign(edit writer, [signs.opening_quote], :punctuation, source)
+    sign = if is_place_for_quote { [signs.opening_quote] } else { signs.long_opening_quote }
+    put_sign(edit writer, sign, :punctuation, source)
     return
   }
 
-  // Here a question mark would be read as an opening quote.
-  if symbol.print == '?' and symbol.is_at_opening {
+  if symbol.print == '?' and is_place_for_quote {
     writer.put(signs.grade_1_indicator, :grade_1_indicator, source)
   }
 
