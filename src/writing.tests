@@ -103,6 +103,11 @@ test "in a grade 1 word dots 236 are a question mark, so an opening quote takes 
   expect [`"a,b"`, `"½`, `a,b—"c"`].map(contracted) == [";;^8a1b0", ";;^8?", ";;a1b,-^8c0"]
 }
 
+test "a quote faces what it quotes, even after a hyphen or a slash" {
+  expect [`"un-",`, `(“re-”)`, `so—".`].map(uncontracted) == ["8un-01", `"<8re-0">`, "so,-04"]
+  expect [`"yes"/"no"`, `f("a")`].map(uncontracted) == ["8yes0_/^8no0", `f"<^8a0">`]
+}
+
 test "a table that takes over a letter's cell doesn't change any word" {
   table = Table([contraction("ch", "14", anywhere)])
   expect ["chat", "cat"].map(print => shown(write(table, symbols_of(print)))) == ["cat", ";;cat"]
