@@ -34,7 +34,11 @@
 - Letters that stand alone and have another word's cells, such as b or ab, get a grade 1 indicator.
 - A word whose contractions would be misread is spelled out. If it would still be misread, as "a,b"
   would, it also gets the grade 1 word indicator. In such a word dots 236 are always a question
-  mark, so an opening quote is dots 45-236.
+  mark.
+- A double quote, straight or curly, opens if it begins a word or follows a hyphen, dash, slash or
+  opening bracket. But it closes if it ends the word, if the word's last quote opened, or if it's
+  past the word's beginning and only closing punctuation follows. Any other closes too.
+- An opening quote is dots 45-236 wherever dots 236 would be read as a question mark.
 - Curly quotes are written as straight ones, single quotes as apostrophes, an en dash as an em dash,
   an ellipsis as three periods, and a run of underscores as one. A word that changes in just those
   ways is flagged as `typography`.

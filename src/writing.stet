@@ -44,7 +44,7 @@ fn write_in(style: Style, table: Table, word: [Symbol]) -> List<Cell> {
     List<Size?>.filled(word.size, none)
   }
 
-  var writer = Writer.new(), at = 0
+  var writer = Writer.new(), at = 0, is_in_quotation = false
   while at < word.size {
     invariant 0 <= at <= word.size and spelling.spell(writer.cells, table, word, at)
     invariant (at == 0 and writer.cells.is_empty()) or cells.are_one_word(writer.cells)
@@ -69,7 +69,9 @@ fn write_in(style: Style, table: Table, word: [Symbol]) -> List<Cell> {
       put_contraction(edit writer, table, index, word, at)
       at += table.entries[index].letters.size
     } else {
-      put_symbol(edit writer, style, word, at)
+      is_opening_quote = not is_in_quotation and may_open_quotation(word, at)
+      if word[at].print == '"' { is_in_quotation = is_opening_quote }
+      put_symbol(edit writer, style, word, at, is_opening_quote)
       at += 1
     }
 
@@ -128,7 +130,8 @@ fn put_case_mark(edit writer: Writer, mark: CaseMark, source: Source) {
   }
 }
 
-fn put_symbol(edit writer: Writer, style: Style, word: [Symbol], at: Size) {
+fn put_symbol(edit writer: Writer, style: Style, word: [Symbol], at: Size, is_opening_quote: Bool) {
+  proved require if is_opening_quote { word.get(at)?.print == '"' }
   claim every table: Table {
     spelling.adds_symbols(writer.cells, old writer.cells, table, word, at, at + 1)
   }
@@ -138,7 +141,7 @@ fn put_symbol(edit writer: Writer, style: Style, word: [Symbol], at: Size) {
 
   // Dots 236 are read as an opening quote here, and anywhere else as a question mark.
   is_place_for_quote = symbol.is_at_opening and style != :grade_1
-  if symbol.print == '"' and symbol.is_at_opening and at + 1 < word.size {
+  if is_opening_quote {
     sign = if is_place_for_quote { [signs.opening_quote] } else { signs.long_opening_quote }
     put_sign(edit writer, sign, :punctuation, source)
     return
@@ -164,6 +167,18 @@ fn put_symbol(edit writer: Writer, style: Style, word: [Symbol], at: Size) {
   } by {
     spelling.marks_may_come_first(writer.cells, marked, old writer.cells, table, word, at, at + 1)
   }
+}
+
+// Whether this is a double quote that's placed like an opening one. A straight quote doesn't say.
+fn may_open_quotation(word: [Symbol], at: Size) -> Bool {
+  if word[at].print != '"' or at + 1 == word.size { return false }
+
+  // Before mere punctuation, it opens `"... and so"` but closes `"and so—".`
+  if word[at + 1..].all(symbol => signs.is_closing(symbol.print) and symbol.print != '"') {
+    return word[..at].all(symbol => signs.is_opening(symbol.print))
+  }
+
+  word[at].is_at_opening or word[at - 1].print is '(' | '[' | '{' | '/'
 }
 
 // The point in ".5" or "$.50" belongs to the number, unlike those in "p.5" and "...5".
