@@ -64,6 +64,11 @@ test "a flag says what the word became, why, and where it is in print and in bra
   ]
 }
 
+test "a word with no sign is flagged, even if its placeholder reads back as its print" {
+  flags = translate(small_table(), [:paragraph("Is ⠹ a sign? (⠹)")], small_page).flags
+  expect flags.map(flag => (flag.print, flag.reason)) == [("⠹", :no_sign), ("(⠹)", :no_sign)]
+}
+
 test "an embosser's file reads back line for line" {
   file = "  ,! ,SEA\r\n\r\n#A4 #ABC\"\r\n     #A\r\n\u{c}  DE;A x\n     #B\n"
   expect read_brf(small_table(), file, true) == "The Sea\n\n1. 12345a\n1\n\u{c}it\n2\n\u{c}"
