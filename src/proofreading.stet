@@ -56,21 +56,28 @@ pub data Flag {
   line: Size,
 }
 
-// Whether there's a flag for each word that reads back differently, and for no other word.
+// Whether there's a flag for each word that reads back differently or has a character with no sign,
+// and for no other word. Just the words that have such a character are flagged as `no_sign`.
 pub spec fn are_flags_for(flags: [Flag], table: Table, words: [Word], found: [Embossed]) -> Bool {
   words.size == found.size
     and (every at, word in words {
-      if reading.read_word(table, found[at].cells) != word.print {
+      if reading.read_word(table, found[at].cells) != word.print or lacks_sign(word) {
         any flag in flags { flag.source == word.source and flag.print == word.print }
       }
     })
     and every flag in flags {
-      flag.read_back != flag.print and any at, word in words {
+      (flag.read_back != flag.print or flag.reason == :no_sign) and any at, word in words {
         word.source == flag.source
           and word.print == flag.print
+          and (flag.reason == :no_sign) == lacks_sign(word)
           and flag.read_back == reading.read_word(table, found[at].cells)
       }
     }
+}
+
+// The claims on spelling give a placeholder to just the symbols that the chart doesn't have.
+spec fn lacks_sign(word: Word) -> Bool {
+  symbols.of(word).any(symbol => signs.of_print(symbol.print) is none)
 }
 
 pub fn find_flags(table: Table, words: [Word], found: [Embossed]) -> List<Flag> {
