@@ -13,7 +13,7 @@
 1. A contraction is used only in the positions that its table allows.
 2. A letter after a digit is never read as another digit, and a digit is never read as a letter.
 3. No line has more cells, and no page more lines, than I asked for.
-4. Every word that reads back differently is flagged.
+4. Every word that reads back differently is flagged, and so is every word with a placeholder.
 5. Nothing in my worksheet is lost, repeated or moved.
 6. Every cell leads me back to the print that it stands for.
 

@@ -100,9 +100,10 @@ a word whose line ends with dot 5.
   tested.
 - **Sizes.** Every page has exactly the lines that you asked for, and no line has too many cells. A
   size that's in range is never refused, unless a page's number is too long for its line.
-- **Flags.** A word is flagged exactly when the library's reader, given just the dots on the finished
-  pages, gets something other than its print. The reader itself, and how it finds the words on the
-  pages, are only tested.
+- **Flags.** A word is flagged as `no_sign` exactly when it has a character that the chart doesn't.
+  Any other is flagged exactly when the library's reader, given just the dots on the finished pages,
+  gets something other than its print. The reader itself, and how it finds the words on the pages,
+  are only tested.
 
 The embosser's file has one character for each cell of those pages, and the same line and page ends.
 Which character goes with which cell is only tested.

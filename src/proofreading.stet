@@ -46,7 +46,7 @@ pub type Reason =
   | typography  // Only the shape of a quote, a dash, an ellipsis or a blank is different.
   | misread     // It's different in some other way.
 
-// A word that reads back differently, and the page and line where it begins, counted from 1.
+// A word to check, and the page and line where it begins, counted from 1.
 pub data Flag {
   print: Text,
   read_back: Text,
@@ -87,12 +87,11 @@ pub fn find_flags(table: Table, words: [Word], found: [Embossed]) -> List<Flag> 
   var flags = List<Flag>()
   for at, word in words {
     read_back = reading.read_word(table, found[at].cells)
-    if read_back == word.print { continue }
-
+    reason = reason_for(word, read_back) else continue
     flags.push(Flag {
       print: word.print,
       read_back,
-      reason: reason_for(word, read_back),
+      reason,
       source: word.source,
       page: found[at].page,
       line: found[at].line,
@@ -102,9 +101,14 @@ pub fn find_flags(table: Table, words: [Word], found: [Embossed]) -> List<Flag> 
   flags
 }
 
-fn reason_for(word: Word, read_back: Str) -> Reason {
+// Returns none if the word needs no flag. A placeholder always does, though it reads back as "⠹".
+fn reason_for(word: Word, read_back: Str) -> Reason? {
+  claim (result == :no_sign) == lacks_sign(word)
+  claim (result is none) == (read_back == word.print and not lacks_sign(word))
+
   meant = symbols.of(word)
   if meant.any(symbol => symbol.kind == :unknown) { return :no_sign }
+  if read_back == word.print { return none }
   if read_back == symbols.plain_print(meant) { :typography } else { :misread }
 }
 

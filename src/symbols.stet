@@ -40,6 +40,7 @@ pub spec fn opens(word: [Symbol], at: Int) -> Bool {
 pub spec fn are_sound(word: [Symbol]) -> Bool {
   every at, symbol in word {
     (symbol.kind == :letter) == signs.is_letter(symbol.print)
+      and (symbol.kind == :unknown) == (signs.of_print(symbol.print) is none)
       and symbol.is_at_opening == opens(word, at)
   }
 }
@@ -112,13 +113,17 @@ pub fn of(word: Word) -> List<Symbol> {
       symbols[symbols.size - 1].source.end = source.end
       prove cover(symbols, word, to)
     } else if lookalike(char) is some(plain) {
-      for each_char in plain.chars { symbols.push(next(symbols.last(), each_char, source)) }
-      prove symbols.size == before.size + if char == '…' { 3 } else { 1 }
-      prove symbols[..before.size] == before
-      prove every at in before.size..symbols.size {
-        symbols[at].source == source and stands_for(symbols[at], "{char}")
+      for count, each_char in plain.char_list() {
+        invariant symbols.size == before.size + count and symbols[..before.size] == before
+        invariant are_sound(symbols)
+        invariant every at in before.size..symbols.size {
+          symbols[at].source == source and stands_for(symbols[at], "{char}")
+        }
+
+        symbols.push(next(symbols.last(), each_char, source))
       }
 
+      prove symbols.size == before.size + if char == '…' { 3 } else { 1 }
       prove cover(symbols, word, to)
     } else {
       symbols.push(next(symbols.last(), char, source))

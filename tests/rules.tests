@@ -88,7 +88,8 @@ fn check_sizes(file: Str, shape: Shape) {
   }
 }
 
-// The embosser's file has the worksheet's words in order, and those that differ are the flags.
+// The embosser's file has the worksheet's words in order, and those that differ or have a
+// placeholder are the flags.
 fn check_flags(table: Table, blocks: [Block], document: Document, has_page_numbers: Bool) {
   print = blocks.map(block => "{print_of(block, :label)} {print_of(block, :text)}").join(" ")
   words = unicode.words(print)
@@ -98,7 +99,7 @@ fn check_flags(table: Table, blocks: [Block], document: Document, has_page_numbe
     if has_page_numbers { expect lines.pop() == "{page + 1}" }
     for line, found in lines {
       for word in found.words() {
-        if word != words[count] {
+        if word != words[count] or word.contains("⠹") {
           differences.push("{page + 1}:{line + 1} {words[count]} {word}")
         }
 
