@@ -11,6 +11,10 @@ test "a table's text gives the same table as its entries" {
   expect parse_table(text).entries == expected.entries
 }
 
+test "a comment ends at a carriage return" {
+  expect parse_table("# Signs\rthe 2346 anywhere\r").entries.size == 1
+}
+
 fn refusal(text: Str) -> Text {
   _ = parse_table(text) catch e { return "{e.entry}: {e.message()}" }
   "none"

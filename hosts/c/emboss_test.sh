@@ -26,6 +26,10 @@ mv out sea.brf
 run 0 read "$table" sea.brf
 has out 'The Sea\n\n1. Is 3a near\nx?\n1\n\f'
 
+printf '# The Sea\r\r1. Is 3a near x?\r' > returns.txt
+run 0 write "$table" returns.txt 16 5
+cmp out sea.brf
+
 printf '\n7. the' > short.txt
 run 0 map "$table" short.txt 8 2
 has out '1:1:1 ⠼ number-indicator 2 "7"\n1:1:2 ⠛ digit 2 "7"\n1:1:3 ⠲ punctuation 2 "."
