@@ -15,6 +15,22 @@ test "a comment ends at a carriage return" {
   expect parse_table("# Signs\rthe 2346 anywhere\r").entries.size == 1
 }
 
+type LineEnd = lf | cr_lf | cr
+data Row { has_entry: Bool, has_comment: Bool, end: LineEnd }
+
+test "every entry is found, and a bad one is on its line, however the lines end" (rows: List<Row>) {
+  text = rows
+    .map(row => {
+      entry = if row.has_entry { "the 2346 anywhere" } else { " " }
+      comment = if row.has_comment { "# and 12346 anywhere" } else { "" }
+      entry + comment + ["\n", "\r\n", "\r"][Int(row.end)]
+    })
+    .join("")
+
+  expect parse_table(text).entries.size == rows.count(row => row.has_entry)
+  expect parse_table(text + "the") fails BadTable { entry: rows.size + 1, problem: :no_cells }
+}
+
 fn refusal(text: Str) -> Text {
   _ = parse_table(text) catch e { return "{e.entry}: {e.message()}" }
   "none"
