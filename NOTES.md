@@ -21,6 +21,7 @@
 **Tables**
 - An entry can't have a blank cell or dots 6, 36 or 3456, or end with dot 5, since those always mean
   something else. That rules out a few contractions from before UEB, such as ble and ation.
+- A line of a table, or of a worksheet for emboss, may end in LF, CR LF or CR.
 - If two entries have the same print in one position, the first is written and both are read.
 - Between spellings of the same length, the one with fewer cells that lack a top dot wins. If
   that's a tie too, the one with the longer contraction where they first differ wins.

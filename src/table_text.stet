@@ -9,7 +9,10 @@ import ./dots
 // Makes a table from its text. A failure numbers the entries by their lines.
 export fn parse_table(text: Str) -> Table fails BadTable {
   var entries = List<Contraction>(), line_numbers = List<Size>()
-  for index, line in text.trim_prefix("\u{feff}").lines() {
+
+  // A line may end in a lone CR too, or a comment would swallow the entries after it.
+  plain = text.trim_prefix("\u{feff}").replace("\r\n", "\n").replace("\r", "\n")
+  for index, line in plain.lines() {
     fields = line.cut('#').0.words().list()
     if fields.is_empty() { continue }
 

@@ -89,11 +89,11 @@ static braille_BlockSlice parse_worksheet(braille_Str text) {
   braille_Block *blocks = NULL;
   size_t count = 0, room = 0;
   while (at < end) {
-    const char *newline = memchr(at, '\n', (size_t)(end - at));
-    size_t size = (size_t)((newline ? newline : end) - at);
+    size_t size = 0;
+    while (at + size < end && at[size] != '\n' && at[size] != '\r') size++;
     if (count == room) blocks = resize(blocks, (room = 2 * room + 16) * sizeof *blocks);
     blocks[count++] = parse_block(at, size);
-    at += size + 1;
+    at += size + (strncmp(at + size, "\r\n", 2) == 0 ? 2 : 1);
   }
 
   return (braille_BlockSlice){blocks, count};

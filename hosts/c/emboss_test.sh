@@ -39,6 +39,9 @@ has out '1:1:1 ⠼ number-indicator 2 "7"\n1:1:2 ⠛ digit 2 "7"\n1:1:3 ⠲ punc
 run 0 write "$table" "$garden"
 has err "$garden:7: typography: plant’s reads back as plant's (page 1, line 12)
 $garden:7: typography: ________ reads back as _ (page 1, line 12)\n"
+printf 'a\r\nb\rc\n\r\n½\r' > ends.txt
+run 3 write "$table" ends.txt
+has err 'ends.txt:5: no sign: ½ reads back as ⠹ (page 1, line 4)\n'
 printf 'Add ½ cup' > half.txt
 run 3 write "$table" half.txt
 has err 'half.txt:1: no sign: ½ reads back as ⠹ (page 1, line 1)\n'
