@@ -99,7 +99,8 @@ a word whose line ends with dot 5.
   either side, and the layout's own cells lead nowhere. That two blocks never share a line is only
   tested.
 - **Sizes.** Every page has exactly the lines that you asked for, and no line has too many cells. A
-  size that's in range is never refused, unless a page's number is too long for its line.
+  size that's in range is never refused if pages are unnumbered or a line has 20 cells or more. That
+  narrower pages are refused only when a page's number won't fit is only tested.
 - **Flags.** A word is flagged as `no_sign` exactly when it has a character that the chart doesn't.
   Any other is flagged exactly when the library's reader, given just the dots on the finished pages,
   gets something other than its print. The reader itself, and how it finds the words on the pages,

@@ -19,10 +19,10 @@ pub data Document { pages: List<Page>, flags: List<Flag> }
 
 // Translates a worksheet, and proofreads the result. One that has no words has no pages.
 export fn translate(table: Table, blocks: [Block], layout: Layout) -> Document fails BadLayout {
-  // No worksheet is refused for what it says.
+  // No worksheet is refused for what it says, and 20 cells can hold any page's number.
   spec fewest_lines = if layout.has_page_numbers { 2 } else { 1 }
   claim if 8 <= layout.cells_per_line <= 1000 and fewest_lines <= layout.lines_per_page <= 1000 {
-    succeeds or (layout.has_page_numbers and fails :too_many_pages)
+    succeeds or (layout.has_page_numbers and layout.cells_per_line < 20 and fails :too_many_pages)
   }
 
   claim if succeeds {

@@ -67,7 +67,8 @@ pub fn paginate(take passages: List<Passage>, layout: Layout) -> List<Page> fail
   proved require every passage in passages { are_narrow(passage.lines, layout) }
   proved require every passage in passages { flow.have_true_gaps(passage.lines) }
 
-  claim succeeds or (layout.has_page_numbers and fails :too_many_pages)
+  claim succeeds
+    or (layout.has_page_numbers and layout.cells_per_line < 20 and fails :too_many_pages)
   claim if succeeds {
     every page in result { fits(page, layout) }
   }
@@ -143,10 +144,12 @@ fn group_sizes(rows: [Row]) -> List<Int> {
 }
 
 fn finish(take body: List<Line>, number: Int, layout: Layout) -> Page fails BadLayout {
+  proved require number > 0
   proved require body.size <= layout.lines_per_page - Int(layout.has_page_numbers)
   proved require layout.cells_per_line >= 0 and are_narrow(body, layout)
   proved require flow.have_true_gaps(body)
-  claim succeeds or (layout.has_page_numbers and fails :too_many_pages)
+  claim succeeds
+    or (layout.has_page_numbers and layout.cells_per_line < 20 and fails :too_many_pages)
   claim if succeeds { fits(result, layout) and has_true_gaps(result, layout) }
   claim if succeeds { flow.of(text_lines(result, layout)) == flow.of(old body) }
 
@@ -162,15 +165,18 @@ fn finish(take body: List<Line>, number: Int, layout: Layout) -> Page fails BadL
 }
 
 fn number_line(number: Int, width: Int) -> Line fails BadLayout {
+  claim fails == ("{number}".size >= width)
+  claim if number > 0 and width >= 20 { succeeds }
   claim if succeeds { result.cells.size == width and has_no_print(result) }
 
-  digits = "{number}".char_list().flat_map(digit => signs.cells_of(digit))
+  proof if number > 0 { number_reads_back(number, 0) }
+  digits = "{number}"
   if 1 + digits.size > width { fail :too_many_pages }
 
   var line = Line { cells: lines.margin(width - 1 - digits.size) }
   line.cells.push(Cell { dots: signs.number_indicator, role: :page_number, source: none })
-  for dots in digits {
-    line.cells.push(Cell { dots, role: :page_number, source: none })
+  for digit in digits.bytes {
+    line.cells.push(Cell { dots: signs.cells_of(Char(digit))[0], role: :page_number, source: none })
   }
 
   line
