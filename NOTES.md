@@ -4,6 +4,18 @@
 - **Which braille code?** SPEC.md names none. Letters, punctuation and indicators are those of
   Unified English Braille (UEB), in six dots, and every contraction comes from the table. The rules
   of UEB that a position can't express, such as those on syllables, aren't applied.
+- **Should UEB's rule on lower signs be applied?** It isn't, and no table can ask for it. With the
+  sample table "was." is dots 356-256 and "his?" is 236-236, where UEB spells the word out because
+  a reader could take it for punctuation. They aren't flagged. The alternative is to spell out a word
+  whose cells all lack a top dot when it touches such punctuation.
+- **Does a word start again after an apostrophe, a slash or a period?** For `start` it does, so
+  "O'Connor" has the sign for con, which UEB wouldn't use. The alternative is to allow `start` only
+  after a space, hyphen or dash, but then signs such as ch couldn't be used in "and/church".
+- **Should a sign that's missing from the table be guarded against?** It isn't. A reader who knows
+  all of UEB takes "AC" for "according", but it gets an indicator only if the table has that entry,
+  and the sample doesn't.
+- **Does the length of a blank matter?** It's taken not to, so "c__t" is written like "c_t" and
+  flagged only as `typography`. The alternative is one sign for each underscore within a word.
 - **Is a table that gives the same cells two meanings in one position usable?** It's refused, since
   no reader could tell which was meant.
 - **Should a word be sent out in a form that's known to read back wrongly?** No. It's spelled out
@@ -37,12 +49,12 @@
   would, it also gets the grade 1 word indicator. In such a word dots 236 are always a question
   mark.
 - A double quote, straight or curly, opens if it begins a word or follows a hyphen, dash, slash or
-  opening bracket. But it closes if it ends the word, if the word's last quote opened, or if it's
-  past the word's beginning and only closing punctuation follows. Any other closes too.
+  opening bracket. But it closes if it ends the word, if the quote before it in the word opened, or
+  if it's past the word's beginning and only closing punctuation follows. Any other closes too.
 - An opening quote is dots 45-236 wherever dots 236 would be read as a question mark.
-- Curly quotes are written as straight ones, single quotes as apostrophes, an en dash as an em dash,
-  an ellipsis as three periods, and a run of underscores as one. A word that changes in just those
-  ways is flagged as `typography`.
+- Curly quotes are written as straight ones, single quotes as apostrophes, Unicode's hyphens as the
+  plain one, an en dash as an em dash, an ellipsis as three periods, and a run of underscores as
+  one. A word that changes in just those ways is flagged as `typography`.
 - There are signs for ASCII, common accented letters, and a few marks for math and money. Any other
   character, such as ½ or a combining accent, becomes dots 1456 in an uncontracted word, which is
   flagged as `no_sign`.

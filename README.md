@@ -58,9 +58,9 @@ A cell has its `dots` (dot n is bit n − 1), its `role`, and its `source`, whic
 of bytes in that block's text or label. Only margins, page numbers and the mark that ends a divided
 word's line have no source. dist/braille.h has all the types.
 
-A call aborts if it's given text that isn't UTF-8, a cell above 63 or a negative question number. To
-get a status instead, use its `braille_try_` form, as emboss.c does. Translating 8,000 full-size
-pages at once takes about 2 seconds and 620 MB.
+A call aborts if it's given text that isn't UTF-8, a cell above 63, or a question number below 0 or
+above 2^56. To get a status instead, use its `braille_try_` form, as emboss.c does. Translating
+8,000 full-size pages at once takes emboss about 5 seconds and 800 MB.
 
 ## The table
 Each line has lower-case letters, their cells as dot numbers, and the places where they're allowed,
@@ -86,12 +86,13 @@ a word whose line ends with dot 5.
 - **Nothing is lost, repeated or moved.** The pages have the worksheet's words in order, and each
   word has the signs for its characters in order, and nothing else but indicators. A sign is a
   contraction, the chart's sign for a character or its plainer form, or the placeholder if the chart
-  has none. The chart's dots are only tested. So is which indicators a word gets, apart from what
-  the rule on digits needs, and that includes its capitals.
+  has none. The chart's dots are only tested, and so is which way a double quote faces. So is which
+  indicators a word gets, apart from what the rule on digits needs, and that includes its capitals.
 - **Positions.** Each contraction has its entry's cells and matches the print, in a place that the
   entry allows. The claim has its own lists of letters, and of what may be around a word that stands
   alone. A table has just the entries that it was given, but reading them from text is only tested.
-  So is that a contraction is used wherever it should be.
+  So is that a contraction is used wherever it should be, and that none is used beside a letter that
+  has no sign, such as ø, which the claim doesn't count as a letter.
 - **Digits.** The cells that a reader would take for digits are exactly those that stand for digits
   in the print, even in a number that's divided between lines or pages. Page numbers are only tested.
 - **Sources.** Each cell of a sign leads to exactly the bytes that it stands for, and an indicator to
@@ -117,9 +118,9 @@ Each call checks that the reader finds as many words on the pages as the print h
 not. Each word is also read back as it's written, and is spelled out if it would be misread.
 
 Besides what's named above, the choice of the shortest spelling, indents, where lines and pages
-break, the order of the flags, their reasons and locations, reading a file back and the C caller are
-only tested. The tests have examples in UEB, generated worksheets and tables, a search of every
-spelling of short words, and worksheets of over a thousand pages.
+break, the flags' order and locations, telling `typography` from `misread`, reading a file back and
+the C caller are only tested. The tests have examples in UEB, generated worksheets and tables, a
+search of every spelling of short words, and worksheets of over a thousand pages.
 
 The writer and the reader share their charts, so a wrong sign would never be flagged. To catch one,
 tests/charts.tests spells out every sign and every entry of the sample table a second time. Both
