@@ -49,8 +49,9 @@
   would, it also gets the grade 1 word indicator. In such a word dots 236 are always a question
   mark.
 - A double quote, straight or curly, opens if it begins a word or follows a hyphen, dash, slash or
-  opening bracket. But it closes if it ends the word, if the quote before it in the word opened, or
-  if it's past the word's beginning and only closing punctuation follows. Any other closes too.
+  opening bracket. But it closes if it ends the word, if a quote in the word is still open, or if
+  it's past the word's beginning and only closing punctuation follows. Any other closes too, except
+  for the second of two that begin a quotation together, straight before a letter or digit.
 - An opening quote is dots 45-236 wherever dots 236 would be read as a question mark.
 - Curly quotes are written as straight ones, single quotes as apostrophes, Unicode's hyphens as the
   plain one, an en dash as an em dash, an ellipsis as three periods, and a run of underscores as

@@ -44,7 +44,7 @@ fn write_in(style: Style, table: Table, word: [Symbol]) -> List<Cell> {
     List<Size?>.filled(word.size, none)
   }
 
-  var writer = Writer.new(), at = 0, is_in_quotation = false
+  var writer = Writer.new(), at = 0, open_quotes = 0
   while at < word.size {
     invariant 0 <= at <= word.size and spelling.spell(writer.cells, table, word, at)
     invariant (at == 0 and writer.cells.is_empty()) or cells.are_one_word(writer.cells)
@@ -69,8 +69,13 @@ fn write_in(style: Style, table: Table, word: [Symbol]) -> List<Cell> {
       put_contraction(edit writer, table, index, word, at)
       at += table.entries[index].letters.size
     } else {
-      is_opening_quote = not is_in_quotation and may_open_quotation(word, at)
-      if word[at].print == '"' { is_in_quotation = is_opening_quote }
+      is_opening_quote = opens_quotation(word, at, open_quotes > 0)
+      if is_opening_quote {
+        open_quotes += 1
+      } else if word[at].print == '"' and open_quotes > 0 {
+        open_quotes -= 1
+      }
+
       put_symbol(edit writer, style, word, at, is_opening_quote)
       at += 1
     }
@@ -170,8 +175,13 @@ fn put_symbol(edit writer: Writer, style: Style, word: [Symbol], at: Size, is_op
 }
 
 // Whether this is a double quote that's placed like an opening one. A straight quote doesn't say.
-fn may_open_quotation(word: [Symbol], at: Size) -> Bool {
+fn opens_quotation(word: [Symbol], at: Size, is_in_quotation: Bool) -> Bool {
   if word[at].print != '"' or at + 1 == word.size { return false }
+
+  // It closes the word's quotation, unless two begin together.
+  if is_in_quotation {
+    return word[at - 1].print == '"' and word[at + 1].kind != :punctuation
+  }
 
   // Before mere punctuation, it opens `"... and so"` but closes `"and so—".`
   if word[at + 1..].all(symbol => signs.is_closing(symbol.print) and symbol.print != '"') {

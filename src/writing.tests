@@ -106,6 +106,7 @@ test "in a grade 1 word dots 236 are a question mark, so an opening quote takes 
 test "a quote faces what it quotes, even after a hyphen or a slash" {
   expect [`"un-",`, `(“re-”)`, `so—".`].map(uncontracted) == ["8un-01", `"<8re-0">`, "so,-04"]
   expect [`"yes"/"no"`, `f("a")`].map(uncontracted) == ["8yes0_/^8no0", `f"<^8a0">`]
+  expect [`“"a"”`, `"",`].map(uncontracted) == ["88a00", "801"]
 }
 
 test "a table that takes over a letter's cell doesn't change any word" {
