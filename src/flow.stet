@@ -54,8 +54,3 @@ spec fn is_true_blank(line: [Cell], at: Int) -> Bool {
     blank.role == :margin and blank.source is none
   }
 }
-
-pub proof fn empty_lines_add_nothing(some_lines: [Line]) {
-  require every line in some_lines { line.cells.is_empty() }
-  claim of(some_lines).is_empty()
-}

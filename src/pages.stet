@@ -118,7 +118,6 @@ fn rows_of(take passages: List<Passage>) -> List<Row> {
 
     Passage { lines: own_lines, is_heading } = take passage
     spec (before, all_lines) = (flow_of_rows(rows), own_lines)
-    prove before == flow_of_passages((old passages)[..at])
     for count, line in take own_lines {
       invariant flow_of_rows(rows) == before + flow.of(all_lines[..count])
 
@@ -156,11 +155,8 @@ fn finish(take body: List<Line>, number: Int, layout: Layout) -> Page fails BadL
   var page = Page { lines: body }
   page.lines.grow_to(layout.lines_per_page - Int(layout.has_page_numbers), Line { cells: [] })
   spec filled = page.lines
-  prove filled == old body + filled[(old body).size..]
-  proof flow.empty_lines_add_nothing(filled[(old body).size..])
   prove flow.of(filled) == flow.of(old body)
   if layout.has_page_numbers { page.lines.push(number_line(number, layout.cells_per_line)) }
-  prove text_lines(page, layout) == filled
   page
 }
 
