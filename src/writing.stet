@@ -46,13 +46,16 @@ fn write_in(style: Style, table: Table, word: [Symbol]) -> List<Cell> {
 
   var writer = Writer.new(), at = 0, open_quotes = 0
   while at < word.size {
-    // The cells so far spell the symbols so far.
+    // The cells so far spell the symbols so far. This loop's steps save a long search.
     invariant 0 <= at <= word.size and spelling.spell(writer.cells, table, word, at)
+    invariant (at == 0 and writer.cells.is_empty()) or cells.are_one_word(writer.cells)
 
     spec (before, start) = (writer.cells, at)
     source = word[at].source
     if style == :grade_1 and at == 0 {
       for _ in 0..2 {
+        invariant spelling.adds_marks(writer.cells, before, source)
+
         writer.put(signs.grade_1_indicator, :grade_1_indicator, source)
       }
     } else if style != :grade_1 and looks_contracted(table, word, choices, at) {
@@ -62,6 +65,7 @@ fn write_in(style: Style, table: Table, word: [Symbol]) -> List<Cell> {
     if symbols.case_mark(word, at) is some(mark) { put_case_mark(edit writer, mark, source) }
 
     spec marked = writer.cells
+    prove spelling.adds_marks(marked, before, source)
     if choices[at] is some(index) {
       put_contraction(edit writer, table, index, word, at)
       at += table.entries[index].letters.size
@@ -78,6 +82,7 @@ fn write_in(style: Style, table: Table, word: [Symbol]) -> List<Cell> {
     }
 
     proof spelling.marks_may_come_first(writer.cells, marked, before, table, word, start, at)
+    prove writer.cells[..before.size] == before
   }
 
   writer.cells
