@@ -50,6 +50,27 @@ pub spec fn are_one_word(cells: [Cell]) -> Bool {
     and every cell in cells { cell.dots != 0 }
 }
 
+// Whether a reader can tell a word's contraction from punctuation: it's the only sign, or some sign
+// isn't lower.
+pub spec fn has_clear_contractions(word: [Cell]) -> Bool {
+  word.any(is_upper) or every cell in word {
+    if cell.role is :contraction(_) {
+      every other in word { other.source == cell.source or not is_in_sign(other) }
+    }
+  }
+}
+
+// Whether this cell keeps its sign from being lower. The dots 45 of an opening quote don't.
+pub spec fn is_upper(cell: Cell) -> Bool {
+  is_in_sign(cell)
+    and (cell.dots & 0b001001) != 0
+    and not (cell.role == :punctuation and cell.dots == 0b011000)
+}
+
+spec fn is_in_sign(cell: Cell) -> Bool {
+  cell.role is not :capital_indicator | :number_indicator | :grade_1_indicator
+}
+
 // Collects the cells of one word, and adds the indicators that tell digits from letters.
 pub type Writer { pub readonly cells: List<Cell> = [], is_in_number: Bool = false }
   claim @is_in_number == ends_in_number(@cells)

@@ -17,11 +17,19 @@ pub spec fn is_allowed(entry: Entry, word: [Symbol], start: Int) -> Bool {
     (false, true) => places.start
     (true, true) => places.middle
     (true, false) => places.end
-    (false, false) =>
-      places.alone and (is_alone(word, start, end) or places.start and places.middle and places.end)
+    (false, false) => places.alone
+      and (places.start and places.middle and places.end
+        or is_alone(word, start, end) and not is_lower_beside_mark(entry, word, start, end))
   }
 
   is_in_place and every at, letter in entry.letters { word[start + at].print == letter }
+}
+
+// Whether no cell of this entry has dot 1 or 4, and its letters touch anything but a bracket.
+spec fn is_lower_beside_mark(entry: Entry, word: [Symbol], start: Int, end: Int) -> Bool {
+  (every cell in entry.cells { (cell & 0b001001) == 0 }) and [start - 1, end].any(at => {
+    0 <= at < word.size and word[at].print is not '(' | ')' | '[' | ']' | '{' | '}'
+  })
 }
 
 // What it means to stand alone. These three work from the print and list their own marks, so that a

@@ -1,5 +1,5 @@
 import ./contractions { Contraction, Places }
-import ./helpers { contraction, symbols_of }
+import ./helpers { anywhere, contraction, symbols_of }
 import ./reading
 import ./writing
 
@@ -61,48 +61,86 @@ test is_alone {
 type Letter = a | b
 type Letters = List<Letter> where 1 <= it.size <= 3
 type Cells = List<Dots> where 1 <= it.size <= 3
-data Row { letters: Letters, cells: Cells, places: Places }
+data Row { letters: Letters, cells: Cells, is_lower: Bool, places: Places }
 
 // Leaves out the rows that a table refuses.
 fn table_of(rows: [Row]) -> Table {
   var given = List<Contraction>()
   for row in rows {
     print = row.letters.map(letter => letter.name).join("")
-    given.push(Contraction { print, cells: row.cells, places: row.places })
+    cells = if row.is_lower { row.cells.map(cell => Dots(cell & 0b110110)) } else { row.cells }
+    given.push(Contraction { print, cells, places: row.places })
     _ = Table(given) catch _ { _ = given.pop() }
   }
 
   Table(given)
 }
 
-// The first entry for the letters from `start` to `end` that's allowed there, in a word of letters.
-fn first_entry(table: Table, word: [Char], start: Int, end: Int) -> Entry? {
-  table.entries.first_where(entry => {
-    entry.letters == word[start..end] and match (start == 0, end == word.size) {
-      (true, true) => entry.places.alone
-      (true, false) => entry.places.start
-      (false, false) => entry.places.middle
-      (false, true) => entry.places.end
-    }
+// The rest is a slow model, for words made of a, b and a few marks.
+data Piece { print: List<Char>, cells: List<Dots>, is_contraction: Bool }
+
+fn by_itself(char: Char) -> Piece {
+  Piece { print: [char], cells: signs.cells_of(char), is_contraction: false }
+}
+
+fn lacks_top_dots(cell: Dots) -> Bool { cell % 2 == 0 and cell / 8 % 2 == 0 }
+fn has_letter(word: [Char], at: Int) -> Bool { word.get(at) is some('a' | 'b') }
+
+// The entries for the letters from `start` to `end` whose places allow them there.
+fn entries_for(table: Table, word: [Char], start: Int, end: Int) -> List<Entry> {
+  begins = Text.from_chars(word[..start]).trim_chars(ascii_set(`("`))
+  ends = Text.from_chars(word[end..]).cut('-').0.trim_chars(ascii_set(`)".`))
+  is_at_beginning = begins.is_empty() or begins.ends_with("-")
+  table.entries.filter(entry => {
+    entry.letters == word[start..end]
+      and match (has_letter(word, start - 1), has_letter(word, end)) {
+        (false, false) =>
+          entry.places == anywhere or (entry.places.alone and is_at_beginning and ends.is_empty())
+        (false, true) => entry.places.start
+        (true, true) => entry.places.middle
+        (true, false) => entry.places.end
+      }
   })
 }
 
 // Every way to write a word from `start` on.
-fn spellings(table: Table, word: [Char], start: Int) -> List<List<Dots>> {
+fn spellings(table: Table, word: [Char], start: Int) -> List<List<Piece>> {
   if start == word.size { return [[]] }
 
-  var found = spellings(table, word, start + 1).map(rest => copy signs.cells_of(word[start]) + rest)
+  var found = spellings(table, word, start + 1).map(rest => [by_itself(word[start])] + rest)
   for end in start + 1..=word.size {
-    entry = first_entry(table, word, start, end) else continue
-    found.append(spellings(table, word, end).map(rest => entry.cells + rest))
+    is_whole = not has_letter(word, start - 1) and not has_letter(word, end)
+    touches = [start - 1, end].any(at => word.get(at) is some(mark) and mark is not '(' | ')')
+    entries = entries_for(table, word, start, end)
+    at = entries.find_where(entry => {
+      not (is_whole and touches and entry.cells.all(lacks_top_dots) and entry.places != anywhere)
+    }) else continue
+
+    piece = Piece { print: entries[at].letters, cells: entries[at].cells, is_contraction: true }
+    with_entry = spellings(table, word, end).map(rest => [piece] + rest)
+    if is_whole and at == 0 { return with_entry }
+    found.extend(with_entry)
   }
 
   found
 }
 
-// The number of cells, and then of those that have neither dot 1 nor dot 4.
-fn weight(cells: [Dots]) -> (Int, Int) {
-  (cells.size, cells.count(cell => cell % 2 == 0 and cell / 8 % 2 == 0))
+// The fewest cells win, then the fewest lower ones, and then the longer contraction.
+fn weight(pieces: [Piece]) -> (Int, Int, List<Int>) {
+  cells = pieces.flat_map(piece => piece.cells)
+  lengths = pieces.map(piece => if piece.is_contraction { -piece.print.size } else { 0 })
+  (cells.size, cells.count(lacks_top_dots), lengths)
+}
+
+fn modeled(table: Table, word: [Char]) -> List<Dots> {
+  var best = copy spellings(table, word, 0).sorted_by(weight)[0]
+  if best.size >= 2
+      and best.all(piece => piece.cells.all(lacks_top_dots))
+      and edit best.last_where(piece => piece.is_contraction) is some(last) {
+    last.cells = last.print.flat_map(letter => signs.cells_of(letter))
+  }
+
+  best.flat_map(piece => piece.cells)
 }
 
 fn chosen(table: Table, word: [Char]) -> List<Dots> {
@@ -121,15 +159,26 @@ fn chosen(table: Table, word: [Char]) -> List<Dots> {
   cells
 }
 
+// Every word of a's and b's, up to this size.
+fn words_up_to(longest: Int) -> List<Text> {
+  if longest == 0 { return [] }
+  ([""] + words_up_to(longest - 1)).flat_map(word => [word + "a", word + "b"])
+}
+
 test "the spelling is the table's for the whole word, or else the best there is" (rows: List<Row>) {
   table = table_of(rows)
-  for size in 1..=5 {
-    for code in 0..1 << size {
-      word = List.filled_by(size, at => if (code >> at) % 2 == 0 { Char('a') } else { Char('b') })
-      if first_entry(table, word, 0, size) is some(entry) {
-        expect chosen(table, word) == entry.cells
-      } else {
-        expect weight(chosen(table, word)) == spellings(table, word, 0).map(weight).min()
+  for word in words_up_to(5) {
+    expect chosen(table, word.char_list()) == modeled(table, word.char_list())
+  }
+}
+
+test "beside punctuation, it's the best that the rules on lower signs leave" (rows: List<Row>) {
+  table = table_of(rows)
+  for letters in words_up_to(3) {
+    for before in ["", "(", `"`, `"(`, "/", "a-"] {
+      for after in ["", ")", ".", ").", "/", "-a"] {
+        word = (before + letters + after).char_list()
+        expect chosen(table, word) == modeled(table, word)
       }
     }
   }

@@ -41,9 +41,12 @@ pub spec fn spell_words(run: [Cell], table: Table, words: [Word]) -> Bool {
 }
 
 pub spec fn spell_word(written: [Cell], table: Table, word: Word) -> Bool {
-  cells.are_one_word(written) and cells.has_clear_numbers(written) and any found: List<Symbol> {
-    symbols.are_symbols_of(found, word) and spell(written, table, found, found.size)
-  }
+  cells.are_one_word(written)
+    and cells.has_clear_numbers(written)
+    and cells.has_clear_contractions(written)
+    and any found: List<Symbol> {
+      symbols.are_symbols_of(found, word) and spell(written, table, found, found.size)
+    }
 }
 
 // Whether these cells are the signs for a word's first `count` symbols, each once and in order.

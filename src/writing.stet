@@ -18,6 +18,7 @@ type Style = contracted | spelled | grade_1
 pub fn write(table: Table, word: [Symbol]) -> List<Cell> {
   proved require symbols.are_sound(word)
   claim cells.has_clear_numbers(result)
+  claim cells.has_clear_contractions(result)
   claim spelling.spell(result, table, word, word.size)
   claim word.is_empty() or cells.are_one_word(result)
 
@@ -35,6 +36,7 @@ pub fn write(table: Table, word: [Symbol]) -> List<Cell> {
 fn write_in(style: Style, table: Table, word: [Symbol]) -> List<Cell> {
   proved require symbols.are_sound(word)
   claim cells.has_clear_numbers(result)
+  claim cells.has_clear_contractions(result)
   claim spelling.spell(result, table, word, word.size)
   claim word.is_empty() or cells.are_one_word(result)
 
