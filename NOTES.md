@@ -4,10 +4,6 @@
 - **Which braille code?** SPEC.md names none. Letters, punctuation and indicators are those of
   Unified English Braille (UEB), in six dots, and every contraction comes from the table. The rules
   of UEB that a position can't express, such as those on syllables, aren't applied.
-- **Should UEB's rule on lower signs be applied?** It isn't, and no table can ask for it. With the
-  sample table "was." is dots 356-256 and "his?" is 236-236, where UEB spells the word out because
-  a reader could take it for punctuation. They aren't flagged. The alternative is to spell out a word
-  whose cells all lack a top dot when it touches such punctuation.
 - **Does a word start again after an apostrophe, a slash or a period?** For `start` it does, so
   "O'Connor" has the sign for con, which UEB wouldn't use. The alternative is to allow `start` only
   after a space, hyphen or dash, but then signs such as ch couldn't be used in "and/church".
@@ -28,13 +24,17 @@
 4. Every word that reads back differently is flagged, and so is every word with a placeholder.
 5. Nothing in my worksheet is lost, repeated or moved.
 6. Every cell leads me back to the print that it stands for.
+7. Taken from space to space, a word that has a contraction and any other sign is never all lower.
+   A sign is lower if none of its cells has dot 1 or 4. Every quote counts as lower, and indicators
+   aren't signs.
 
 ## Other rules
 **Tables**
 - An entry can't have a blank cell or dots 6, 36 or 3456, or end with dot 5, since those always mean
   something else. That rules out a few contractions from before UEB, such as ble and ation.
 - A line of a table, or of a worksheet for emboss, may end in LF, CR LF or CR.
-- If two entries have the same print in one position, the first is written and both are read.
+- If two entries have the same print in one position, the first that can be used there is written,
+  and both are read.
 - Between spellings of the same length, the one with fewer cells that lack a top dot wins. If
   that's a tie too, the one with the longer contraction where they first differ wins.
 
@@ -43,6 +43,11 @@
 - Capitals are marked word by word, and never as a passage. No contraction covers an indicator.
 - A number goes on through commas and periods, so the b in "3.b" is marked. A capital indicator
   counts as that mark.
+- A lower contraction, unless it's allowed `anywhere`, isn't used for a whole word that touches any
+  punctuation but a bracket. The word gets the shortest spelling that's left, so a later entry for
+  the same word is used only if nothing is shorter.
+- If a word would still be two or more signs, all lower, its last contraction is written letter by
+  letter, even if that's an entry for the whole word.
 - There are no contractions from a digit to the next space, hyphen or dash.
 - Letters that stand alone and have another word's cells, such as b or ab, get a grade 1 indicator.
 - A word whose contractions would be misread is spelled out. If it would still be misread, as "a,b"

@@ -74,9 +74,11 @@ as in `ence 56-15 middle end`. `#` begins a comment.
 | `end` | after a letter, and aren't followed by one |
 | `anywhere` | in any of those, or a whole word that isn't alone, as in "and/or" |
 
-Each word gets the spelling with the fewest cells. An entry for the whole word always wins, which is
-how a table lists exceptions. tables/sample.txt has most of UEB's contractions, but no transcriber
-has checked it.
+Each word gets the spelling with the fewest cells. An entry for the whole word wins, which is how a
+table lists exceptions. UEB's rules on lower signs, which have no dot 1 or 4, come before both, so
+"was." and "in," are written in letters. NOTES.md has those rules.
+
+tables/sample.txt has most of UEB's contractions, but no transcriber has checked it.
 
 ## What's proved
 These are claimed of the pages that `translate` returns, for any table, worksheet and layout. The

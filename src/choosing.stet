@@ -32,6 +32,14 @@ spec fn is_lower_beside_mark(entry: Entry, word: [Symbol], start: Int, end: Int)
   })
 }
 
+pub spec fn are_allowed(choices: [Size?], table: Table, word: [Symbol]) -> Bool {
+  choices.size == word.size and every start, choice in choices {
+    if choice is some(index) {
+      index < table.entries.size and is_allowed(table.entries[index], word, start)
+    }
+  }
+}
+
 // What it means to stand alone. These three work from the print and list their own marks, so that a
 // slip in `stands_alone` or its helpers can't change them.
 spec fn is_alone(word: [Symbol], start: Int, end: Int) -> Bool {
@@ -67,19 +75,45 @@ type Cost { cells: Int = 0, lower_cells: Int = 0 }
 Cost is Ordered
 
 fn Cost.plus(self, cells: [Dots]) -> Cost {
-  lower_cells = cells.count(cell => (cell & 0b001001) == 0)
+  lower_cells = cells.count(signs.is_lower_cell)
   Cost { cells: @cells + cells.size, lower_cells: @lower_cells + lower_cells }
 }
 
 // For each symbol, returns the entry to use if writing reaches that symbol, or none to spell it.
 pub fn choose(table: Table, word: [Symbol]) -> List<Size?> {
   proved require symbols.are_sound(word)
-  claim result.size == word.size
-  claim every start, choice in result {
-    if choice is some(index) {
-      index < table.entries.size and is_allowed(table.entries[index], word, start)
+  claim are_allowed(result, table, word)
+
+  var choices = shortest(table, word)
+  if last_of_lower_signs(table, word, choices) is some((start, end)) {
+    choices[start..end].fill(none)
+  }
+
+  choices
+}
+
+// Returns where the last contraction's letters begin and end, if the word would be two or more
+// signs that are all lower. An opening quote counts as the chart's closing one, which is lower.
+fn last_of_lower_signs(table: Table, word: [Symbol], choices: [Size?]) -> (Size, Size)? {
+  var last: (Size, Size)? = none, at: Size = 0
+  while at < word.size {
+    if choices[at] is some(index) {
+      entry = table.entries[index]
+      if not signs.is_lower(entry.cells) or entry.letters.size == word.size { return none }
+      last = (at, at + entry.letters.size)
+      at += entry.letters.size
+    } else {
+      if not signs.is_lower((try signs.of_print(word[at].print)).cells) { return none }
+      at += 1
     }
   }
+
+  last
+}
+
+fn shortest(table: Table, word: [Symbol]) -> List<Size?> {
+  proved require symbols.are_sound(word)
+  claim are_allowed(result, table, word)
 
   prints = word.map(symbol => symbol.print)
   var choices = List<Size?>.filled(word.size, none)
@@ -99,17 +133,29 @@ pub fn choose(table: Table, word: [Symbol]) -> List<Size?> {
       if end > reach { break }
 
       place = position(word, start, end)
-      index = table.find_by_letters(prints[start..end], place) else continue
+      letters = prints[start..end]
+      index = table.find_suitable(letters, place, entry => is_clear(entry, place, word, start, end))
+        else continue
       cost = costs[end].plus(table.entries[index].cells)
 
-      // An entry for the whole word always wins, which lets a table list exceptions.
-      if cost <= costs[start] or place is :alone | :attached {
-        (costs[start], choices[start]) = (cost, index)
-      }
+      // The first entry for the whole word wins if it's clear, which lets a table list exceptions.
+      is_exception = place is :alone | :attached and table.find_by_letters(letters, place) == index
+      if cost <= costs[start] or is_exception { (costs[start], choices[start]) = (cost, index) }
     }
   }
 
   choices
+}
+
+// Whether a reader could tell this entry from punctuation here.
+fn is_clear(entry: Entry, place: Position, word: [Symbol], start: Size, end: Size) -> Bool {
+  if place != :alone or entry.places.allow(:attached) { return true }
+  not (signs.is_lower(entry.cells) and (is_mark(word, start - 1) or is_mark(word, end)))
+}
+
+// Whether a word's neighbor is there, and isn't a bracket.
+fn is_mark(word: [Symbol], at: Int) -> Bool {
+  word.get(at) is some(symbol) and not signs.is_bracket(symbol.print)
 }
 
 fn position(word: [Symbol], start: Size, end: Size) -> Position {

@@ -143,6 +143,17 @@ pub fn Table.find_by_letters(self, letters: [Char], position: Position) -> Size?
   @first_allowed(try @by_letters.get(letters), position)
 }
 
+// Does the same, but passes over the entries that don't suit the caller.
+pub fn Table.find_suitable(
+  self,
+  letters: [Char],
+  position: Position,
+  suits: fn(Entry) -> Bool,
+) -> Size? {
+  indexes = try @by_letters.get(letters)
+  indexes.first_where(index => @entries[index].places.allow(position) and suits(@entries[index]))
+}
+
 // Finds the first entry with these cells that's allowed in this position.
 pub fn Table.find_by_cells(self, cells: [Dots], position: Position) -> Size? {
   @first_allowed(try @by_cells.get(cells), position)

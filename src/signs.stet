@@ -129,6 +129,12 @@ pub fn continues_number(cell: Dots) -> Bool {
   digit_of(cell) is not none or cell is 0b000010 | 0b110010
 }
 
+// A lower cell has no dot in the top row, and a lower sign has only such cells.
+pub fn is_lower_cell(cell: Dots) -> Bool { (cell & 0b001001) == 0 }
+pub fn is_lower(sign: [Dots]) -> Bool { sign.all(is_lower_cell) }
+
+pub fn is_bracket(print: Char) -> Bool { print is '(' | ')' | '[' | ']' | '{' | '}' }
+
 // These say what may be around a word that stands alone.
 pub fn is_dash(print: Char) -> Bool { print is '-' | '—' }
 pub fn is_opening(print: Char) -> Bool { print is '(' | '[' | '{' | '"' | '\'' }

@@ -164,7 +164,7 @@ begin       23-1245-35          alone start
 become      23-14-135-134-15    alone start
 belong      23-123-56-1245      alone start
 
-# Exceptions. An entry for a whole word always wins.
+# Exceptions. An entry for a whole word wins over a shorter spelling.
 cone        14-5-135            alone
 cones       14-5-135-234        alone
 dish        145-24-146          alone
