@@ -32,3 +32,14 @@ test "a file that has a lower sign beside punctuation still reads back" {
   expect read_back(",X 04") == "It was."
   expect read_back("88 WD-2 94 49") == "his? would-be in. disin"
 }
+
+test "a sign that's only for a start needs a space, a hyphen or a dash before it" {
+  expect embossed("agree/disagree O'Connor") == "AGREE_/DISAGREE ,O',CONNOR"
+  expect embossed("a.distance f(connect)") == `A4DI/.E F"<CONNECT">`
+  expect embossed("re-connect (connect) and/church") == `RE-3NECT "<3NECT"> &_/*UR*`
+  expect embossed(`so—["'connect`) == `S,-.<8'3NECT`
+}
+
+test "a file that has such a sign after other punctuation still reads back" {
+  expect read_back("AGREE_/4AGREE ,O',3NOR") == "agree/disagree O'Connor"
+}
