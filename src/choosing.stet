@@ -14,7 +14,7 @@ pub spec fn is_allowed(entry: Entry, word: [Symbol], start: Int) -> Bool {
   has_letter_after = end < word.size and signs.is_letter(word[end].print)
   places = entry.places
   is_in_place = match (has_letter_before, has_letter_after) {
-    (false, true) => places.start
+    (false, true) => places.start and (places.middle or symbols.opens(word, start))
     (true, true) => places.middle
     (true, false) => places.end
     (false, false) => places.alone

@@ -96,7 +96,7 @@ fn entries_for(table: Table, word: [Char], start: Int, end: Int) -> List<Entry> 
       and match (has_letter(word, start - 1), has_letter(word, end)) {
         (false, false) =>
           entry.places == anywhere or (entry.places.alone and is_at_beginning and ends.is_empty())
-        (false, true) => entry.places.start
+        (false, true) => entry.places.start and (entry.places.middle or is_at_beginning)
         (true, true) => entry.places.middle
         (true, false) => entry.places.end
       }
@@ -172,7 +172,7 @@ test "the spelling is the table's for the whole word, or else the best there is"
   }
 }
 
-test "beside punctuation, it's the best that the rules on lower signs leave" (rows: List<Row>) {
+test "beside punctuation, it's the best that UEB's rules leave" (rows: List<Row>) {
   table = table_of(rows)
   for letters in words_up_to(3) {
     for before in ["", "(", `"`, `"(`, "/", "a-"] {

@@ -249,7 +249,10 @@ fn is_allowed(places: Places, before: Str, after: Str) -> Bool {
     return if has_letter_after { places.middle } else { places.end }
   }
 
-  if has_letter_after { return places.start }
+  if has_letter_after {
+    return places.start and (places.middle or begins_word(before))
+  }
+
   places.alone and (is_alone(before, after) or (places.start and places.middle and places.end))
 }
 
