@@ -4,9 +4,6 @@
 - **Which braille code?** SPEC.md names none. Letters, punctuation and indicators are those of
   Unified English Braille (UEB), in six dots, and every contraction comes from the table. The rules
   of UEB that a position can't express, such as those on syllables, aren't applied.
-- **Does a word start again after an apostrophe, a slash or a period?** For `start` it does, so
-  "O'Connor" has the sign for con, which UEB wouldn't use. The alternative is to allow `start` only
-  after a space, hyphen or dash, but then signs such as ch couldn't be used in "and/church".
 - **Should a sign that's missing from the table be guarded against?** It isn't. A reader who knows
   all of UEB takes "AC" for "according", but it gets an indicator only if the table has that entry,
   and the sample doesn't.
@@ -18,7 +15,9 @@
   instead, so flags are left for print that braille has no exact sign for.
 
 ## Rules that must always hold
-1. A contraction is used only in the positions that its table allows.
+1. A contraction is used only in the positions that its table allows. One that's allowed at `start`
+   but not in the `middle` begins a longer word only after a space, hyphen or dash, with nothing but
+   opening brackets or quotes between. A block's beginning counts as a space.
 2. A letter after a digit is never read as another digit, and a digit is never read as a letter.
 3. No line has more cells, and no page more lines, than I asked for.
 4. Every word that reads back differently is flagged, and so is every word with a placeholder.
@@ -64,6 +63,8 @@
 - There are signs for ASCII, common accented letters, and a few marks for math and money. Any other
   character, such as ½ or a combining accent, becomes dots 1456 in an uncontracted word, which is
   flagged as `no_sign`.
+- Reading doesn't apply the rules on lower signs or the limit on `start`, so a file that has `,X 04`
+  or `,O',3NOR` reads back as its words.
 - When reading, a cell that has no meaning where it is comes back as its Unicode braille pattern.
 
 **Pages**

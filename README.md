@@ -69,7 +69,7 @@ as in `ence 56-15 middle end`. `#` begins a comment.
 | Place | The letters are |
 |-|-|
 | `alone` | a whole word, with a space, hyphen or dash on each side. Brackets, quotes, closing punctuation and an ending such as 's may come between. |
-| `start` | followed by a letter, and don't follow one |
+| `start` | followed by a letter, and don't follow one. Unless the entry also has `middle`, they follow a space, hyphen or dash, with only opening brackets or quotes between. |
 | `middle` | between letters |
 | `end` | after a letter, and aren't followed by one |
 | `anywhere` | in any of those, or a whole word that isn't alone, as in "and/or" |

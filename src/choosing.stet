@@ -147,10 +147,15 @@ fn shortest(table: Table, word: [Symbol]) -> List<Size?> {
   choices
 }
 
-// Whether a reader could tell this entry from punctuation here.
+// Whether a reader could tell this entry from punctuation here. Only writing has these limits,
+// since files that were made without them still have to read back.
 fn is_clear(entry: Entry, place: Position, word: [Symbol], start: Size, end: Size) -> Bool {
-  if place != :alone or entry.places.allow(:attached) { return true }
-  not (signs.is_lower(entry.cells) and (is_mark(word, start - 1) or is_mark(word, end)))
+  match place {
+    :alone => entry.places.allow(:attached)
+      or not (signs.is_lower(entry.cells) and (is_mark(word, start - 1) or is_mark(word, end)))
+    :start => entry.places.middle or word[start].is_at_opening
+    :middle | :end | :attached => true
+  }
 }
 
 // Whether a word's neighbor is there, and isn't a bracket.
