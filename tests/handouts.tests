@@ -8,10 +8,17 @@ const one_line = Layout { cells_per_line: 1000, lines_per_page: 1, has_page_numb
 
 fn read_back(file: Str) -> Text { read_brf(sample_table(), file, false).trim() }
 
-// Leaves out the indent. The paragraph has to read back as its print, with no flags.
+fn straightened(print: Str) -> Text { print.replace("“", `"`).replace("”", `"`) }
+
+// Leaves out the indent. The paragraph has to read back as its print, but with straight quotes, and
+// just the words that have curly ones are flagged.
 fn embossed(print: Str) -> Text {
   document = translate(sample_table(), [:paragraph(print)], one_line)
-  expect read_back(document.brf()) == print and document.flags.is_empty()
+  expect read_back(document.brf()) == straightened(print)
+  curly = print.words().filter(word => straightened(word) != word)
+  expect document.flags.map(flag => "{flag.print} {flag.reason}")
+    == curly.map(word => "{word} typography")
+
   document.brf().trim()
 }
 
@@ -42,4 +49,15 @@ test "a sign that's only for a start needs a space, a hyphen or a dash before it
 
 test "a file that has such a sign after other punctuation still reads back" {
   expect read_back("AGREE_/4AGREE ,O',3NOR") == "agree/disagree O'Connor"
+}
+
+test "a curly quote faces as it does in print" {
+  expect embossed("said:“Stop” wait—”she") == "SAID3^8,/OP0 WAIT,-0%E"
+  expect embossed("“ a ” ”a“") == ";;^8 A ;;0 0A^8"
+}
+
+test "a straight quote's direction is guessed, and a curly one counts as the way that it faces" {
+  expect embossed(`said:"Hi"`) == "SAID30,HI0"
+  expect embossed(`a:“un-"a ”a/"a`) == "A3^8UN-0A 0A_/^8A"
+  expect embossed(`a—"” "“a”"s ”".`) == "A,-00 88A00S ;;004"
 }
