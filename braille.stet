@@ -31,7 +31,7 @@ export fn translate(table: Table, blocks: [Block], layout: Layout) -> Document f
 
   // The pages have the signs for all the print, each once and in order, and every contraction is in
   // a place that its entry allows. Each of those cells leads back to its own print. No word that
-  // has a contraction and another sign is all lower.
+  // has a contraction and another sign is all lower, and a curly quote keeps its direction.
   claim if succeeds {
     spelling.spell_blocks(pages.flow_of(result.pages, layout), table, blocks)
   }

@@ -94,15 +94,23 @@ spec fn is_right_sign(
       and sign == table.entries[index].cells
   }
 
-  0 <= start < word.size and end == start + 1 and is_plain_sign(sign, role, word[start].print)
+  0 <= start < word.size and end == start + 1 and is_plain_sign(sign, role, word[start])
 }
 
-spec fn is_plain_sign(sign: [Dots], role: Role, print: Char) -> Bool {
+spec fn is_plain_sign(sign: [Dots], role: Role, symbol: Symbol) -> Bool {
+  print = symbol.print
   listed = signs.of_print(print) else return role == :placeholder and sign == [0b111001]
   if signs.is_letter(print) { return role == :letter and sign == listed.cells }
   if print is '0'..='9' { return role == :digit and sign == listed.cells }
-  is_opening_quote = sign == [0b100110] or sign == [0b011000, 0b100110]
-  role == :punctuation and (sign == listed.cells or (print == '"' and is_opening_quote))
+  if print != '"' { return role == :punctuation and sign == listed.cells }
+
+  opens = sign == [0b100110] or sign == [0b011000, 0b100110]
+  closes = sign == [0b110100]
+  role == :punctuation and match symbol.facing {
+    some(:opening) => opens
+    some(:closing) => closes
+    none => opens or closes
+  }
 }
 
 spec fn sign_in(written: [Cell]) -> [Dots] {

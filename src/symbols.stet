@@ -9,6 +9,8 @@ pub data Symbol {
   print: Char,
   kind: Kind,
   is_capital: Bool,
+  // A curly double quote's print is the straight one, and this says which way it faced.
+  facing: Facing?,
   source: Source,
   // Only opening punctuation is between this and the last space, hyphen or dash.
   is_at_opening: Bool,
@@ -16,10 +18,17 @@ pub data Symbol {
   is_after_number: Bool,
 }
 
+pub type Facing = opening | closing
+
+table facing_of(char: Char) -> Facing? {
+  '“'  => :opening
+  '”'  => :closing
+  else => none
+}
+
 // Word processors put in these characters, which braille writes as plainer ones.
 table lookalike(char: Char) -> Str? {
   '‘' or '’'               => "'"
-  '“' or '”'               => "\""
   '\u{2010}' or '\u{2011}' => "-"
   '–'                      => "—"
   '…'                      => "..."
@@ -79,11 +88,15 @@ spec fn stands_for(symbol: Symbol, print: [u8]) -> Bool {
   match symbol.print {
     '_' => print.all(byte => byte == '_')
     '\'' => print == "'" or print == "‘" or print == "’"
-    '"' => print == "\"" or print == "“" or print == "”"
+    '"' => match symbol.facing {
+      some(:opening) => print == "“"
+      some(:closing) => print == "”"
+      none => print == "\""
+    }
     '-' => print == "-" or print == "\u{2010}" or print == "\u{2011}"
     '—' => print == "—" or print == "–"
     '.' => print == "." or print == "…"
-    '…' => false
+    '…' | '“' | '”' => false
     else => print == "{symbol.print}" and not is_capital_letter(symbol.print)
   }
 }
@@ -142,7 +155,8 @@ fn next(previous: Symbol?, char: Char, source: Source) -> Symbol {
 
   lower = unicode.lower_char(char)
   is_capital = lower != char and unicode.upper_char(lower) == char and kind_of(lower) == :letter
-  print = if is_capital { lower } else { char }
+  facing = facing_of(char)
+  print = if is_capital { lower } else if facing is not none { '"' } else { char }
 
   (is_at_opening, is_after_number) = match previous {
     some(last) if not signs.is_dash(last.print) => (
@@ -152,7 +166,7 @@ fn next(previous: Symbol?, char: Char, source: Source) -> Symbol {
     else => (true, false)
   }
 
-  Symbol { print, kind: kind_of(print), is_capital, source, is_at_opening, is_after_number }
+  Symbol { print, kind: kind_of(print), is_capital, facing, source, is_at_opening, is_after_number }
 }
 
 fn kind_of(print: Char) -> Kind { signs.of_print(print)?.kind else :unknown }

@@ -6,10 +6,10 @@ import ../src/contractions { Table }
 import ../src/helpers { sample_table, shown }
 import ../src/pages { Layout }
 
-// Checks the two marks of a quotation, with straight quotes and with curly ones.
+// Checks the two marks of a quotation, with straight quotes, curly ones and one of each.
 fn check_quotation(table: Table, before: Str, quoted: Str, after: Str) {
   layout = Layout { cells_per_line: 100, lines_per_page: 1, has_page_numbers: false }
-  for (open, close) in [("\"", "\""), ("“", "”")] {
+  for (open, close) in [("\"", "\""), ("“", "”"), ("“", "\""), ("\"", "”")] {
     document = translate(table, [:paragraph(before + open + quoted + close + after)], layout)
     marks = document.pages[0].lines[0].cells.filter(cell => cell.role == :punctuation)
     opening = shown(marks.filter(cell => cell.source?.start == before.size))

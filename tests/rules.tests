@@ -14,11 +14,11 @@ import ../src/worksheet { Block, Part, Question }
 const spaces: List<Text> = [" ", " ", " ", "\u{a0}\n"]
 
 const visible =
-  `a b e s t k A B T É ea the ing st his con ence 1 20 . , : ? ! ' " - — ( ) / _ ’ … ☃`
+  `a b e s t k A B T É ea the ing st his con ence 1 20 . , : ? ! ' " - — ( ) / _ ’ “ ” … ☃`
 
 const pieces: List<Text> = spaces + visible.words().map(piece => "{piece}")
 
-type Piece = Int where 0 <= it < 39
+type Piece = Int where 0 <= it < 41
 type Kind = heading | paragraph | question
 data Draft { kind: Kind, pieces: List<Piece> }
 
@@ -78,6 +78,7 @@ fn check_rules(table: Table, blocks: [Block], shape: Shape) {
   for word in words_of(document) {
     check_indicators(word)
     check_dots_236(blocks, word)
+    check_curly_quotes(blocks, word)
   }
 }
 
@@ -219,7 +220,16 @@ fn check_dots_236(blocks: [Block], word: [Cell]) {
     source = sign[0].source else panic("a sign has no source")
     text = print_of(blocks[source.block], source.part)
     is_quote = begins_word(text[..source.start]) and sign.size == 1 and not is_grade_1_word
-    expect text[source.start..source.end] == if is_quote { "\"" } else { "?" }
+    expect text[source.start..source.end].replace("“", "\"") == if is_quote { "\"" } else { "?" }
+  }
+}
+
+fn check_curly_quotes(blocks: [Block], word: [Cell]) {
+  for sign in word.chunks_by(cell => cell.source) {
+    source = sign[0].source else panic("a sign has no source")
+    print = print_of(blocks[source.block], source.part)[source.start..source.end]
+    if print == "“" { expect shown(sign) is "8" | "^8" | ";;^8" }
+    if print == "”" { expect shown(sign) is "0" | ";;0" }
   }
 }
 
@@ -261,19 +271,19 @@ fn is_alone(before: Str, after: Str) -> Bool {
     unicode.split_prefix_where(after, char => not is_gap(char)).0.lower_ascii().replace("’", "'")
   begins_word(before) and ["", "'s", "'t", "'d", "'ll", "'re", "'ve"].any(ending => {
     right.strip_prefix(ending) is some(rest)
-      and rest.char_list().all(char => ".,:?!'\")…".contains("{char}"))
+      and rest.char_list().all(char => ".,:?!'\"“”)…".contains("{char}"))
   })
 }
 
 fn begins_word(before: Str) -> Bool {
   left = unicode.split_suffix_where(before, char => not is_gap(char)).1
-  left.char_list().all(char => "(\"'’".contains("{char}"))
+  left.char_list().all(char => "(\"“”'’".contains("{char}"))
 }
 
 fn is_gap(char: Char) -> Bool { char.is_space() or char is '-' | '—' }
 
 test "every piece, print and sign can be drawn" {
-  expect (pieces.size, prints.size, signs.size) == (39, 8, 12)
+  expect (pieces.size, prints.size, signs.size) == (41, 8, 12)
 }
 
 test "the rules hold with the sample table" (drafts: List<Draft>, shape: Shape) {
