@@ -26,6 +26,7 @@
 7. Taken from space to space, a word that has a contraction and any other sign is never all lower.
    A sign is lower if none of its cells has dot 1 or 4. Every quote counts as lower, and indicators
    aren't signs.
+8. A curly double quote faces the same way in braille as in print.
 
 ## Other rules
 **Tables**
@@ -52,13 +53,14 @@
 - A word whose contractions would be misread is spelled out. If it would still be misread, as "a,b"
   would, it also gets the grade 1 word indicator. In such a word dots 236 are always a question
   mark.
-- A double quote, straight or curly, opens if it begins a word or follows a hyphen, dash, slash or
-  opening bracket. But it closes if it ends the word, if a quote in the word is still open, or if
-  it's past the word's beginning and only closing punctuation follows. Any other closes too, except
-  for the second of two that begin a quotation together, straight before a letter or digit.
+- A straight double quote opens if it begins a word or follows a hyphen, dash, slash or opening
+  bracket. But it closes if it ends the word, if a quote in the word is still open, or if it's past
+  the word's beginning and only closing punctuation follows, with no double quote. Any other closes
+  too, except for the second of two that begin a quotation together, straight before a letter or
+  digit. In this rule a curly quote counts as the way that it faces.
 - An opening quote is dots 45-236 wherever dots 236 would be read as a question mark.
-- Curly quotes are written as straight ones, single quotes as apostrophes, Unicode's hyphens as the
-  plain one, an en dash as an em dash, an ellipsis as three periods, and a run of underscores as
+- Curly double quotes read back as straight ones, single quotes as apostrophes, Unicode's hyphens as
+  the plain one, an en dash as an em dash, an ellipsis as three periods, and a run of underscores as
   one. A word that changes in just those ways is flagged as `typography`.
 - There are signs for ASCII, common accented letters, and a few marks for math and money. Any other
   character, such as ½ or a combining accent, becomes dots 1456 in an uncontracted word, which is

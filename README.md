@@ -20,6 +20,10 @@ dist/emboss map tables/sample.txt examples/garden.txt 32 10                # eac
 
 Flags go to standard error, and the exit status is 3 if any is for more than typography.
 
+Braille has different signs for opening and closing quotes. A straight quote's direction is a guess
+from what's around it, and a wrong guess isn't flagged: `said:"Hi"` gets two closing quotes. Curly
+quotes settle it, since “ always opens and ” always closes.
+
 ## Call it
 ```c
 #include <stdio.h>

@@ -1,5 +1,5 @@
 import ./contractions { Contraction, Places }
-import ./helpers { anywhere, contraction, symbols_of }
+import ./helpers { anywhere, contraction, dots_of, shown, small_table, symbols_of }
 import ./reading
 import ./writing
 
@@ -30,7 +30,12 @@ test "only an opening bracket, a quote, a hyphen or a dash may come before a wor
 }
 
 test "only closing punctuation, a hyphen or a dash may come after it" {
-  expect marks_where(mark => is_alone("", mark)) == `!"'),-.:;?]}—‘’“”–…`
+  expect marks_where(mark => mark != "“" and is_alone("", mark)) == `!"'),-.:;?]}—‘’”–…`
+}
+
+test "a word sign would be misread before an opening quote, so the word is spelled out" {
+  expect shown(writing.write(small_table(), symbols_of("it“"))) == "it^8"
+  expect reading.read_word(small_table(), dots_of("x^8")) == `x"`
 }
 
 test "only a hyphen or a dash parts it from another word" {

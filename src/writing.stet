@@ -140,6 +140,12 @@ fn put_case_mark(edit writer: Writer, mark: CaseMark, source: Source) {
 
 fn put_symbol(edit writer: Writer, style: Style, word: [Symbol], at: Size, is_opening_quote: Bool) {
   proved require if is_opening_quote { word.get(at)?.print == '"' }
+  proved require if word.get(at) is some(quote)
+      and quote.print == '"'
+      and quote.facing is some(facing) {
+    is_opening_quote == (facing == :opening)
+  }
+
   claim every table: Table {
     spelling.adds_symbols(writer.cells, old writer.cells, table, word, at, at + 1)
   }
@@ -177,22 +183,29 @@ fn put_symbol(edit writer: Writer, style: Style, word: [Symbol], at: Size, is_op
   }
 }
 
-// Whether this is a double quote that's placed like an opening one. A straight quote doesn't say.
+// Whether this is an opening double quote. A straight one doesn't say, so that's guessed from
+// what's around it.
 fn opens_quotation(word: [Symbol], at: Size, is_in_quotation: Bool) -> Bool {
-  if word[at].print != '"' or at + 1 == word.size { return false }
+  if word[at].print != '"' { return false }
+  if word[at].facing is some(facing) { return facing == :opening }
+  if at + 1 == word.size { return false }
 
   // It closes the word's quotation, unless two begin together.
   if is_in_quotation {
-    return word[at - 1].print == '"' and word[at + 1].kind != :punctuation
+    return word[at - 1].print == '"'
+      and may_open(word[at - 1])
+      and word[at + 1].kind != :punctuation
   }
 
   // Before mere punctuation, it opens `"... and so"` but closes `"and so—".`
   if word[at + 1..].all(symbol => signs.is_closing(symbol.print) and symbol.print != '"') {
-    return word[..at].all(symbol => signs.is_opening(symbol.print))
+    return word[..at].all(may_open)
   }
 
   word[at].is_at_opening or word[at - 1].print is '(' | '[' | '{' | '/'
 }
+
+fn may_open(symbol: Symbol) -> Bool { signs.is_opening(symbol.print) and symbol.facing != :closing }
 
 // The point in ".5" or "$.50" belongs to the number, unlike those in "p.5" and "...5".
 fn is_leading_point(word: [Symbol], at: Size) -> Bool {

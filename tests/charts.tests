@@ -92,7 +92,9 @@ test "no other character has a sign, and each sign is of the right kind" {
 test "a lookalike has the cells of its plain form, and is flagged as typography" {
   table = Table([])
   for (print, plain) in pairs(lookalikes) {
-    expect written(table, "z{print}") == written(table, "z{plain}")
+    // After a letter, a straight quote closes.
+    cells = if print == "“" { cells_of("⠵⠘⠦") } else { written(table, "z{plain}") }
+    expect written(table, "z{print}") == cells
     flags = translate(table, [:paragraph("z{print}")], one_line).flags
     expect flags.map(flag => (flag.read_back, flag.reason)) == [("z{plain}", :typography)]
   }

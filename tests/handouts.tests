@@ -59,5 +59,5 @@ test "a curly quote faces as it does in print" {
 test "a straight quote's direction is guessed, and a curly one counts as the way that it faces" {
   expect embossed(`said:"Hi"`) == "SAID30,HI0"
   expect embossed(`a:“un-"a ”a/"a`) == "A3^8UN-0A 0A_/^8A"
-  expect embossed(`a—"” "“a”"s ”".`) == "A,-00 88A00S ;;004"
+  expect embossed(`a/"...” "“a”"s ”".`) == "A_/^84440 88A00S ;;004"
 }
