@@ -61,3 +61,12 @@ test "a straight quote's direction is guessed, and a curly one counts as the way
   expect embossed(`a:“un-"a ”a/"a`) == "A3^8UN-0A 0A_/^8A"
   expect embossed(`a/"...” "“a”"s ”".`) == "A_/^84440 88A00S ;;004"
 }
+
+test "a run of capitals is ended before π" {
+  expect embossed("ABπ Aπ 2πr") == ",,AB,'.P ,A.P #B.PR"
+  expect embossed("THEπCD 2ABπ a,BCπ") == ",,!,'.P,,CD #B,,AB,'.P ;;A1,,BC,'.P"
+}
+
+test "a file that doesn't end the run there still reads back" {
+  expect read_back(",,AB.P") == "ABπ"
+}
