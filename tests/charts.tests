@@ -69,6 +69,13 @@ test "each digit and mark has its sign" {
   }
 }
 
+test "a run of capitals is ended before every small letter that has a sign, and nothing else" {
+  for (print, braille) in pairs(letters) + pairs(digits) + pairs(marks) {
+    terminator = if print.char_list().all(unicode.is_lower) { "⠠⠄" } else { "" }
+    check_both_ways(Table([]), "YZ{print}", cells_of("⠠⠠⠽⠵{terminator}{braille}"))
+  }
+}
+
 test "no other character has a sign, and each sign is of the right kind" {
   var found = List<Sign>()
   for code in 0..0x11_0000 {

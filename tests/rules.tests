@@ -14,11 +14,11 @@ import ../src/worksheet { Block, Part, Question }
 const spaces: List<Text> = [" ", " ", " ", "\u{a0}\n"]
 
 const visible =
-  `a b e s t k A B T É ea the ing st his con ence 1 20 . , : ? ! ' " - — ( ) / _ ’ “ ” … ☃`
+  `a b e s t k A B T É π ea the ing st his con ence 1 20 . , : ? ! ' " - — ( ) / _ ’ “ ” … ☃`
 
 const pieces: List<Text> = spaces + visible.words().map(piece => "{piece}")
 
-type Piece = Int where 0 <= it < 41
+type Piece = Int where 0 <= it < 42
 type Kind = heading | paragraph | question
 data Draft { kind: Kind, pieces: List<Piece> }
 
@@ -79,6 +79,7 @@ fn check_rules(table: Table, blocks: [Block], shape: Shape) {
     check_indicators(word)
     check_dots_236(blocks, word)
     check_curly_quotes(blocks, word)
+    check_capitals(blocks, word)
   }
 }
 
@@ -233,6 +234,25 @@ fn check_curly_quotes(blocks: [Block], word: [Cell]) {
   }
 }
 
+// A student gives each letter, of any alphabet, the case that it has in print. Dot 6 covers one
+// letter. Two of them cover every letter up to dots 6-3, or up to something that isn't a letter.
+fn check_capitals(blocks: [Block], word: [Cell]) {
+  var in_force = ""
+  for sign in word.chunks_by(cell => (cell.source, cell.role)) {
+    if sign[0].role is :number_indicator | :grade_1_indicator { continue }
+    if sign[0].role == :capital_indicator {
+      in_force = shown(sign)
+      continue
+    }
+
+    source = sign[0].source else panic("a sign has no source")
+    for char in print_of(blocks[source.block], source.part)[source.start..source.end].chars {
+      expect unicode.is_upper(char) == (unicode.is_letter(char) and in_force is "," | ",,")
+      if in_force != ",," or not unicode.is_letter(char) { in_force = "" }
+    }
+  }
+}
+
 // A cell's role suits its print, and a contraction is in a place that its entry allows.
 fn check_cell(table: Table, blocks: [Block], cell: Cell) {
   source = cell.source else panic("a cell of text has no source")
@@ -253,8 +273,8 @@ fn check_cell(table: Table, blocks: [Block], cell: Cell) {
 }
 
 fn is_allowed(places: Places, before: Str, after: Str) -> Bool {
-  has_letter_before = before.char_list().last_items(1).any(unicode.is_letter)
-  has_letter_after = after.char_list().first_items(1).any(unicode.is_letter)
+  has_letter_before = before.char_list().last_items(1).any(is_latin)
+  has_letter_after = after.char_list().first_items(1).any(is_latin)
   if has_letter_before {
     return if has_letter_after { places.middle } else { places.end }
   }
@@ -265,6 +285,9 @@ fn is_allowed(places: Places, before: Str, after: Str) -> Bool {
 
   places.alone and (is_alone(before, after) or (places.start and places.middle and places.end))
 }
+
+// To a table, π isn't part of the word beside it.
+fn is_latin(char: Char) -> Bool { unicode.is_letter(char) and char != 'π' }
 
 fn is_alone(before: Str, after: Str) -> Bool {
   right =
@@ -283,7 +306,7 @@ fn begins_word(before: Str) -> Bool {
 fn is_gap(char: Char) -> Bool { char.is_space() or char is '-' | '—' }
 
 test "every piece, print and sign can be drawn" {
-  expect (pieces.size, prints.size, signs.size) == (41, 8, 12)
+  expect (pieces.size, prints.size, signs.size) == (42, 8, 12)
 }
 
 test "the rules hold with the sample table" (drafts: List<Draft>, shape: Shape) {
