@@ -41,6 +41,8 @@
 **Words**
 - Any white space separates words, including a line break or a no-break space.
 - Capitals are marked word by word, and never as a passage. No contraction covers an indicator.
+- A run of capitals is ended before π as before any small letter. In a table's places, π isn't a
+  letter.
 - A number goes on through commas and periods, so the b in "3.b" is marked. A capital indicator
   counts as that mark.
 - A lower contraction, unless it's allowed `anywhere`, isn't used for a whole word that touches any

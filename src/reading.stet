@@ -68,6 +68,14 @@ fn Scan.has_letters(self, at: Size, before: Before) -> Bool {
   signs.at_start_of(@cells[at..])?.kind == :letter or @contraction(at, before) is not none
 }
 
+// Whether what's here can have this case. The chart has π, but not its capital.
+fn Scan.takes_case(self, at: Size, case: Case, before: Before) -> Bool {
+  @has_letters(at, before)
+    or (case == :lower
+      and signs.at_start_of(@cells[at..]) is some(sign)
+      and signs.has_case(sign.print))
+}
+
 // Finds the longest contraction that's allowed here, unless another sign is longer.
 fn Scan.contraction(self, at: Size, before: Before) -> Size? {
   shortest = signs.at_start_of(@cells[at..])?.cells.size else 1
@@ -140,7 +148,7 @@ fn Reader.step(edit self, word: Scan) {
       @add_other(sign.print, size)
     }
   } else if word.capital_indicator(@at) is some((case, size))
-      and word.has_letters(@at + size, @before) {
+      and word.takes_case(@at + size, case, @before) {
     @case = case
     @at += size
   } else if cell == signs.number_indicator

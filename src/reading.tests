@@ -36,6 +36,7 @@ test "dots 236 are a question mark in a grade 1 word, and a quote after dots 45"
 test "a cell that means nothing is shown as it is" {
   expect ["+", "a#", "a,", ";", ";;a?"].map(read_ascii) == ["⠬", "a⠼", "a⠠", "⠰", "a⠹"]
   expect ["a,4", ",#a", ",,,cat"].map(read_ascii) == ["a⠠.", "⠠1", "⠠CAT"]
+  expect [",.p", ",,ab,'4"].map(read_ascii) == ["⠠π", "AB⠠'."]
   expect ["#k", ";;"].map(read_ascii) == ["⠼k", "⠰"]
 }
 

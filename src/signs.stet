@@ -23,6 +23,10 @@ pub fn is_letter(print: Char) -> Bool {
   print is 'a'..='z' | 'à'..='ä' | 'ç'..='ï' | 'ñ'..='ö' | 'ù'..='ü'
 }
 
+// Whether a run of capitals would go on through this. That includes π, which is a letter to a
+// reader, though it's never part of a word that a table can contract.
+pub fn has_case(print: Char) -> Bool { is_letter(print) or print == 'π' }
+
 // Whether a reader would keep these cells in one word: there are some, none is blank, and the last
 // isn't dot 5, which would join them to the next line.
 pub spec fn are_unbroken(cells: [Dots]) -> Bool {

@@ -189,7 +189,11 @@ pub fn case_mark(symbols: [Symbol], at: Size) -> CaseMark? {
 
   // Anything but a letter ends a run of capitals by itself.
   is_after_run = is_capital(symbols, at - 1) and is_capital(symbols, at - 2)
-  if is_after_run and is_letter(symbols, at) { :capitals_end } else { none }
+  if is_after_run and symbols.get(at) is some(symbol) and signs.has_case(symbol.print) {
+    :capitals_end
+  } else {
+    none
+  }
 }
 
 fn is_capital(symbols: [Symbol], at: Int) -> Bool { symbols.get(at)?.is_capital == true }
