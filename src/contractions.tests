@@ -22,6 +22,29 @@ test "the same cells can't mean two things in one position" {
   }
 }
 
+// Each of the four bits stands for a place.
+fn places_of(bits: Int) -> Places {
+  Places {
+    alone: (bits & 1) != 0,
+    start: (bits & 2) != 0,
+    middle: (bits & 4) != 0,
+    end: (bits & 8) != 0,
+  }
+}
+
+test "two meanings for the same cells are refused just when they have a place in common" {
+  (first, second) = (each(1..16), each(1..16))
+  given = [
+    contraction("ing", "346", places_of(first)),
+    contraction("ble", "346", places_of(second)),
+  ]
+  if (first & second) == 0 {
+    expect Table(given) succeeds
+  } else {
+    expect Table(given) fails BadTable { entry: 2, problem: :same_cells_as(1) }
+  }
+}
+
 test "only a contraction that's allowed anywhere is allowed in an attached word" (places: Places) {
   expect places.allow(:attached) == (places == anywhere)
 }

@@ -44,5 +44,7 @@ test refusal {
   "the 2346 first"                => "1: a place has to be alone, start, middle, end or anywhere"
   "#\nThe 2346 end"               => "2: the print has to be lower-case letters"
   "ble 3456 end"                  => "1: the cells can't include a blank or dots 6, 36 or 3456, or end with dot 5"
+  "ing 346 end\nble 346 end"      => "2: entry 1 has the same cells in the same position"
+  "con 25 start\ncom 25 start"    => "2: entry 1 has the same cells in the same position"
   "\nbut 12 alone\n\nby 12 alone" => "4: entry 2 has the same cells in the same position"
 }
