@@ -1,4 +1,9 @@
-import ./helpers { anywhere, contraction }
+import ./helpers { anywhere, contraction, shown, symbols_of }
+import ./writing
+
+fn written(table: Str, print: Str) -> Text {
+  shown(writing.write(parse_table(table), symbols_of(print)))
+}
 
 test "a table's text gives the same table as its entries" {
   text = "\u{feff}# Signs\r\nthe 2346 anywhere\r\n\n  ence\t56-15 middle end # a suffix\ncon 25 start alone"
@@ -9,6 +14,30 @@ test "a table's text gives the same table as its entries" {
   ])
 
   expect parse_table(text).entries == expected.entries
+}
+
+test "a line's fourth place counts" {
+  expect written("the 2346 alone start middle end", "bathe") == "ba!"
+}
+
+type Place = alone | start | middle | end | anywhere
+
+test "every place on a line counts" (first: Place, more: List<Place>) {
+  listed = [first] + more
+  line = "the 2346 " + listed.map(place => place.name).join(" ")
+  expect parse_table(line).entries[0].places
+    == if listed.has(:anywhere) {
+      anywhere
+    } else {
+      Places {
+        alone: listed.has(:alone),
+        start: listed.has(:start),
+        middle: listed.has(:middle),
+        end: listed.has(:end),
+      }
+    }
+
+  expect parse_table(line + " first") fails BadTable { entry: 1, problem: :unknown_place }
 }
 
 test "a comment ends at a carriage return" {
