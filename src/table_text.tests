@@ -40,6 +40,12 @@ test "every place on a line counts" (first: Place, more: List<Place>) {
   expect parse_table(line + " first") fails BadTable { entry: 1, problem: :unknown_place }
 }
 
+// `lines` drops a mark too, so only the second case depends on the one that `parse_table` drops.
+test "a table may begin with a byte order mark, even if an editor has doubled it" {
+  expect written("\u{feff}the 2346 anywhere", "the") == "!"
+  expect written("\u{feff}\u{feff}the 2346 anywhere", "the") == "!"
+}
+
 test "a comment ends at a carriage return" {
   expect parse_table("# Signs\rthe 2346 anywhere\r").entries.size == 1
 }
