@@ -1,18 +1,9 @@
 # Notes
 
 ## Open questions
-- **Which braille code?** SPEC.md names none. Letters, punctuation and indicators are those of
-  Unified English Braille (UEB), in six dots, and every contraction comes from the table. The rules
-  of UEB that a position can't express, such as those on syllables, aren't applied.
-- **Should a sign that's missing from the table be guarded against?** It isn't. A reader who knows
-  all of UEB takes "AC" for "according", but it gets an indicator only if the table has that entry,
-  and the sample doesn't.
-- **Does the length of a blank matter?** It's taken not to, so "c__t" is written like "c_t" and
-  flagged only as `typography`. The alternative is one sign for each underscore within a word.
-- **Is a table that gives the same cells two meanings in one position usable?** It's refused, since
-  no reader could tell which was meant.
-- **Should a word be sent out in a form that's known to read back wrongly?** No. It's spelled out
-  instead, so flags are left for print that braille has no exact sign for.
+- **May a closing quote come before a word's start?** "Opening brackets or quotes" is taken to mean
+  any quote, as it already did for a word that stands alone. So `wait—”connect` has the sign for
+  con. The alternative is to allow only an opening quote there, and to write con in letters.
 
 ## Rules that must always hold
 1. A contraction is used only in the positions that its table allows. One that's allowed at `start`
@@ -29,7 +20,11 @@
 8. A curly double quote faces the same way in braille as in print.
 
 ## Other rules
+The code is Unified English Braille (UEB), in six dots, and every contraction comes from the table.
+UEB's other limits on contractions, such as those on syllables, aren't applied.
+
 **Tables**
+- A table with two meanings for the same cells in one position is refused.
 - An entry can't have a blank cell or dots 6, 36 or 3456, or end with dot 5, since those always mean
   something else. That rules out a few contractions from before UEB, such as ble and ation.
 - A line of a table, or of a worksheet for emboss, may end in LF, CR LF or CR.
@@ -52,6 +47,7 @@
   letter, even if that's an entry for the whole word.
 - There are no contractions from a digit to the next space, hyphen or dash.
 - Letters that stand alone and have another word's cells, such as b or ab, get a grade 1 indicator.
+  A contraction that the table lacks isn't guarded against.
 - A word whose contractions would be misread is spelled out. If it would still be misread, as "a,b"
   would, it also gets the grade 1 word indicator. In such a word dots 236 are always a question
   mark.
@@ -63,7 +59,7 @@
 - An opening quote is dots 45-236 wherever dots 236 would be read as a question mark.
 - Curly double quotes read back as straight ones, single quotes as apostrophes, Unicode's hyphens as
   the plain one, an en dash as an em dash, an ellipsis as three periods, and a run of underscores as
-  one. A word that changes in just those ways is flagged as `typography`.
+  one sign. A word that changes in just those ways is flagged as `typography`.
 - There are signs for ASCII, common accented letters, and a few marks for math and money. Any other
   character, such as ½ or a combining accent, becomes dots 1456 in an uncontracted word, which is
   flagged as `no_sign`.

@@ -84,6 +84,10 @@ table lists exceptions. UEB's rules on lower signs, which have no dot 1 or 4, co
 
 tables/sample.txt has most of UEB's contractions, but no transcriber has checked it.
 
+**A contraction that your table lacks isn't guarded against.** A student who knows all of UEB takes
+"AC" for "according", but it gets no indicator unless the table lists "according", and the sample
+doesn't.
+
 ## What's proved
 These are claimed of the pages that `translate` returns, for any table, worksheet and layout. The
 first four take the cells as a reader meets them, who passes over indents and page numbers and joins
