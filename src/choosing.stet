@@ -1,5 +1,7 @@
 // Chooses the contractions for one word.
 
+part proofs/choosing
+
 import ./contractions { Entry, Position, Table }
 import ./dots { Dots }
 import ./signs
@@ -83,10 +85,13 @@ fn Cost.plus(self, cells: [Dots]) -> Cost {
 pub fn choose(table: Table, word: [Symbol]) -> List<Size?> {
   proved require symbols.are_sound(word)
   claim are_allowed(result, table, word)
+  claim are_clear(result, table, word)
 
   var choices = shortest(table, word)
   if last_of_lower_signs(table, word, choices) is some((start, end)) {
+    spec before = choices
     choices[start..end].fill(none)
+    proof upper_is_reached(before, choices, table, word, start)
   }
 
   choices
@@ -95,8 +100,24 @@ pub fn choose(table: Table, word: [Symbol]) -> List<Size?> {
 // Returns where the last contraction's letters begin and end, if the word would be two or more
 // signs that are all lower. An opening quote counts as the chart's closing one, which is lower.
 fn last_of_lower_signs(table: Table, word: [Symbol], choices: [Size?]) -> (Size, Size)? {
+  proved require are_allowed(choices, table, word)
+  claim match result {
+    some((start, end)) => are_reached(start, end, choices, table, word)
+    none => are_clear(choices, table, word)
+  }
+
   var last: (Size, Size)? = none, at: Size = 0
   while at < word.size {
+    invariant at <= word.size and comes_to(choices, table, at)
+    invariant match last {
+      some((start, end)) => are_reached(start, end, choices, table, word)
+      none => every before in 0..at { choices[before] is none }
+    }
+
+    prove if reaches_upper(choices, table, word, at) { reaches_upper(choices, table, word, 0) } by {
+      upper_is_reached(choices, choices, table, word, at)
+    }
+
     if choices[at] is some(index) {
       entry = table.entries[index]
       if not signs.is_lower(entry.cells) or entry.letters.size == word.size { return none }

@@ -66,6 +66,7 @@ pub type Table {
   pub readonly cell_counts: List<Size> = [],
 }
   claim every entry in @entries { signs.are_unbroken(entry.cells) }
+  claim every entry in @entries { entry.letters.all(signs.is_letter) }
   claim every count in @letter_counts { count > 0 }
   claim every letters, indexes in @by_letters {
     every index in indexes { index < @entries.size and @entries[index].letters == letters }
@@ -117,7 +118,7 @@ fn is_reserved(cell: Dots) -> Bool {
 
 fn Table.add(edit self, entry: Entry) {
   require not entry.letters.is_empty()
-  proved require signs.are_unbroken(entry.cells)
+  proved require signs.are_unbroken(entry.cells) and entry.letters.all(signs.is_letter)
 
   index = @entries.size
   @entries.push(entry)

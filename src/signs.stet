@@ -40,6 +40,13 @@ fn Sign.is_sound(self, print: Char) -> Bool {
     and @cells.last() is some(last)
     and last != continuation
     and not @cells.has(blank)
+    and (print != '"' or @cells == [0b110100])
+    and (has_top_dot(@cells) or (@kind == :punctuation and is_lower(@cells)))
+}
+
+// Whether a cell has dot 1 or 4, and isn't the dots 45 that an opening quote can have too.
+pub fn has_top_dot(cells: [Dots]) -> Bool {
+  cells.any(cell => (cell & 0b001001) != 0 and cell != 0b011000)
 }
 
 // The chart is too large for the prover to work through, so the build checks what proofs rely on.
@@ -94,7 +101,11 @@ fn parse(text: Str, kind: Kind) -> List<Sign> {
 pub fn of_print(print: Char) -> read Sign? {
   claim (result?.kind == :letter) == is_letter(print)
   claim (result?.kind == :digit) == (print is '0'..='9')
-  claim print != '"' or result is not none
+  claim print != '"' or (result is some(quote) and quote.cells == [0b110100])
+  claim if result is some(sign) {
+    has_top_dot(sign.cells) or (sign.kind == :punctuation and is_lower(sign.cells))
+  }
+
   claim if result is some(sign) { sign.kind != :unknown and are_unbroken(sign.cells) }
 
   chart.by_print.get(print)

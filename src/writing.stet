@@ -51,6 +51,7 @@ fn write_in(style: Style, table: Table, word: [Symbol]) -> List<Cell> {
     // The cells so far spell the symbols so far. This loop's steps save a long search.
     invariant 0 <= at <= word.size and spelling.spell(writer.cells, table, word, at)
     invariant (at == 0 and writer.cells.is_empty()) or cells.are_one_word(writer.cells)
+    invariant spelling.will_be_clear(writer.cells, choices, table, word, at)
 
     spec (before, start) = (writer.cells, at)
     source = word[at].source
@@ -84,6 +85,7 @@ fn write_in(style: Style, table: Table, word: [Symbol]) -> List<Cell> {
     }
 
     proof spelling.marks_may_come_first(writer.cells, marked, before, table, word, start, at)
+    proof spelling.stays_clear(writer.cells, before, choices, table, word, start, at)
     prove writer.cells[..before.size] == before
   }
 
@@ -110,6 +112,7 @@ fn put_contraction(edit writer: Writer, table: Table, index: Size, word: [Symbol
   proved require index < table.entries.size and choosing.is_allowed(table.entries[index], word, at)
   spec end = at + table.entries[index].letters.size
   claim spelling.adds_symbols(writer.cells, old writer.cells, table, word, at, end)
+  claim writer.cells.last()?.role == :contraction(index)
 
   entry = table.entries[index]
   source = Source { ..word[at].source, end: word[at + entry.letters.size - 1].source.end }
@@ -146,6 +149,7 @@ fn put_symbol(edit writer: Writer, style: Style, word: [Symbol], at: Size, is_op
     is_opening_quote == (facing == :opening)
   }
 
+  claim writer.cells.last() is some(last) and last.role is not :contraction(_)
   claim every table: Table {
     spelling.adds_symbols(writer.cells, old writer.cells, table, word, at, at + 1)
   }

@@ -53,6 +53,50 @@ pub proof fn marks_may_come_first(
   claim adds_symbols(now, before, table, word, start, end)
 }
 
+// Whether these cells, which are for the symbols up to `at`, will have clear contractions once the
+// rest of the choices are written.
+pub spec fn will_be_clear(
+  written: [Cell],
+  choices: [Size?],
+  table: Table,
+  word: [Symbol],
+  at: Int,
+) -> Bool {
+  written.any(cells.is_upper)
+    or choosing.reaches_upper(choices, table, word, at)
+    or (at == 0 and written.is_empty() and choosing.is_one_sign(choices, table, word))
+    or (at == word.size and cells.has_clear_contractions(written))
+    or ((every choice in choices { choice is none })
+      and every cell in written { cell.role is not :contraction(_) })
+}
+
+// Writing the sign that was chosen keeps that true.
+pub proof fn stays_clear(
+  now: [Cell],
+  before: [Cell],
+  choices: [Size?],
+  table: Table,
+  word: [Symbol],
+  start: Int,
+  end: Int,
+) {
+  require adds_symbols(now, before, table, word, start, end), choices.size == word.size
+  require match now[now.size - 1].role {
+    :contraction(index) => choices[start] == index
+    else => choices[start] is none
+  }
+
+  require will_be_clear(before, choices, table, word, start)
+  claim will_be_clear(now, choices, table, word, end)
+
+  added = now[before.size..]
+  prove if choices[start] is some(index) and not signs.is_lower(table.entries[index].cells) {
+    added.any(cells.is_upper)
+  }
+
+  prove if choices[start] is none and choosing.is_upper(word[start]) { added.any(cells.is_upper) }
+}
+
 pub proof fn words_add_up(written: [List<Cell>], table: Table, words: [Word]) {
   require written.size == words.size,
     every at, word in words { spell_word(written[at], table, word) }
