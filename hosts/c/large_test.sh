@@ -23,7 +23,7 @@ repeat 15000 '12. Which of the children in Room 4B planted "3.5" rows of beans?\
 round_trip
 
 # Single words that fill hundreds of pages.
-for piece in 1 the aB b- '"' "a'" '(b' 3a,; do
+for piece in 1 the aB b- '"' "a'" '(b' 3a, in-; do
   { repeat 200000 "$piece"; echo a; } > large.txt
   round_trip
 done
