@@ -48,9 +48,9 @@ UEB's other limits on contractions, such as those on syllables, aren't applied.
 - There are no contractions from a digit to the next space, hyphen or dash.
 - Letters that stand alone and have another word's cells, such as b or ab, get a grade 1 indicator.
   A contraction that the table lacks isn't guarded against.
-- A word whose contractions would be misread is spelled out. If it would still be misread, as "a,b"
-  would, it also gets the grade 1 word indicator. In such a word dots 236 are always a question
-  mark.
+- A word whose contractions would be misread is spelled out, as `it“` is. If it would still be
+  misread, as "a,b" would, it also gets the grade 1 word indicator. In such a word dots 236 are
+  always a question mark.
 - A straight double quote opens if it begins a word or follows a hyphen, dash, slash or opening
   bracket. But it closes if it ends the word, if a quote in the word is still open, or if it's past
   the word's beginning and only closing punctuation follows, with no double quote. Any other closes

@@ -90,19 +90,25 @@ doesn't.
 
 ## What's proved
 These are claimed of the pages that `translate` returns, for any table, worksheet and layout. The
-first four take the cells as a reader meets them, who passes over indents and page numbers and joins
+first six take the cells as a reader meets them, who passes over indents and page numbers and joins
 a word whose line ends with dot 5.
 
 - **Nothing is lost, repeated or moved.** The pages have the worksheet's words in order, and each
   word has the signs for its characters in order, and nothing else but indicators. A sign is a
   contraction, the chart's sign for a character or its plainer form, or the placeholder if the chart
-  has none. The chart's dots are only tested, and so is which way a double quote faces. So is which
-  indicators a word gets, apart from what the rule on digits needs, and that includes its capitals.
+  has none. The chart's dots are only tested. So is which indicators a word gets, apart from what
+  the rule on digits needs, and that includes its capitals.
+- **Curly quotes.** A “ is always dots 236 or 45-236, and a ” is always dots 356. Which of the two
+  opening signs is used is only tested, and so is which way a straight quote faces.
 - **Positions.** Each contraction has its entry's cells and matches the print, in a place that the
-  entry allows. The claim has its own lists of letters, and of what may be around a word that stands
-  alone. A table has just the entries that it was given, but reading them from text is only tested.
-  So is that a contraction is used wherever it should be, and that none is used beside a letter that
-  has no sign, such as ø, which the claim doesn't count as a letter.
+  entry allows, including the limit on `start`. The claim has its own lists of letters, and of what
+  may be around a word. A table has just the entries that it was given, but reading them from text
+  is only tested, as is refusing two meanings for the same cells. So is that a contraction is used
+  wherever it should be, and that none is used beside a letter that has no sign, such as ø, which
+  the claim doesn't count as a letter.
+- **Lower signs.** From space to space, a word that has a contraction and any other sign is never
+  all lower. A lower contraction for a whole word touches no punctuation but brackets, unless it's
+  allowed `anywhere`. Which spelling such a word gets instead is only tested.
 - **Digits.** The cells that a reader would take for digits are exactly those that stand for digits
   in the print, even in a number that's divided between lines or pages. Page numbers are only tested.
 - **Sources.** Each cell of a sign leads to exactly the bytes that it stands for, and an indicator to
@@ -121,7 +127,8 @@ The embosser's file has one character for each cell of those pages, and the same
 Which character goes with which cell is only tested.
 
 All this is about calls that return. It isn't proved that no call panics. The claims are at the top
-of `translate` in braille.stet, and src/spelling.stet and src/flow.stet define their main terms.
+of `translate` in braille.stet, and src/spelling.stet, src/cells.stet and src/flow.stet define their
+main terms.
 
 ## What's checked on every call, or only tested
 Each call checks that the reader finds as many words on the pages as the print has, and panics if
