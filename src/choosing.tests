@@ -43,6 +43,24 @@ test "only a hyphen or a dash parts it from another word" {
   expect marks_where(mark => is_alone("", "{mark}a")) == "-—–"
 }
 
+test "only a bracket may touch a lower sign for a whole word" {
+  table = small_table()
+  for (before, after, brackets) in [("", "his", "([\{"), ("his", "", ")]}")] {
+    expect marks_where(mark => {
+      writing.write(table, symbols_of(before + mark + after))
+        .any(cell => cell.role is :contraction(_))
+    }) == brackets
+  }
+}
+
+test "a later entry for that word is used instead, unless letters are shorter" {
+  alone = Places { alone: true }
+  for (numbers, expected) in [("2456-234", "ws4"), ("2456-1-1-234", "was4")] {
+    table = Table([contraction("was", "356", alone), contraction("was", numbers, alone)])
+    expect shown(writing.write(table, symbols_of("was."))) == expected
+  }
+}
+
 test "just six endings may follow an apostrophe" {
   alphabet = "abcdefghijklmnopqrstuvwxyz".char_list()
   endings = alphabet.flat_map(first => ["{first}"] + alphabet.map(second => "{first}{second}"))
