@@ -1,23 +1,27 @@
 # Notes
 
 ## Open questions
-- **May a closing quote come before a word's start?** "Opening brackets or quotes" is taken to mean
-  any quote, as it already did for a word that stands alone. So `wait—”connect` has the sign for
-  con. The alternative is to allow only an opening quote there, and to write con in letters.
+- **Can a fraction be part of a power?** The ticket's fraction wins wherever its characters appear,
+  and is never raised. So `x⁻¹⁄₂` is x, a raised minus and then ½ on the line, and `x¹⁄₂` is x and ½.
+  The alternative is to put the whole exponent in a group.
 
 ## Rules that must always hold
 1. A contraction is used only in the positions that its table allows. One that's allowed at `start`
    but not in the `middle` begins a longer word only after a space, hyphen or dash, with nothing but
-   opening brackets or quotes between. A block's beginning counts as a space.
-2. A letter after a digit is never read as another digit, and a digit is never read as a letter.
+   opening brackets or quotes between. Any quote counts, even a closing one, and a block's beginning
+   counts as a space.
+2. A letter after a digit is never read as another digit, and a digit is never read as a letter, in
+   fractions and powers too.
 3. No line has more cells, and no page more lines, than I asked for.
 4. Every word that reads back differently is flagged, and so is every word with a placeholder.
 5. Nothing in my worksheet is lost, repeated or moved.
 6. Every cell leads me back to the print that it stands for.
 7. Taken from space to space, a word that has a contraction and any other sign is never all lower.
    A sign is lower if none of its cells has dot 1 or 4. Every quote counts as lower, and indicators
-   aren't signs.
+   aren't signs, including those for levels and groups.
 8. A curly double quote faces the same way in braille as in print.
+9. A student gives every digit the number and level that it has in print. 2½ is never read as 21
+   over 2, nor x²5 as x²⁵.
 
 ## Other rules
 The code is Unified English Braille (UEB), in six dots, and every contraction comes from the table.
@@ -60,12 +64,31 @@ UEB's other limits on contractions, such as those on syllables, aren't applied.
 - Curly double quotes read back as straight ones, single quotes as apostrophes, Unicode's hyphens as
   the plain one, an en dash as an em dash, an ellipsis as three periods, and a run of underscores as
   one sign. A word that changes in just those ways is flagged as `typography`.
-- There are signs for ASCII, common accented letters, and a few marks for math and money. Any other
-  character, such as ½ or a combining accent, becomes dots 1456 in an uncontracted word, which is
-  flagged as `no_sign`.
+- There are signs for ASCII, common accented letters, the math below, and a few marks for math and
+  money. Any other character, such as ⁿ or a combining accent, becomes dots 1456 in an uncontracted
+  word, which is flagged as `no_sign`.
 - Reading doesn't apply the rules on lower signs or the limit on `start`, so a file that has `,X 04`
   or `,O',3NOR` reads back as its words.
 - When reading, a cell that has no meaning where it is comes back as its Unicode braille pattern.
+
+**Math**
+- A fraction is ¼, ½, ¾, one of U+2150 to U+215E, or a whole run of raised digits, a slash or ⁄, and
+  a whole run of lowered digits. It's the number indicator, the numerator, dots 34 and the
+  denominator, and the number goes on through dots 34. Any other ⁄ is a plain slash.
+- Outside a fraction, a run of raised or lowered digits, pluses and minuses has a level indicator,
+  dots 35 or 26, and then the usual signs. Unless it's all digits or a single sign, dots 126 and 345
+  enclose it.
+- Each level or grouping indicator needs a grade 1 indicator, unless a digit has come since the last
+  space, hyphen or dash. A word that would need more than one for these has the word indicator alone.
+- Each fraction and each run is a number of its own, even a run with no digit. A digit after it gets
+  a new number indicator, even past commas and periods. A period straight before or after one is
+  never a decimal point.
+- Their digits count as digits in the rules on marking letters and stopping contractions. None of
+  their characters is a letter or closing punctuation. √, ∠, ≈ and · are just marks.
+- Every cell of ½ leads to that character. In ⁵⁄₁₆, each digit leads to its own, and dots 34 to the
+  slash. An indicator leads to the character after it, but one that closes a group to the run's last.
+- A fraction reads back as a single character if one has exactly its digits, and otherwise as raised
+  digits, ⁄ and lowered digits. Any other ⁄ reads back as /. Those changes are `typography`.
 
 **Pages**
 - A line has 8 to 1,000 cells. A page has 1 to 1,000 lines, and at least 2 if it's numbered.
