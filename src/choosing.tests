@@ -19,7 +19,7 @@ fn is_alone(before: Str, after: Str) -> Bool {
 }
 
 // Every character that has a sign and isn't a letter, and the lookalikes.
-const others = `!"#$%&'()*+,-./0123456789:;<=>?@[\]^_{|}~¢£€°π—•±×÷−≠≤≥‘’“”–…` + "`"
+const others = `!"#$%&'()*+,-./0123456789:;<=>?@[\]^_{|}~¢£€°π—•±×÷−≠≤≥√∠≈·‘’“”–…` + "`"
 
 fn marks_where(test_mark: fn(Str) -> Bool) -> Text {
   Text.from_chars(others.char_list().filter(char => test_mark("{char}")))

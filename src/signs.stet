@@ -44,9 +44,9 @@ fn Sign.is_sound(self, print: Char) -> Bool {
     and (has_top_dot(@cells) or (@kind == :punctuation and is_lower(@cells)))
 }
 
-// Whether a cell has dot 1 or 4, and isn't the dots 45 that an opening quote can have too.
+// Whether a cell has dot 1 or 4. An opening quote can have dots 45 too, so those count only in ≈.
 pub fn has_top_dot(cells: [Dots]) -> Bool {
-  cells.any(cell => (cell & 0b001001) != 0 and cell != 0b011000)
+  cells.any(cell => (cell & 0b001001) != 0 and cell != 0b011000) or cells == [0b011000, 0b010100]
 }
 
 // The chart is too large for the prover to work through, so the build checks what proofs rely on.
@@ -75,6 +75,7 @@ const punctuation = """
   ( 5-126   ) 5-345   [ 46-126  ] 46-345  \{ 456-126  } 456-345
   + 5-235   − 5-36    × 5-236   ÷ 5-34    = 5-2356  * 5-35    ± 456-235
   < 4-126   > 4-345   ≤ 456-4-126  ≥ 456-4-345  ≠ 5-2356-4-156
+  √ 5-146   ∠ 456-246  ≈ 45-35  · 5-256
   $ 4-234   ¢ 4-14    £ 4-123   € 4-15    % 46-356  ° 45-245  π 46-1234
   & 4-12346  @ 4-1    # 456-1456  ^ 4-26  ~ 4-35    ` 46-16
   """

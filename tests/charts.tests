@@ -29,6 +29,7 @@ const marks = """
   [ ⠨⠣  \\ ⠸⠡  ] ⠨⠜  ^ ⠈⠢  _ ⠨⠤  ` ⠨⠡  \{ ⠸⠣  | ⠸⠳  } ⠸⠜  ~ ⠈⠔
   ¢ ⠈⠉  £ ⠈⠇  € ⠈⠑  ° ⠘⠚  π ⠨⠏  — ⠠⠤  • ⠸⠲
   ± ⠸⠖  × ⠐⠦  ÷ ⠐⠌  − ⠐⠤  ≠ ⠐⠶⠈⠱  ≤ ⠸⠈⠣  ≥ ⠸⠈⠜
+  √ ⠐⠩  ∠ ⠸⠪  ≈ ⠘⠔  · ⠐⠲
   """
 
 // Each of these is followed by the print that it's written as.
