@@ -41,7 +41,7 @@ test "a bad layout is refused" {
 test "a flag says what the word became, why, and where it is in print and in braille" {
   blocks: List<Block> = [
     :paragraph("It’s a long way to the last line of page one, so"),
-    :question(Question { number: 2, text: "add ½" }),
+    :question(Question { number: 2, text: "add ☃" }),
   ]
 
   expect translate(small_table(), blocks, small_page).flags == [
@@ -54,10 +54,10 @@ test "a flag says what the word became, why, and where it is in print and in bra
       line: 1,
     },
     Flag {
-      print: "½",
+      print: "☃",
       read_back: "⠹",
       reason: :no_sign,
-      source: Source { block: 1, part: :text, start: 4, end: 6 },
+      source: Source { block: 1, part: :text, start: 4, end: 7 },
       page: 2,
       line: 1,
     },

@@ -14,19 +14,21 @@ pub type Role =
   | number_indicator
   | grade_1_indicator
   | space  // This is between two words, and stands for the white space between them in print.
-  | margin  // This and the rest come from the layout, and have no source.
+  | margin  // This and the next two come from the layout, and have no source.
   | continuation  // This ends a line whose last word goes on in the next.
   | page_number
+  // C sees the roles by their numbers, so a new one goes last.
+  | fraction_line
 
 // An indicator's source is the character that it comes before.
 pub data Cell { dots: Dots, role: Role, source: Source? }
 
 // Whether a reader who has come to the end of these cells is in a number. One begins at dots 3456,
-// and goes on through the cells of a to j, commas and periods.
+// and goes on through the cells of a to j, commas, periods and dots 34.
 spec fn ends_in_number(cells: [Cell]) -> Bool {
   last = cells.last() else return false
   if last.dots == 0b111100 { return true }
-  (looks_like_digit(last.dots) or last.dots is 0b000010 | 0b110010)
+  (looks_like_digit(last.dots) or last.dots is 0b000010 | 0b110010 | 0b001100)
     and ends_in_number(cells[..cells.size - 1])
 }
 

@@ -42,9 +42,10 @@ fn words_in(line: [Dots]) -> List<[Dots]> {
 }
 
 pub type Reason =
-  | no_sign     // It has a character that has no sign, and a placeholder is there instead.
-  | typography  // Only the shape of a quote, a dash, an ellipsis or a blank is different.
-  | misread     // It's different in some other way.
+  | no_sign  // It has a character that has no sign, and a placeholder is there instead.
+  // Only the shape of a quote, a dash, an ellipsis, a blank, a slash or a fraction is different.
+  | typography
+  | misread  // It's different in some other way.
 
 // A word to check, and the page and line where it begins, counted from 1.
 pub data Flag {

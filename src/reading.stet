@@ -4,6 +4,7 @@
 import unicode
 import ./contractions { Position, Table }
 import ./dots { Dots }
+import ./levels { Level }
 import ./signs
 
 // Reads one word. A cell that means nothing where it is comes back as its Unicode braille pattern.
@@ -112,12 +113,35 @@ fn Scan.skip_ending(self, at: Size) -> Size {
   if signs.is_ending(ending) { end } else { at }
 }
 
+// Returns the digits that begin here, at this level, and where they end.
+fn Scan.digits(self, start: Size, level: Level) -> (Text, Size) {
+  var print = "", end = start
+  while @cells.get(end) is some(cell) and signs.digit_of(cell) is some(digit) {
+    print.push_char(levels.put_at(level, digit))
+    end += 1
+  }
+
+  (print, end)
+}
+
+// Returns the fraction whose number indicator is here, and where it ends.
+fn Scan.fraction(self, at: Size) -> (Text, Size)? {
+  if @cells[at] != signs.number_indicator { return none }
+
+  (top, line) = @digits(at + 1, :numerator)
+  if top.is_empty() or @cells.get(line) != signs.fraction_line { return none }
+
+  (bottom, end) = @digits(line + 1, :denominator)
+  if bottom.is_empty() { none } else { (levels.read_back("{top}/{bottom}"), end) }
+}
+
 type Reader {
   at: Size = 0,
   print: Text = "",
   before: Before = :opening,
   case: Case = :lower,
   is_in_number: Bool = false,
+  level: Level = :base,  // This is the level of that number.
   // Each of these turns contractions off: for the word, until a hyphen, or for one sign.
   is_grade_1_word: Bool = false,
   is_after_number: Bool = false,
@@ -132,7 +156,7 @@ fn Reader.step(edit self, word: Scan) {
   may_contract = not (@is_grade_1_word or @is_after_number or @is_grade_1_sign)
 
   if @is_in_number and signs.digit_of(cell) is some(digit) {
-    @add_other(digit, 1)
+    @add_other(levels.put_at(@level, digit), 1)
   } else if may_contract and word.contraction(@at, @before) is some(index) {
     entry = word.table.entries[index]
     @add_letters(entry.letters, entry.cells.size)
@@ -151,10 +175,13 @@ fn Reader.step(edit self, word: Scan) {
       and word.takes_case(@at + size, case, @before) {
     @case = case
     @at += size
+  } else if word.fraction(@at) is some((print, end)) {
+    @add_math(print, :denominator, word.cells[@at..end])
   } else if cell == signs.number_indicator
       and rest.get(1) is some(next)
-      and signs.continues_number(next) {
-    (@is_in_number, @is_after_number) = (true, true)
+      and signs.continues_number(next)
+      and next != signs.fraction_line {
+    (@is_in_number, @is_after_number, @level) = (true, true, :base)
     @at += 1
   } else if cell == signs.grade_1_indicator and rest.size > 1 {
     @is_grade_1_sign = true
@@ -172,6 +199,15 @@ fn Reader.add_letters(edit self, letters: [Char], cell_count: Size) {
 
   (@before, @is_grade_1_sign) = (:letter, false)
   @at += cell_count
+}
+
+// If these cells end in a number, it goes on at this level.
+fn Reader.add_math(edit self, print: Str, level: Level, cells: [Dots]) {
+  for char in print.chars { @add_other(char, 0) }
+  @is_in_number = signs.digit_of(cells[cells.size - 1]) is not none
+  @is_after_number = @is_after_number or cells.has(signs.number_indicator)
+  @level = level
+  @at += cells.size
 }
 
 fn Reader.add_other(edit self, print: Char, cell_count: Size) {

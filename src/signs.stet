@@ -9,6 +9,7 @@ pub const number_indicator: Dots = 0b111100   // Dots 3456.
 pub const capital_indicator: Dots = 0b100000  // Dot 6. Two of them begin a run of capitals.
 pub const capitals_end: Dots = 0b000100       // Dot 3, which comes after a capital indicator.
 pub const grade_1_indicator: Dots = 0b110000  // Dots 56. Two of them cover a whole word.
+pub const fraction_line: Dots = 0b001100      // Dots 34.
 pub const opening_quote: Dots = 0b100110      // Dots 236, which is also the question mark.
 pub const placeholder: Dots = 0b111001        // Dots 1456, for print that has no sign.
 
@@ -140,9 +141,9 @@ pub table digit_of(cell: Dots) -> Char? {
   else     => none
 }
 
-// A number goes on through digits, commas (dot 2) and periods (dots 256).
+// A number goes on through digits, commas (dot 2), periods (dots 256) and a fraction line.
 pub fn continues_number(cell: Dots) -> Bool {
-  digit_of(cell) is not none or cell is 0b000010 | 0b110010
+  digit_of(cell) is not none or cell is 0b000010 | 0b110010 or cell == fraction_line
 }
 
 // A lower cell has no dot in the top row, and a lower sign has only such cells.

@@ -1,13 +1,15 @@
 // Takes a word apart into symbols, each of which has one sign in uncontracted braille.
 
 import unicode
+import ./levels { Level }
 import ./signs { Kind }
 import ./worksheet { Source, Word }
 
 pub data Symbol {
-  // A letter is in lower case, and a lookalike has been replaced.
+  // A letter is in lower case, a lookalike has been replaced, and a digit is the plain one.
   print: Char,
   kind: Kind,
+  level: Level,
   is_capital: Bool,
   // A curly double quote's print is the straight one, and this says which way it faced.
   facing: Facing?,
@@ -16,6 +18,8 @@ pub data Symbol {
   is_at_opening: Bool,
   // A digit is between this and the last space, hyphen or dash.
   is_after_number: Bool,
+  // This is part of the same number as the symbol before it.
+  continues_number: Bool,
 }
 
 pub type Facing = opening | closing
@@ -32,6 +36,7 @@ table lookalike(char: Char) -> Str? {
   '\u{2010}' or '\u{2011}' => "-"
   '–'                      => "—"
   '…'                      => "..."
+  '\u{2044}'               => "/"
   else                     => none
 }
 
@@ -109,7 +114,8 @@ spec fn is_capital_letter(char: Char) -> Bool {
 pub fn of(word: Word) -> List<Symbol> {
   claim are_symbols_of(result, word)
 
-  var symbols = List<Symbol>(), end = word.source.start
+  var symbols = List<Symbol>(), end = word.source.start, fraction_end = 0
+  var is_after_raised = false
   for char in word.print.chars {
     invariant 0 <= end - word.source.start <= word.print.size
     invariant _rest == word.print.bytes[end - word.source.start..]
@@ -119,12 +125,28 @@ pub fn of(word: Word) -> List<Symbol> {
     source = Source { ..word.source, start: end, end: end + char.utf8_size() }
     end = source.end
     spec before = symbols
-    spec (from, to) = (source.start - word.source.start, end - word.source.start)
+    from = source.start - word.source.start
+    spec to = end - word.source.start
     prove word.print.bytes[from..to] == "{char}"
+
+    // A fraction takes a whole run of raised digits, so it's only looked for where one begins.
+    is_raised = levels.is_raised_digit(char)
+    if is_raised
+        and not is_after_raised
+        and levels.size_of_fraction(word.print[from..]) is some(size) {
+      fraction_end = from + size
+    }
+
+    is_after_raised = is_raised
+    is_in_fraction = from < fraction_end
     if char == '_' and symbols.last()?.print == '_' {
       // A blank to fill in is one sign, however long it is in print.
       symbols[symbols.size - 1].source.end = source.end
       prove cover(symbols, word, to)
+    } else if levels.spelled_out(char) is some(fraction) {
+      for each_char in fraction.char_list() {
+        symbols.push(next(symbols.last(), each_char, source, is_in_fraction: true))
+      }
     } else if lookalike(char) is some(plain) {
       for count, each_char in plain.char_list() {
         invariant symbols.size == before.size + count and symbols[..before.size] == before
@@ -133,13 +155,13 @@ pub fn of(word: Word) -> List<Symbol> {
           symbols[at].source == source and stands_for(symbols[at], "{char}")
         }
 
-        symbols.push(next(symbols.last(), each_char, source))
+        symbols.push(next(symbols.last(), each_char, source, is_in_fraction))
       }
 
       prove symbols.size == before.size + if char == '…' { 3 } else { 1 }
       prove cover(symbols, word, to)
     } else {
-      symbols.push(next(symbols.last(), char, source))
+      symbols.push(next(symbols.last(), char, source, is_in_fraction))
       prove ("{char}" == "…") == (char == '…')
       prove cover(symbols, word, to)
     }
@@ -148,7 +170,7 @@ pub fn of(word: Word) -> List<Symbol> {
   symbols
 }
 
-fn next(previous: Symbol?, char: Char, source: Source) -> Symbol {
+fn next(previous: Symbol?, char: Char, source: Source, is_in_fraction: Bool) -> Symbol {
   claim result.source == source
   claim if char != '…' { stands_for(result, "{char}") }
   claim if char is '\'' | '"' | '-' | '.' | '—' { result.print == char and not result.is_capital }
@@ -156,7 +178,8 @@ fn next(previous: Symbol?, char: Char, source: Source) -> Symbol {
   lower = unicode.lower_char(char)
   is_capital = lower != char and unicode.upper_char(lower) == char and kind_of(lower) == :letter
   facing = facing_of(char)
-  print = if is_capital { lower } else if facing is not none { '"' } else { char }
+  (plain, level) = levels.take_apart(char, is_in_fraction)
+  print = if is_capital { lower } else if facing is not none { '"' } else { plain }
 
   (is_at_opening, is_after_number) = match previous {
     some(last) if not signs.is_dash(last.print) => (
@@ -166,16 +189,47 @@ fn next(previous: Symbol?, char: Char, source: Source) -> Symbol {
     else => (true, false)
   }
 
-  Symbol { print, kind: kind_of(print), is_capital, facing, source, is_at_opening, is_after_number }
+  Symbol {
+    print,
+    kind: kind_of(print),
+    level,
+    is_capital,
+    facing,
+    source,
+    is_at_opening,
+    is_after_number,
+    continues_number: previous is some(last) and goes_on(last, print, level),
+  }
+}
+
+// A number keeps to one level, unless it's a fraction. On the line, it has commas and periods too.
+fn goes_on(last: Symbol, print: Char, level: Level) -> Bool {
+  if level is :fraction_line | :denominator { return true }
+  level == last.level
+    and (last.kind == :digit or last.continues_number)
+    and print is '0'..='9' | ',' | '.'
 }
 
 fn kind_of(print: Char) -> Kind { signs.of_print(print)?.kind else :unknown }
 
 // Returns the print that a reader gets from these symbols.
 pub fn plain_print(symbols: [Symbol]) -> Text {
-  Text.from_chars(symbols.map(symbol => {
-    if symbol.is_capital { unicode.upper_char(symbol.print) } else { symbol.print }
-  }))
+  var print = "", fraction = ""
+  for at, symbol in symbols {
+    char = if symbol.is_capital {
+      unicode.upper_char(symbol.print)
+    } else {
+      levels.put_at(symbol.level, symbol.print)
+    }
+
+    if symbol.level.is_in_fraction() { fraction.push_char(char) } else { print.push_char(char) }
+    if symbol.level == :denominator and symbols.get(at + 1)?.level != :denominator {
+      print.add(levels.read_back(fraction))
+      fraction.clear()
+    }
+  }
+
+  print
 }
 
 // The indicator that goes before a symbol to show its case.

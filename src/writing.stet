@@ -169,13 +169,15 @@ fn put_symbol(edit writer: Writer, style: Style, word: [Symbol], at: Size, is_op
     writer.put(signs.grade_1_indicator, :grade_1_indicator, source)
   }
 
-  if is_leading_point(word, at) {
+  if begins_number(word, at) {
     writer.put(signs.number_indicator, :number_indicator, source)
   }
 
   spec marked = writer.cells
   prove spelling.adds_marks(marked, old writer.cells, source)
   match signs.of_print(symbol.print) {
+    _ if symbol.level == :fraction_line =>
+      put_sign(edit writer, [signs.fraction_line], :fraction_line, source)
     some(sign) => put_sign(edit writer, sign.cells, role_of(sign.kind), source)
     none => put_sign(edit writer, [signs.placeholder], :placeholder, source)
   }
@@ -211,10 +213,17 @@ fn opens_quotation(word: [Symbol], at: Size, is_in_quotation: Bool) -> Bool {
 
 fn may_open(symbol: Symbol) -> Bool { signs.is_opening(symbol.print) and symbol.facing != :closing }
 
-// The point in ".5" or "$.50" belongs to the number, unlike those in "p.5" and "...5".
+// A number has its own indicator even straight after another, as in "2½".
+fn begins_number(word: [Symbol], at: Size) -> Bool {
+  if word[at].kind != :digit { return is_leading_point(word, at) }
+  not (word[at].continues_number or (at > 0 and is_leading_point(word, at - 1)))
+}
+
+// The point in ".5" or "$.50" belongs to the number, unlike those in "p.5", "...5" and ".½".
 fn is_leading_point(word: [Symbol], at: Size) -> Bool {
   word[at].print == '.'
     and word.get(at + 1)?.kind == :digit
+    and word[at + 1].level == :base
     and (at == 0 or (word[at - 1].kind == :punctuation and word[at - 1].print is not '.' | ','))
 }
 

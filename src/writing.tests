@@ -99,8 +99,8 @@ test "a word is in grade 1 if its punctuation would be misread, or it has a plac
 }
 
 test "in a grade 1 word dots 236 are a question mark, so an opening quote takes two cells" {
-  expect ["?½", "?—a,b", "a,b-?"].map(contracted) == [";;8?", ";;8,-a1b", ";;a1b-8"]
-  expect [`"a,b"`, `"½`, `a,b—"c"`].map(contracted) == [";;^8a1b0", ";;^8?", ";;a1b,-^8c0"]
+  expect ["?☃", "?—a,b", "a,b-?"].map(contracted) == [";;8?", ";;8,-a1b", ";;a1b-8"]
+  expect [`"a,b"`, `"☃`, `a,b—"c"`].map(contracted) == [";;^8a1b0", ";;^8?", ";;a1b,-^8c0"]
 }
 
 test "a quote faces what it quotes, even after a hyphen or a slash" {

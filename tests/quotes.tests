@@ -42,7 +42,7 @@ const sequels: List<Text> = ["—a", "/a", "'s", "___", `/"a"`, `—"a"`]
 test "a quotation within a word opens and closes, whatever it holds" {
   set_time_limit(120s)
   table = sample_table()
-  for quoted in `a his A 5 $5 ½ un- -ing so— - ? . ... ( ) / ' 'a' a, a,b ___ "a" "un-"`.words() {
+  for quoted in `a his A 5 $5 ½ ☃ un- -ing so— - ? . ... ( ) / ' 'a' a, a,b ___ "a" "un-"`.words() {
     for before in befores {
       for after in ends + sequels { check_quotation(table, before, quoted, after) }
     }

@@ -13,7 +13,7 @@ static void expect_text(braille_Text text, const char *expected) {
 }
 
 static void *translate_many_times(void *table) {
-  braille_Block block = {.kind = braille_Block_question, .question = {3, TEXT("eat team ½")}};
+  braille_Block block = {.kind = braille_Block_question, .question = {3, TEXT("eat team ☃")}};
   braille_Layout layout = {.cells_per_line = 20, .lines_per_page = 1, .has_page_numbers = false};
   for (int i = 0; i < 1000; i++) {
     braille_DocumentOrBadLayout made = braille_translate(table, (braille_BlockSlice){&block, 1}, &layout);

@@ -127,6 +127,7 @@ static void print_map(const braille_Document *document, braille_BlockSlice block
     [braille_Role_margin] = "margin",
     [braille_Role_continuation] = "continuation",
     [braille_Role_page_number] = "page-number",
+    [braille_Role_fraction_line] = "fraction-line",
   };
 
   for (size_t page = 0; page < document->pages.size; page++) {

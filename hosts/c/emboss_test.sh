@@ -39,12 +39,12 @@ has out '1:1:1 ⠼ number-indicator 2 "7"\n1:1:2 ⠛ digit 2 "7"\n1:1:3 ⠲ punc
 run 0 write "$table" "$garden"
 has err "$garden:7: typography: plant’s reads back as plant's (page 1, line 12)
 $garden:7: typography: ________ reads back as _ (page 1, line 12)\n"
-printf 'a\r\nb\rc\n\r\n½\r' > ends.txt
+printf 'a\r\nb\rc\n\r\n☃\r' > ends.txt
 run 3 write "$table" ends.txt
-has err 'ends.txt:5: no sign: ½ reads back as ⠹ (page 1, line 4)\n'
-printf 'Add ½ cup' > half.txt
-run 3 write "$table" half.txt
-has err 'half.txt:1: no sign: ½ reads back as ⠹ (page 1, line 1)\n'
+has err 'ends.txt:5: no sign: ☃ reads back as ⠹ (page 1, line 4)\n'
+printf 'Draw a ☃' > snow.txt
+run 3 write "$table" snow.txt
+has err 'snow.txt:1: no sign: ☃ reads back as ⠹ (page 1, line 1)\n'
 
 : > empty.txt
 run 0 write empty.txt empty.txt
@@ -60,5 +60,5 @@ has err 'emboss: clash.txt:2: entry 1 has the same cells in the same position\n'
 printf 'caf\351' > latin1.txt
 run 1 write "$table" latin1.txt
 grep -q "check that it's UTF-8" err
-run 1 read "$table" half.txt
-has err "emboss: half.txt: page 1, line 1 isn't Braille ASCII\n"
+run 1 read "$table" snow.txt
+has err "emboss: snow.txt: page 1, line 1 isn't Braille ASCII\n"

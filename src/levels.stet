@@ -1,0 +1,78 @@
+// The print that's above or below the line, and the characters that stand for it.
+
+import unicode
+
+// A fraction's three parts count as levels of their own.
+pub type Level = base | numerator | fraction_line | denominator
+
+pub fn Level.is_in_fraction(self) -> Bool { self is :numerator | :fraction_line | :denominator }
+
+// These three are in the same order.
+const plain = ['0', '1', '2', '3', '4', '5', '6', '7', '8', '9']
+const raised = ['⁰', '¹', '²', '³', '⁴', '⁵', '⁶', '⁷', '⁸', '⁹']
+const lowered = ['₀', '₁', '₂', '₃', '₄', '₅', '₆', '₇', '₈', '₉']
+
+const fraction_slash = "\u{2044}"
+
+pub fn is_raised_digit(char: Char) -> Bool { char is '⁰' | '¹' | '²' | '³' | '⁴'..='⁹' }
+fn is_lowered_digit(char: Char) -> Bool { char is '₀'..='₉' }
+
+// Returns the character that this is on the line, and its level.
+pub fn take_apart(char: Char, is_in_fraction: Bool) -> (Char, Level) {
+  if not is_in_fraction { return (char, :base) }
+  if raised.find(char) is some(at) { return (plain[at], :numerator) }
+  if lowered.find(char) is some(at) { return (plain[at], :denominator) }
+  ('/', :fraction_line)
+}
+
+// Does the opposite.
+pub fn put_at(level: Level, char: Char) -> Char {
+  match level {
+    :base | :fraction_line => char
+    :numerator => raised[position_of(char)]
+    :denominator => lowered[position_of(char)]
+  }
+}
+
+fn position_of(char: Char) -> Size { plain.find(char) else panic("only digits are off the line") }
+
+// Returns how many bytes there are in the fraction that this begins with, if it begins with raised
+// digits, a slash and lowered digits.
+pub fn size_of_fraction(print: Str) -> Size? {
+  (top, rest) = unicode.split_prefix_where(print, is_raised_digit)
+  after_slash = try (rest.strip_prefix("/") else rest.strip_prefix(fraction_slash))
+  (bottom, after) = unicode.split_prefix_where(after_slash, is_lowered_digit)
+  if top.is_empty() or bottom.is_empty() { none } else { print.size - after.size }
+}
+
+// The fractions that are single characters.
+pub table spelled_out(char: Char) -> Str? {
+  '¼'  => "¹/₄"
+  '½'  => "¹/₂"
+  '¾'  => "³/₄"
+  '⅐'  => "¹/₇"
+  '⅑'  => "¹/₉"
+  '⅒'  => "¹/₁₀"
+  '⅓'  => "¹/₃"
+  '⅔'  => "²/₃"
+  '⅕'  => "¹/₅"
+  '⅖'  => "²/₅"
+  '⅗'  => "³/₅"
+  '⅘'  => "⁴/₅"
+  '⅙'  => "¹/₆"
+  '⅚'  => "⁵/₆"
+  '⅛'  => "¹/₈"
+  '⅜'  => "³/₈"
+  '⅝'  => "⁵/₈"
+  '⅞'  => "⁷/₈"
+  else => none
+}
+
+const single_fractions: List<Char> = "¼½¾⅐⅑⅒⅓⅔⅕⅖⅗⅘⅙⅚⅛⅜⅝⅞".char_list()
+
+// Returns how a fraction that's spelled out reads back: as a single character if there is one.
+pub fn read_back(fraction: Str) -> Text {
+  single = single_fractions.first_where(char => spelled_out(char) == fraction)
+    else return fraction.replace("/", fraction_slash)
+  "{single}"
+}
