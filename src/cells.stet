@@ -19,8 +19,11 @@ pub type Role =
   | page_number
   // C sees the roles by their numbers, so a new one goes last.
   | fraction_line
+  | level_indicator
+  | grouping_indicator
 
-// An indicator's source is the character that it comes before.
+// An indicator's source is the character that it comes before, but one that closes a group has
+// the character that it comes after.
 pub data Cell { dots: Dots, role: Role, source: Source? }
 
 // Whether a reader who has come to the end of these cells is in a number. One begins at dots 3456,
@@ -70,7 +73,8 @@ pub spec fn is_upper(cell: Cell) -> Bool {
 }
 
 spec fn is_in_sign(cell: Cell) -> Bool {
-  cell.role is not :capital_indicator | :number_indicator | :grade_1_indicator
+  cell.role is not :capital_indicator | :number_indicator | :grade_1_indicator | :level_indicator
+    | :grouping_indicator
 }
 
 // Collects the cells of one word, and adds the indicators that tell digits from letters.

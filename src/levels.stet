@@ -3,14 +3,15 @@
 import unicode
 
 // A fraction's three parts count as levels of their own.
-pub type Level = base | numerator | fraction_line | denominator
+pub type Level = base | raised | lowered | numerator | fraction_line | denominator
 
+pub fn Level.is_in_run(self) -> Bool { self is :raised | :lowered }
 pub fn Level.is_in_fraction(self) -> Bool { self is :numerator | :fraction_line | :denominator }
 
 // These three are in the same order.
-const plain = ['0', '1', '2', '3', '4', '5', '6', '7', '8', '9']
-const raised = ['⁰', '¹', '²', '³', '⁴', '⁵', '⁶', '⁷', '⁸', '⁹']
-const lowered = ['₀', '₁', '₂', '₃', '₄', '₅', '₆', '₇', '₈', '₉']
+const plain = ['0', '1', '2', '3', '4', '5', '6', '7', '8', '9', '+', '−']
+const raised = ['⁰', '¹', '²', '³', '⁴', '⁵', '⁶', '⁷', '⁸', '⁹', '⁺', '⁻']
+const lowered = ['₀', '₁', '₂', '₃', '₄', '₅', '₆', '₇', '₈', '₉', '₊', '₋']
 
 const fraction_slash = "\u{2044}"
 
@@ -19,22 +20,29 @@ fn is_lowered_digit(char: Char) -> Bool { char is '₀'..='₉' }
 
 // Returns the character that this is on the line, and its level.
 pub fn take_apart(char: Char, is_in_fraction: Bool) -> (Char, Level) {
-  if not is_in_fraction { return (char, :base) }
-  if raised.find(char) is some(at) { return (plain[at], :numerator) }
-  if lowered.find(char) is some(at) { return (plain[at], :denominator) }
-  ('/', :fraction_line)
+  if raised.find(char) is some(at) {
+    return (plain[at], if is_in_fraction { :numerator } else { :raised })
+  }
+
+  if lowered.find(char) is some(at) {
+    return (plain[at], if is_in_fraction { :denominator } else { :lowered })
+  }
+
+  (char, if is_in_fraction and char == '/' { :fraction_line } else { :base })
 }
 
 // Does the opposite.
 pub fn put_at(level: Level, char: Char) -> Char {
   match level {
     :base | :fraction_line => char
-    :numerator => raised[position_of(char)]
-    :denominator => lowered[position_of(char)]
+    :raised | :numerator => raised[position_of(char)]
+    :lowered | :denominator => lowered[position_of(char)]
   }
 }
 
-fn position_of(char: Char) -> Size { plain.find(char) else panic("only digits are off the line") }
+fn position_of(char: Char) -> Size {
+  plain.find(char) else panic("only digits, pluses and minuses are off the line")
+}
 
 // Returns how many bytes there are in the fraction that this begins with, if it begins with raised
 // digits, a slash and lowered digits.

@@ -135,6 +135,41 @@ fn Scan.fraction(self, at: Size) -> (Text, Size)? {
   if bottom.is_empty() { none } else { (levels.read_back("{top}/{bottom}"), end) }
 }
 
+fn level_of(indicator: Dots) -> Level? {
+  if indicator == signs.raised_indicator { return :raised }
+  if indicator == signs.lowered_indicator { :lowered } else { none }
+}
+
+// Returns what a level indicator covers, if a number, a sign or a group begins here, and its end.
+fn Scan.run(self, start: Size, level: Level) -> (Text, Size)? {
+  var end = @skip_grouping(start, signs.group_start) else return @item(start, level)
+  var print = ""
+  while @item(end, level) is some((item, item_end)) {
+    print.add(item)
+    end = item_end
+  }
+
+  if print.is_empty() { none } else { (print, try @skip_grouping(end, signs.group_end)) }
+}
+
+// Passes over this grouping indicator, and any grade 1 indicator that it has.
+fn Scan.skip_grouping(self, start: Size, indicator: Dots) -> Size? {
+  at = start + Int(@cells.get(start) == signs.grade_1_indicator)
+  if @cells.get(at) == indicator { at + 1 } else { none }
+}
+
+// Returns the number, plus or minus that's here, at this level, and where it ends.
+fn Scan.item(self, at: Size, level: Level) -> (Text, Size)? {
+  if @cells.get(at) == signs.number_indicator {
+    (print, end) = @digits(at + 1, level)
+    return if print.is_empty() { none } else { (print, end) }
+  }
+
+  sign = try signs.at_start_of(@cells[at..])
+  if sign.print is not '+' | '−' { return none }
+  ("{levels.put_at(level, sign.print)}", at + sign.cells.size)
+}
+
 type Reader {
   at: Size = 0,
   print: Text = "",
@@ -175,6 +210,8 @@ fn Reader.step(edit self, word: Scan) {
       and word.takes_case(@at + size, case, @before) {
     @case = case
     @at += size
+  } else if @level_here(word) is some(level) and word.run(@at + 1, level) is some((print, end)) {
+    @add_math(print, level, word.cells[@at..end])
   } else if word.fraction(@at) is some((print, end)) {
     @add_math(print, :denominator, word.cells[@at..end])
   } else if cell == signs.number_indicator
@@ -189,6 +226,16 @@ fn Reader.step(edit self, word: Scan) {
   } else {
     @add_other(dots.to_unicode(cell), 1)
   }
+}
+
+// A level indicator is one only in grade 1. If that's for a single sign, what comes next may still
+// be a contraction, which has no raised or lowered print.
+fn Reader.level_here(self, word: Scan) -> Level? {
+  level = try level_of(word.cells[@at])
+  is_grade_1 = @is_grade_1_word
+    or @is_after_number
+    or (@is_grade_1_sign and word.contraction(@at + 1, :other) is none)
+  if is_grade_1 { level } else { none }
 }
 
 fn Reader.add_letters(edit self, letters: [Char], cell_count: Size) {

@@ -10,6 +10,10 @@ pub const capital_indicator: Dots = 0b100000  // Dot 6. Two of them begin a run 
 pub const capitals_end: Dots = 0b000100       // Dot 3, which comes after a capital indicator.
 pub const grade_1_indicator: Dots = 0b110000  // Dots 56. Two of them cover a whole word.
 pub const fraction_line: Dots = 0b001100      // Dots 34.
+pub const raised_indicator: Dots = 0b010100   // Dots 35.
+pub const lowered_indicator: Dots = 0b100010  // Dots 26.
+pub const group_start: Dots = 0b100011        // Dots 126.
+pub const group_end: Dots = 0b011100          // Dots 345.
 pub const opening_quote: Dots = 0b100110      // Dots 236, which is also the question mark.
 pub const placeholder: Dots = 0b111001        // Dots 1456, for print that has no sign.
 

@@ -261,3 +261,12 @@ pub fn end_of_letters(symbols: [Symbol], start: Size) -> Size {
   count = symbols[start..].find_where(symbol => symbol.kind != :letter) else return symbols.size
   start + count
 }
+
+// Returns the run of raised or lowered print that begins here, if one does.
+pub fn run_at(symbols: [Symbol], start: Size) -> [Symbol]? {
+  level = symbols[start].level
+  if not level.is_in_run() or symbols.get(start - 1)?.level == level { return none }
+
+  rest = symbols[start..]
+  rest[..(rest.find_where(symbol => symbol.level != level) else rest.size)]
+}

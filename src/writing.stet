@@ -14,7 +14,8 @@ import ./worksheet { Source }
 type Style = contracted | spelled | grade_1
 
 // Uses the shortest style that reads back correctly. The placeholder for a character that has no
-// sign can only be told from a contraction in grade 1.
+// sign can only be told from a contraction in grade 1. The word indicator also takes the place of
+// several that levels and groups would need.
 pub fn write(table: Table, word: [Symbol]) -> List<Cell> {
   proved require symbols.are_sound(word)
   claim cells.has_clear_numbers(result)
@@ -22,7 +23,7 @@ pub fn write(table: Table, word: [Symbol]) -> List<Cell> {
   claim spelling.spell(result, table, word, word.size)
   claim word.is_empty() or cells.are_one_word(result)
 
-  if word.all(symbol => symbol.kind != :unknown) {
+  if word.all(symbol => symbol.kind != :unknown) and grade_1_indicators_for_runs(word) <= 1 {
     print = symbols.plain_print(word)
     for style in [Style.contracted, :spelled] {
       written = write_in(style, table, word)
@@ -32,6 +33,22 @@ pub fn write(table: Table, word: [Symbol]) -> List<Cell> {
 
   write_in(:grade_1, table, word)
 }
+
+// Counts the indicators that begin a run or a group, and that no number has put in grade 1. The end
+// of a group needs one only if both of those did.
+fn grade_1_indicators_for_runs(word: [Symbol]) -> Int {
+  var count = 0
+  for at, symbol in word {
+    if not symbol.is_after_number and symbols.run_at(word, at) is some(run) {
+      count += if needs_group(run) { 2 } else { 1 }
+    }
+  }
+
+  count
+}
+
+// By itself, a level indicator covers one number or one sign.
+fn needs_group(run: [Symbol]) -> Bool { run.size > 1 and run.any(symbol => symbol.kind != :digit) }
 
 fn write_in(style: Style, table: Table, word: [Symbol]) -> List<Cell> {
   proved require symbols.are_sound(word)
@@ -46,7 +63,7 @@ fn write_in(style: Style, table: Table, word: [Symbol]) -> List<Cell> {
     List<Size?>.filled(word.size, none)
   }
 
-  var writer = Writer.new(), at = 0, open_quotes = 0
+  var writer = Writer.new(), at = 0, open_quotes = 0, group_end = 0
   while at < word.size {
     // The cells so far spell the symbols so far. This loop's steps save a long search.
     invariant 0 <= at <= word.size and spelling.spell(writer.cells, table, word, at)
@@ -66,6 +83,11 @@ fn write_in(style: Style, table: Table, word: [Symbol]) -> List<Cell> {
     }
 
     if symbols.case_mark(word, at) is some(mark) { put_case_mark(edit writer, mark, source) }
+
+    if symbols.run_at(word, at) is some(run) {
+      put_level(edit writer, style, run)
+      if needs_group(run) { group_end = at + run.size }
+    }
 
     spec marked = writer.cells
     prove spelling.adds_marks(marked, before, source)
@@ -87,6 +109,7 @@ fn write_in(style: Style, table: Table, word: [Symbol]) -> List<Cell> {
     proof spelling.marks_may_come_first(writer.cells, marked, before, table, word, start, at)
     proof spelling.stays_clear(writer.cells, before, choices, table, word, start, at)
     prove writer.cells[..before.size] == before
+    if at == group_end { writer.put(signs.group_end, :grouping_indicator, source) }
   }
 
   writer.cells
@@ -139,6 +162,18 @@ fn put_case_mark(edit writer: Writer, mark: CaseMark, source: Source) {
     :capitals => writer.put(signs.capital_indicator, :capital_indicator, source)
     :capitals_end => writer.put(signs.capitals_end, :capital_indicator, source)
   }
+}
+
+// A word that isn't in grade 1 has a group only after a digit.
+fn put_level(edit writer: Writer, style: Style, run: [Symbol]) {
+  source = run[0].source
+  if style != :grade_1 and not run[0].is_after_number {
+    writer.put(signs.grade_1_indicator, :grade_1_indicator, source)
+  }
+
+  indicator = if run[0].level == :raised { signs.raised_indicator } else { signs.lowered_indicator }
+  writer.put(indicator, :level_indicator, source)
+  if needs_group(run) { writer.put(signs.group_start, :grouping_indicator, source) }
 }
 
 fn put_symbol(edit writer: Writer, style: Style, word: [Symbol], at: Size, is_opening_quote: Bool) {
@@ -219,12 +254,16 @@ fn begins_number(word: [Symbol], at: Size) -> Bool {
   not (word[at].continues_number or (at > 0 and is_leading_point(word, at - 1)))
 }
 
-// The point in ".5" or "$.50" belongs to the number, unlike those in "p.5", "...5" and ".½".
+// The point in ".5" or "$.50" belongs to the number, unlike those in "p.5", "...5", ".½" and
+// "x⁺.5".
 fn is_leading_point(word: [Symbol], at: Size) -> Bool {
   word[at].print == '.'
     and word.get(at + 1)?.kind == :digit
     and word[at + 1].level == :base
-    and (at == 0 or (word[at - 1].kind == :punctuation and word[at - 1].print is not '.' | ','))
+    and (at == 0
+      or (word[at - 1].kind == :punctuation
+        and word[at - 1].level == :base
+        and word[at - 1].print is not '.' | ','))
 }
 
 table role_of(kind: Kind) -> Role {

@@ -2,7 +2,8 @@
 
 import ../braille { Document, read_brf, read_cells, translate }
 import ../src/cells { Cell, Role }
-import ../src/helpers { dots_of, sample_table, shown }
+import ../src/contractions { Table }
+import ../src/helpers { anywhere, contraction, dots_of, sample_table, shown }
 import ../src/pages { Layout }
 
 const one_line = Layout { cells_per_line: 1000, lines_per_page: 1, has_page_numbers: false }
@@ -95,4 +96,89 @@ test "a word is divided before a fraction and not inside it" {
 
 test "dots 34 mean nothing in a number that isn't a fraction" {
   expect read_cells(sample_table(), dots_of("#a/ #a/k #a4b/c #a/b/c")) == "1⠌ 1⠌k 1.2⠌3 ½⠌₃"
+}
+
+test "raised or lowered print has a level indicator" {
+  expect embossed("x² 2³ 10¹² cm² in² H₂O C₆H₁₂O₆ ¹⁴C Na⁺")
+    == `X;9#B #B9#C #AJ9#AB CM;9#B 9;9#B ,H;5#B,O ,C;5#F,H5#AB,O5#F ;9#AD,C ,NA;9"6`
+}
+
+test "each raised or lowered character has its usual sign" {
+  expect embossed("1⁰¹²³⁴⁵⁶⁷⁸⁹⁺⁻") == `#A9<#JABCDEFGHI"6"->`
+  expect embossed("1₀₁₂₃₄₅₆₇₈₉₊₋") == `#A5<#JABCDEFGHI"6"->`
+}
+
+test "other raised print still has no sign" {
+  file = paragraph("√16 ∠ABC π≈3.14 3·4 x²ⁿ").brf()
+  expect file.trim() == `"%#AF _[,,ABC .P^9#C4AD #C"4#D ;;X9#B?`
+  expect read_back(file) == "√16 ∠ABC π≈3.14 3·4 x²⠹"
+  expect flags_of("√16 ∠ABC π≈3.14 3·4 x²ⁿ") == ["x²ⁿ x²⠹ no_sign"]
+  expect paragraph(each("ⁱ", "⁼", "⁽", "₌", "₍", "ₐ", "ª")).flags[0].reason == :no_sign
+}
+
+test "a run is grouped unless it's all digits or a single sign" {
+  expect embossed("10⁻³ x⁻³ Ca²⁺ SO₄²⁻ x²+y² x²-y²")
+    == `#AJ9<"-#C> ;;X9<"-#C> ;;,CA9<#B"6> ,,SO;5#D9<#B"-> X;9#B"6Y9#B ;;X9#B-Y9#B`
+
+  expect embossed("2⁺⁺ 2³⁻¹ 2⁻³₋₃") == `#B9<"6"6> #B9<#C"-#A> #B9<"-#C>5<"-#C>`
+}
+
+test "a word is in grade 1 if its runs would need more than one grade 1 indicator" {
+  expect embossed("Na⁺Cl⁻ x⁺₂ 2—x⁻³") == `;;,NA9"6,CL9"- ;;X9"65#B ;;#B,-X9<"-#C>`
+  expect embossed("b-x² ?² ½x⁻³ x²-2⁻³") == `;B-X;9#B ;8;9#B #A/BX9<"-#C> X;9#B-#B9<"-#C>`
+}
+
+test "a run is a number of its own, and isn't a letter or closing punctuation" {
+  expect embossed("x²5 2²,3 ½.5 x²b (1999).² it² in⁺")
+    == `X;9#B#E #B9#B1#C #A/B4#E X;9#B;B "<#AIII">49#B IT;9#B IN;9"6`
+
+  expect embossed(".² x².5 x⁺.5 2⁻³.5 2⁻³5") == `4;9#B X;9#B4#E X;9"64#E #B9<"-#C>4#E #B9<"-#C>#E`
+}
+
+test "only a run's digits mark a letter and stop contractions" {
+  expect embossed("x².b 2⁻³b x²the x⁺the x²-the") == `X;9#B4;B #B9<"-#C>B X;9#BTHE X;9"6! X;9#B-!`
+}
+
+test "a fraction takes just the digits on each side of its slash" {
+  expect embossed("x²½ ½₃ m²/s 3/₄") == "X;9#B#A/B #A/B5#C M;9#B_/S #C_/5#D"
+  expect flags_of("x⁻¹/₂₊ ¹/₂/₃ ²\u{2044}₊₃")
+    == ["x⁻¹/₂₊ x⁻½₊ typography", "¹/₂/₃ ½/₃ typography", "²\u{2044}₊₃ ²/₊₃ typography"]
+}
+
+test "an indicator leads to the character after it, but one that closes a group to the last" {
+  expect sources_of("10⁻³") == `#a 0-1, j 1-2, 9<"- 2-5, #c> 5-7`
+  expect sources_of("x²") == "x 0-1, ;9#b 1-3"
+  expect roles_of("10⁻³")[3..] == [
+    :level_indicator,
+    :grouping_indicator,
+    :punctuation,
+    :punctuation,
+    :number_indicator,
+    :digit,
+    :grouping_indicator,
+  ]
+}
+
+test "a file may give a group's indicators their own grade 1 indicators" {
+  expect read_back(`X;9;<"-#C> X;9;<"6"6;>`) == "x⁻³ x⁺⁺"
+}
+
+test "a level indicator is one only in grade 1, and before what can be raised or lowered" {
+  expect read_back("X9#B X5#B") == "xin2 xen2"
+  expect read_back("#A9 #A9K #A9<> #A9<#B") == "1⠔ 1⠔k 1⠔⠣⠜ 1⠔⠣2"
+}
+
+test "a word is in grade 1 if a table has a contraction with the cells of its math" {
+  for (numbers, print, ascii) in [
+    ("56-35", "x²", ";;X9#B"),
+    ("56", "x₂", ";;X5#B"),
+    ("5-235", "x⁺", `;;X9"6`),
+    ("5-146", "√x", `;;"%X`),
+    ("35", "2²", "#B9#B"),
+    ("34", "½", "#A/B"),
+  ] {
+    table = Table([contraction("zz", numbers, anywhere)])
+    document = translate(table, [:paragraph(print)], one_line)
+    expect document.brf().trim() == ascii and document.flags.is_empty()
+  }
 }

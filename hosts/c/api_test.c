@@ -6,6 +6,9 @@
 
 #define TEXT(literal) {literal, sizeof literal - 1, 0}
 
+_Static_assert(braille_Role_letter == 0 && braille_Role_space == 8 && braille_Role_page_number == 11,
+               "callers may have stored the roles' numbers");
+
 // Compares a result, and frees it.
 static void expect_text(braille_Text text, const char *expected) {
   assert(text.size == strlen(expected) && memcmp(text.data, expected, text.size) == 0);

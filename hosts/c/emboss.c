@@ -128,6 +128,8 @@ static void print_map(const braille_Document *document, braille_BlockSlice block
     [braille_Role_continuation] = "continuation",
     [braille_Role_page_number] = "page-number",
     [braille_Role_fraction_line] = "fraction-line",
+    [braille_Role_level_indicator] = "level-indicator",
+    [braille_Role_grouping_indicator] = "grouping-indicator",
   };
 
   for (size_t page = 0; page < document->pages.size; page++) {

@@ -35,6 +35,13 @@ run 0 map "$table" short.txt 8 2
 has out '1:1:1 ⠼ number-indicator 2 "7"\n1:1:2 ⠛ digit 2 "7"\n1:1:3 ⠲ punctuation 2 "."
 1:1:5 ⠮ contraction 2 "the"\n1:2:7 ⠼ page-number\n1:2:8 ⠁ page-number\n'
 
+printf '½⁻³' > math.txt
+run 0 map "$table" math.txt
+cut -d ' ' -f 3- out > roles
+has roles 'number-indicator 1 "½"\ndigit 1 "½"\nfraction-line 1 "½"\ndigit 1 "½"
+level-indicator 1 "⁻"\ngrouping-indicator 1 "⁻"\npunctuation 1 "⁻"\npunctuation 1 "⁻"
+number-indicator 1 "³"\ndigit 1 "³"\ngrouping-indicator 1 "³"\npage-number\npage-number\n'
+
 # Typography is reported, and a character that has no sign also changes the exit status.
 run 0 write "$table" "$garden"
 has err "$garden:7: typography: plant’s reads back as plant's (page 1, line 12)
