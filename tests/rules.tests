@@ -16,9 +16,11 @@ const spaces: List<Text> = [" ", " ", " ", "\u{a0}\n"]
 const visible =
   `a b e s t k A B T É π ea the ing st his con ence 1 20 . , : ? ! ' " - — ( ) / _ ’ “ ” … ☃`
 
-const pieces: List<Text> = spaces + visible.words().map(piece => "{piece}")
+const math = "½ ² ⁻ ₃ \u{2044} ≈"
 
-type Piece = Int where 0 <= it < 42
+const pieces: List<Text> = spaces + "{visible} {math}".words().map(piece => "{piece}")
+
+type Piece = Int where 0 <= it < 48
 type Kind = heading | paragraph | question
 data Draft { kind: Kind, pieces: List<Piece> }
 
@@ -28,10 +30,14 @@ data Shape { width: Width, height: Height, has_page_numbers: Bool }
 
 // Tables give a few prints the cells of letters, of punctuation and of indicators.
 const prints: List<Text> = ["a", "ab", "ea", "st", "the", "th", "be", "ing"]
-const signs: List<Text> = ["a", "b", "1", "4", "8", "'", ";", ";a", ";;", "\"a", "!", "a1"]
+
+const signs: List<Text> = [
+  "a", "b", "1", "4", "8", "'", ";", ";a", ";;", "\"a", "!", "a1", "9", "5", "/", "<", ";9", "\"-",
+  "^",
+]
 
 type PrintIndex = Int where 0 <= it < 8
-type SignIndex = Int where 0 <= it < 12
+type SignIndex = Int where 0 <= it < 19
 data Row { print: PrintIndex, sign: SignIndex, places: Places }
 
 fn block_of(draft: Draft) -> Block {
@@ -120,7 +126,14 @@ fn check_flags(table: Table, blocks: [Block], document: Document, has_page_numbe
 // Apart from white space, the signs' sources cover all the print, once and in order.
 fn check_sources(blocks: [Block], cells: [Cell]) {
   var sources = cells
-    .filter(cell => cell.role is :letter | :digit | :punctuation | :contraction(_) | :placeholder)
+    .filter(
+      cell => cell.role is :letter
+        | :digit
+        | :punctuation
+        | :contraction(_)
+        | :placeholder
+        | :fraction_line
+    )
     .map(cell => cell.source else panic("a sign has no source"))
 
   sources.dedup()
@@ -202,12 +215,13 @@ fn words_of(document: Document) -> List<List<Cell>> {
 // on past the word.
 fn check_indicators(word: [Cell]) {
   runs = word.split_where(cell => {
-    cell.role is not :capital_indicator | :number_indicator | :grade_1_indicator
+    cell.role is not :capital_indicator | :number_indicator | :grade_1_indicator | :level_indicator
   })
 
   for at, run in runs {
-    expect ["", "#", ",", ",,", ",'", ";", ";,", ";,,"].has(shown(run))
-      or (at == 0 and [";;", ";;#", ";;,", ";;,,"].has(shown(run)))
+    marks = shown(run).replace("5", "9")  // The two level indicators go in the same places.
+    expect ["", "#", ",", ",,", ",'", ";", ";,", ";,,", "9", "9#", ";9", ";9#"].has(marks)
+      or (at == 0 and [";;", ";;#", ";;,", ";;,,", ";;9", ";;9#"].has(marks))
   }
 }
 
@@ -260,7 +274,9 @@ fn check_cell(table: Table, blocks: [Block], cell: Cell) {
   print = text[source.start..source.end]
   match cell.role {
     :letter => expect print.char_count() == 1 and print.char_list().all(unicode.is_letter)
-    :digit => expect cell.dots == dots_of("jabcdefghi")[print.to_int() else panic("not a digit")]
+    :digit => expect digit_cells(print).has(cell.dots)
+    :fraction_line => expect print is "½" | "/" | "\u{2044}"
+    :level_indicator | :grouping_indicator => expect print is "²" | "⁻" | "₃"
     :placeholder => expect print == "☃"
     :space => expect print != "" and unicode.trim(print) == ""
     :contraction(index) => {
@@ -269,6 +285,15 @@ fn check_cell(table: Table, blocks: [Block], cell: Cell) {
       expect is_allowed(entry.places, text[..source.start], text[source.end..])
     }
     else => expect print != "" and unicode.trim(print) == print
+  }
+}
+
+fn digit_cells(print: Str) -> List<Dots> {
+  match print {
+    "½" => dots_of("ab")
+    "²" => dots_of("b")
+    "₃" => dots_of("c")
+    else => [dots_of("jabcdefghi")[print.to_int() else panic("not a digit")]]
   }
 }
 
@@ -306,7 +331,7 @@ fn begins_word(before: Str) -> Bool {
 fn is_gap(char: Char) -> Bool { char.is_space() or char is '-' | '—' }
 
 test "every piece, print and sign can be drawn" {
-  expect (pieces.size, prints.size, signs.size) == (42, 8, 12)
+  expect (pieces.size, prints.size, signs.size) == (48, 8, 19)
 }
 
 test "the rules hold with the sample table" (drafts: List<Draft>, shape: Shape) {
