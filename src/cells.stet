@@ -58,10 +58,19 @@ pub spec fn are_one_word(cells: [Cell]) -> Bool {
 // Whether a reader can tell a word's contraction from punctuation: it's the only sign, or some sign
 // isn't lower.
 pub spec fn has_clear_contractions(word: [Cell]) -> Bool {
-  word.any(is_upper) or every cell in word {
+  has_upper_sign(word) or every cell in word {
     if cell.role is :contraction(_) {
       every other in word { other.source == cell.source or not is_in_sign(other) }
     }
+  }
+}
+
+// Whether some sign isn't lower. The only top dot of ≈ is in dots 45, which dots 35 follow.
+pub spec fn has_upper_sign(word: [Cell]) -> Bool {
+  word.any(is_upper) or any first in word {
+    first.role == :punctuation
+      and first.dots == 0b011000
+      and word.has(Cell { ..first, dots: 0b010100 })
   }
 }
 

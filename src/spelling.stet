@@ -50,10 +50,16 @@ pub spec fn spell_word(written: [Cell], table: Table, word: Word) -> Bool {
 }
 
 // Whether these cells are the signs for a word's first `count` symbols, each once and in order.
+// The indicator that closes a group leads back to the symbol before it.
 pub spec fn spell(written: [Cell], table: Table, word: [Symbol], count: Int) -> Bool {
-  decreases count
+  decreases written.size
 
   if not 0 < count <= word.size { return count == 0 and written.is_empty() }
+  if written.last()
+      == Cell { dots: 0b011100, role: :grouping_indicator, source: word[count - 1].source } {
+    return spell(written[..written.size - 1], table, word, count)
+  }
+
   any start in 0..count {
     any cut in 0..written.size {
       spell(written[..cut], table, word, start)
@@ -98,6 +104,8 @@ spec fn is_right_sign(
 }
 
 spec fn is_plain_sign(sign: [Dots], role: Role, symbol: Symbol) -> Bool {
+  if symbol.level == :fraction_line { return role == :fraction_line and sign == [0b001100] }
+
   print = symbol.print
   listed = signs.of_print(print) else return role == :placeholder and sign == [0b111001]
   if signs.is_letter(print) { return role == :letter and sign == listed.cells }
@@ -117,12 +125,15 @@ spec fn sign_in(written: [Cell]) -> [Dots] {
   written.filter(cell => not is_indicator(cell)).map(cell => cell.dots)
 }
 
-// Whether this cell has an indicator's role, and that indicator's dots.
+// Whether this cell has the role of an indicator that comes before a sign, and that indicator's
+// dots.
 spec fn is_indicator(cell: Cell) -> Bool {
   match cell.role {
     :capital_indicator => cell.dots is 0b100000 | 0b000100
     :number_indicator => cell.dots == 0b111100
     :grade_1_indicator => cell.dots == 0b110000
+    :level_indicator => cell.dots is 0b010100 | 0b100010
+    :grouping_indicator => cell.dots == 0b100011
     else => false
   }
 }

@@ -55,6 +55,7 @@ pub spec fn are_sound(word: [Symbol]) -> Bool {
   every at, symbol in word {
     (symbol.kind == :letter) == signs.is_letter(symbol.print)
       and (symbol.kind == :unknown) == (signs.of_print(symbol.print) is none)
+      and (symbol.level != :fraction_line or symbol.print == '/')
       and symbol.is_at_opening == opens(word, at)
   }
 }
@@ -74,18 +75,74 @@ spec fn cover(symbols: [Symbol], word: Word, size: Int) -> Bool {
   if not 0 <= start < size <= word.print.size { return false }
 
   print = word.print.bytes[start..size]
-  count = if print == "…" { 3 } else { 1 }
+  parts = if last.level == :denominator { parts_of_fraction(print) } else { none }
+  count = if parts is some(chars) { chars.size } else if print == "…" { 3 } else { 1 }
   last.source.block == word.source.block
     and last.source.part == word.source.part
     and last.source.end == word.source.start + size
-    and count <= symbols.size
+    and 0 < count <= symbols.size
     and (every at in symbols.size - count..symbols.size {
-      symbols[at].source == last.source and stands_for(symbols[at], print)
+      symbols[at].source == last.source and match parts {
+        some(chars) => is_part(symbols[at], chars[at - (symbols.size - count)])
+        none => stands_for(symbols[at], print)
+      }
     })
     and cover(symbols[..symbols.size - count], word, start)
 }
 
+// The raised digits, slash and lowered digits of a fraction that's a single character.
+spec fn parts_of_fraction(print: [u8]) -> [Char]? {
+  (char, size) = try print.decode_char(0)
+  if size == print.size { (try levels.spelled_out(char)).char_list() } else { none }
+}
+
+spec fn may_be_part(char: Char) -> Bool {
+  char is '⁰' | '¹' | '²' | '³' | '⁴'..='⁹' | '/' | '₀'..='₉'
+}
+
+spec fn is_part(symbol: Symbol, part: Char) -> Bool {
+  level: Level = match part {
+    '/' => :fraction_line
+    '₀'..='₉' => :denominator
+    else => :numerator
+  }
+
+  symbol.level == level and stands_for(symbol, "{part}")
+}
+
 spec fn stands_for(symbol: Symbol, print: [u8]) -> Bool {
+  match symbol.level {
+    :base => stands_on_line_for(symbol, print)
+    :raised | :numerator =>
+      not symbol.is_capital and raised(symbol.print) is some(char) and print == "{char}"
+    :lowered | :denominator =>
+      not symbol.is_capital and lowered(symbol.print) is some(char) and print == "{char}"
+    :fraction_line => symbol.print == '/' and stands_on_line_for(symbol, print)
+  }
+}
+
+// These two go by Unicode's numbers, and not by the code's lists.
+spec fn raised(print: Char) -> Char? {
+  match print {
+    '1' => '¹'
+    '2' => '²'
+    '3' => '³'
+    else => Char.of(0x2070 + try offset_of(print))
+  }
+}
+
+spec fn lowered(print: Char) -> Char? { Char.of(0x2080 + try offset_of(print)) }
+
+spec fn offset_of(print: Char) -> u32? {
+  match print {
+    '0'..='9' => u32(Int(print) - Int('0'))
+    '+' => 10
+    '−' => 11
+    else => none
+  }
+}
+
+spec fn stands_on_line_for(symbol: Symbol, print: [u8]) -> Bool {
   if symbol.is_capital {
     return signs.is_letter(symbol.print) and print == "{unicode.upper_char(symbol.print)}"
   }
@@ -101,7 +158,9 @@ spec fn stands_for(symbol: Symbol, print: [u8]) -> Bool {
     '-' => print == "-" or print == "\u{2010}" or print == "\u{2011}"
     '—' => print == "—" or print == "–"
     '.' => print == "." or print == "…"
-    '…' | '“' | '”' => false
+    '/' => print == "/" or print == "\u{2044}"
+    '…' | '“' | '”' | '\u{2044}' | '¼'..='¾' | '⅐'..='⅞' => false
+    '⁰' | '¹' | '²' | '³' | '⁴'..='⁻' | '₀'..='₋' => false
     else => print == "{symbol.print}" and not is_capital_letter(symbol.print)
   }
 }
@@ -144,9 +203,11 @@ pub fn of(word: Word) -> List<Symbol> {
       symbols[symbols.size - 1].source.end = source.end
       prove cover(symbols, word, to)
     } else if levels.spelled_out(char) is some(fraction) {
-      for each_char in fraction.char_list() {
-        symbols.push(next(symbols.last(), each_char, source, is_in_fraction: true))
-      }
+      parts = fraction.char_list()
+      proof fraction_has_parts(char, parts)
+      add_fraction(edit symbols, parts, source)
+      prove parts_of_fraction("{char}") == parts
+      proof fraction_is_covered(symbols, before, parts, word, source)
     } else if lookalike(char) is some(plain) {
       for count, each_char in plain.char_list() {
         invariant symbols.size == before.size + count and symbols[..before.size] == before
@@ -155,14 +216,16 @@ pub fn of(word: Word) -> List<Symbol> {
           symbols[at].source == source and stands_for(symbols[at], "{char}")
         }
 
-        symbols.push(next(symbols.last(), each_char, source, is_in_fraction))
+        add(edit symbols, each_char, source, is_in_fraction)
       }
 
       prove symbols.size == before.size + if char == '…' { 3 } else { 1 }
       prove cover(symbols, word, to)
     } else {
-      symbols.push(next(symbols.last(), char, source, is_in_fraction))
+      add(edit symbols, char, source, is_in_fraction)
       prove ("{char}" == "…") == (char == '…')
+      prove parts_of_fraction("{char}") is none
+      prove stands_for(symbols[before.size], "{char}") and symbols[..before.size] == before
       prove cover(symbols, word, to)
     }
   }
@@ -170,15 +233,72 @@ pub fn of(word: Word) -> List<Symbol> {
   symbols
 }
 
+// Every symbol of a fraction that's a single character has that character's source.
+fn add_fraction(edit symbols: List<Symbol>, parts: [Char], source: Source) {
+  proved require are_sound(symbols) and every part in parts { may_be_part(part) }
+  spec before = old symbols
+  claim are_sound(symbols) and adds_parts(symbols, before, parts, source)
+
+  for count, part in parts {
+    invariant are_sound(symbols) and adds_parts(symbols, before, parts[..count], source)
+
+    add(edit symbols, part, source, is_in_fraction: true)
+  }
+}
+
+spec fn adds_parts(now: [Symbol], before: [Symbol], parts: [Char], source: Source) -> Bool {
+  now.size == before.size + parts.size
+    and now[..before.size] == before
+    and every at in before.size..now.size {
+      now[at].source == source and is_part(now[at], parts[at - before.size])
+    }
+}
+
+proof fn fraction_has_parts(char: Char, parts: [Char]) {
+  require levels.spelled_out(char) is some(fraction) and parts == fraction.char_list()
+  claim parts.last() is some('₀'..='₉') and every part in parts { may_be_part(part) }
+}
+
+proof fn fraction_is_covered(
+  now: [Symbol],
+  before: [Symbol],
+  parts: [Char],
+  word: Word,
+  source: Source,
+) {
+  spec (from, to) = (source.start - word.source.start, source.end - word.source.start)
+
+  require source.block == word.source.block and source.part == word.source.part
+  require 0 <= from < to <= word.print.size and cover(before, word, from)
+  require parts_of_fraction(word.print.bytes[from..to]) == parts and parts.last() is some('₀'..='₉')
+  require adds_parts(now, before, parts, source)
+
+  claim cover(now, word, to)
+}
+
+fn add(edit symbols: List<Symbol>, char: Char, source: Source, is_in_fraction: Bool) {
+  proved require are_sound(symbols)
+  claim are_sound(symbols)
+  claim symbols == old symbols + [next((old symbols).last(), char, source, is_in_fraction)]
+
+  symbols.push(next(symbols.last(), char, source, is_in_fraction))
+}
+
 fn next(previous: Symbol?, char: Char, source: Source, is_in_fraction: Bool) -> Symbol {
   claim result.source == source
-  claim if char != '…' { stands_for(result, "{char}") }
-  claim if char is '\'' | '"' | '-' | '.' | '—' { result.print == char and not result.is_capital }
+  claim if char is not '…' | '\u{2044}' | '¼'..='¾' | '⅐'..='⅞' { stands_for(result, "{char}") }
+  claim if is_in_fraction and may_be_part(char) { is_part(result, char) }
+  claim if char is '\'' | '"' | '-' | '.' | '—' | '/' {
+    result.print == char and not result.is_capital
+  }
 
-  lower = unicode.lower_char(char)
-  is_capital = lower != char and unicode.upper_char(lower) == char and kind_of(lower) == :letter
-  facing = facing_of(char)
   (plain, level) = levels.take_apart(char, is_in_fraction)
+  lower = unicode.lower_char(char)
+  is_capital = level == :base
+    and lower != char
+    and unicode.upper_char(lower) == char
+    and kind_of(lower) == :letter
+  facing = facing_of(char)
   print = if is_capital { lower } else if facing is not none { '"' } else { plain }
 
   (is_at_opening, is_after_number) = match previous {

@@ -72,18 +72,7 @@ fn write_in(style: Style, table: Table, word: [Symbol]) -> List<Cell> {
 
     spec (before, start) = (writer.cells, at)
     source = word[at].source
-    if style == :grade_1 and at == 0 {
-      for _ in 0..2 {
-        invariant spelling.adds_marks(writer.cells, before, source)
-
-        writer.put(signs.grade_1_indicator, :grade_1_indicator, source)
-      }
-    } else if style != :grade_1 and looks_contracted(table, word, choices, at) {
-      writer.put(signs.grade_1_indicator, :grade_1_indicator, source)
-    }
-
-    if symbols.case_mark(word, at) is some(mark) { put_case_mark(edit writer, mark, source) }
-
+    put_marks(edit writer, style, table, word, choices, at)
     if symbols.run_at(word, at) is some(run) {
       put_level(edit writer, style, run)
       if needs_group(run) { group_end = at + run.size }
@@ -109,10 +98,40 @@ fn write_in(style: Style, table: Table, word: [Symbol]) -> List<Cell> {
     proof spelling.marks_may_come_first(writer.cells, marked, before, table, word, start, at)
     proof spelling.stays_clear(writer.cells, before, choices, table, word, start, at)
     prove writer.cells[..before.size] == before
-    if at == group_end { writer.put(signs.group_end, :grouping_indicator, source) }
+    prove spelling.spell(writer.cells, table, word, at) and cells.are_one_word(writer.cells)
+    if at == group_end {
+      spec open = writer.cells
+      put_group_end(edit writer, word[at - 1].source)
+      proof spelling.group_may_end(writer.cells, open, choices, table, word, at)
+    }
   }
 
   writer.cells
+}
+
+// Puts the grade 1 and capital indicators that go before this symbol.
+fn put_marks(
+  edit writer: Writer,
+  style: Style,
+  table: Table,
+  word: [Symbol],
+  choices: [Size?],
+  at: Size,
+) {
+  claim spelling.adds_marks(writer.cells, old writer.cells, word[at].source)
+
+  source = word[at].source
+  if style == :grade_1 and at == 0 {
+    for _ in 0..2 {
+      invariant spelling.adds_marks(writer.cells, old writer.cells, source)
+
+      writer.put(signs.grade_1_indicator, :grade_1_indicator, source)
+    }
+  } else if style != :grade_1 and looks_contracted(table, word, choices, at) {
+    writer.put(signs.grade_1_indicator, :grade_1_indicator, source)
+  }
+
+  if symbols.case_mark(word, at) is some(mark) { put_case_mark(edit writer, mark, source) }
 }
 
 // Whether letters that stand alone begin here, and have the cells of another word, as b has those
@@ -144,6 +163,7 @@ fn put_contraction(edit writer: Writer, table: Table, index: Size, word: [Symbol
 
 fn put_sign(edit writer: Writer, sign: [Dots], role: Role, source: Source) {
   proved require role is not :capital_indicator | :number_indicator | :grade_1_indicator
+    | :level_indicator | :grouping_indicator
   claim spelling.adds_sign(writer.cells, old writer.cells, sign, role, source)
 
   for at, cell in sign {
@@ -166,6 +186,8 @@ fn put_case_mark(edit writer: Writer, mark: CaseMark, source: Source) {
 
 // A word that isn't in grade 1 has a group only after a digit.
 fn put_level(edit writer: Writer, style: Style, run: [Symbol]) {
+  claim spelling.adds_marks(writer.cells, old writer.cells, run[0].source)
+
   source = run[0].source
   if style != :grade_1 and not run[0].is_after_number {
     writer.put(signs.grade_1_indicator, :grade_1_indicator, source)
@@ -176,8 +198,18 @@ fn put_level(edit writer: Writer, style: Style, run: [Symbol]) {
   if needs_group(run) { writer.put(signs.group_start, :grouping_indicator, source) }
 }
 
+fn put_group_end(edit writer: Writer, source: Source) {
+  claim writer.cells
+    == old writer.cells + [Cell { dots: signs.group_end, role: :grouping_indicator, source }]
+
+  writer.put(signs.group_end, :grouping_indicator, source)
+}
+
 fn put_symbol(edit writer: Writer, style: Style, word: [Symbol], at: Size, is_opening_quote: Bool) {
-  proved require if is_opening_quote { word.get(at)?.print == '"' }
+  proved require if is_opening_quote {
+    word.get(at)?.print == '"' and word[at].level != :fraction_line
+  }
+
   proved require if word.get(at) is some(quote)
       and quote.print == '"'
       and quote.facing is some(facing) {

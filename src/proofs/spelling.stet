@@ -62,7 +62,7 @@ pub spec fn will_be_clear(
   word: [Symbol],
   at: Int,
 ) -> Bool {
-  written.any(cells.is_upper)
+  cells.has_upper_sign(written)
     or choosing.reaches_upper(choices, table, word, at)
     or (at == 0 and written.is_empty() and choosing.is_one_sign(choices, table, word))
     or (at == word.size and cells.has_clear_contractions(written))
@@ -94,7 +94,26 @@ pub proof fn stays_clear(
     added.any(cells.is_upper)
   }
 
-  prove if choices[start] is none and choosing.is_upper(word[start]) { added.any(cells.is_upper) }
+  prove if choices[start] is none and choosing.is_upper(word[start]) { cells.has_upper_sign(added) }
+}
+
+// The indicator that closes a group changes none of that.
+pub proof fn group_may_end(
+  now: [Cell],
+  before: [Cell],
+  choices: [Size?],
+  table: Table,
+  word: [Symbol],
+  at: Int,
+) {
+  require 0 < at <= word.size
+    and spell(before, table, word, at)
+    and will_be_clear(before, choices, table, word, at)
+  require now
+    == before + [Cell { dots: 0b011100, role: :grouping_indicator, source: word[at - 1].source }]
+  claim spell(now, table, word, at) and will_be_clear(now, choices, table, word, at)
+
+  prove now[..before.size] == before
 }
 
 pub proof fn words_add_up(written: [List<Cell>], table: Table, words: [Word]) {
