@@ -31,7 +31,8 @@ export fn translate(table: Table, blocks: [Block], layout: Layout) -> Document f
 
   // The pages have the signs for all the print, each once and in order, and every contraction is in
   // a place that its entry allows. Each of those cells leads back to its own print. No word that
-  // has a contraction and another sign is all lower, and a curly quote keeps its direction.
+  // has a contraction and another sign is all lower, and a curly quote keeps its direction. A
+  // student gives every digit the number and level that it has in print.
   claim if succeeds {
     spelling.spell_blocks(pages.flow_of(result.pages, layout), table, blocks)
   }

@@ -1,6 +1,7 @@
 // Cells of braille, each of which knows why it's there.
 
 import ./dots { Dots }
+import ./numbers { step, student_after }
 import ./signs
 import ./worksheet { Source }
 
@@ -28,7 +29,7 @@ pub data Cell { dots: Dots, role: Role, source: Source? }
 
 // Whether a reader who has come to the end of these cells is in a number. One begins at dots 3456,
 // and goes on through the cells of a to j, commas, periods and dots 34.
-spec fn ends_in_number(cells: [Cell]) -> Bool {
+pub spec fn ends_in_number(cells: [Cell]) -> Bool {
   last = cells.last() else return false
   if last.dots == 0b111100 { return true }
   (looks_like_digit(last.dots) or last.dots is 0b000010 | 0b110010 | 0b001100)
@@ -95,6 +96,16 @@ pub fn Writer.new() -> Writer { Writer {} }
 
 pub fn Writer.put(edit self, dots: Dots, role: Role, source: Source) {
   require role != :digit or signs.digit_of(dots) is not none
+  claim if role != :digit or ends_in_number(old @cells) {
+    student_after(@cells) == step(student_after(old @cells), dots, role)
+  }
+
+  claim if dots == signs.number_indicator
+      or (ends_in_number(old @cells)
+        and signs.continues_number(dots)
+        and (role == :digit or signs.digit_of(dots) is none)) {
+    ends_in_number(@cells)
+  }
 
   if role == :digit and not @is_in_number {
     @push(Cell { dots: signs.number_indicator, role: :number_indicator, source })

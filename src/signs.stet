@@ -46,6 +46,8 @@ fn Sign.is_sound(self, print: Char) -> Bool {
     and last != continuation
     and not @cells.has(blank)
     and (print != '"' or @cells == [0b110100])
+    and (@kind != :digit or @cells.size == 1)
+    and (print is not ',' | '.' or @cells is [0b000010 | 0b110010])
     and (has_top_dot(@cells) or (@kind == :punctuation and is_lower(@cells)))
 }
 
@@ -57,7 +59,7 @@ pub fn has_top_dot(cells: [Dots]) -> Bool {
 // The chart is too large for the prover to work through, so the build checks what proofs rely on.
 type Chart { by_print: Map<Char, Sign> }
   where (every print, sign in by_print { sign.is_sound(print) }) and every print in '"'..='ü' {
-    by_print.has(print) or not (is_letter(print) or print is '"' | '0'..='9')
+    by_print.has(print) or not (is_letter(print) or print is '"' | ',' | '.' | '0'..='9')
   }
 
 // Each character is followed by its dot numbers.
@@ -112,6 +114,8 @@ pub fn of_print(print: Char) -> read Sign? {
     has_top_dot(sign.cells) or (sign.kind == :punctuation and is_lower(sign.cells))
   }
 
+  claim if print is '0'..='9' { result is some(digit) and digit.cells.size == 1 }
+  claim if print is ',' | '.' { result is some(mark) and mark.cells is [0b000010 | 0b110010] }
   claim if result is some(sign) { sign.kind != :unknown and are_unbroken(sign.cells) }
 
   chart.by_print.get(print)

@@ -8,6 +8,7 @@ import ./choosing
 import ./contractions { Table }
 import ./dots { Dots }
 import ./flow
+import ./numbers
 import ./signs
 import ./symbols { Symbol }
 import ./worksheet { Block, Source, Word }
@@ -45,7 +46,9 @@ pub spec fn spell_word(written: [Cell], table: Table, word: Word) -> Bool {
     and cells.has_clear_numbers(written)
     and cells.has_clear_contractions(written)
     and any found: List<Symbol> {
-      symbols.are_symbols_of(found, word) and spell(written, table, found, found.size)
+      symbols.are_symbols_of(found, word)
+        and spell(written, table, found, found.size)
+        and numbers.agree(written, found)
     }
 }
 

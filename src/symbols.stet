@@ -50,12 +50,33 @@ pub spec fn opens(word: [Symbol], at: Int) -> Bool {
   before is '-' | '—' or (before is '(' | '[' | '{' | '"' | '\'' and opens(word, at - 1))
 }
 
+// Whether two neighbors are in one number. It goes on through digits at one level, through commas
+// and periods on the line, and from a fraction's numerator to its denominator.
+spec fn are_one_number(first: Symbol, second: Symbol) -> Bool {
+  (first.print is '0'..='9' or first.continues_number) and match (first.level, second.level) {
+    (:base, :base) => second.print is '0'..='9' | ',' | '.'
+    (:numerator, :fraction_line) => true
+    (:fraction_line, :denominator) => second.print is '0'..='9'
+    else => first.level == second.level and second.print is '0'..='9'
+  }
+}
+
+spec fn suits_level(symbol: Symbol) -> Bool {
+  match symbol.level {
+    :base => not symbol.is_capital or signs.is_letter(symbol.print)
+    :fraction_line => not symbol.is_capital and symbol.print == '/'
+    else => not symbol.is_capital and symbol.print is '0'..='9' | '+' | '−'
+  }
+}
+
 // Whether what each symbol says of its kind and its place is true of the print.
 pub spec fn are_sound(word: [Symbol]) -> Bool {
   every at, symbol in word {
     (symbol.kind == :letter) == signs.is_letter(symbol.print)
       and (symbol.kind == :unknown) == (signs.of_print(symbol.print) is none)
-      and (symbol.level != :fraction_line or symbol.print == '/')
+      and (symbol.kind == :digit) == (symbol.print is '0'..='9')
+      and suits_level(symbol)
+      and symbol.continues_number == (at > 0 and are_one_number(word[at - 1], symbol))
       and symbol.is_at_opening == opens(word, at)
   }
 }
@@ -324,10 +345,10 @@ fn next(previous: Symbol?, char: Char, source: Source, is_in_fraction: Bool) -> 
 
 // A number keeps to one level, unless it's a fraction. On the line, it has commas and periods too.
 fn goes_on(last: Symbol, print: Char, level: Level) -> Bool {
-  if level is :fraction_line | :denominator { return true }
-  level == last.level
-    and (last.kind == :digit or last.continues_number)
-    and print is '0'..='9' | ',' | '.'
+  if last.kind != :digit and not last.continues_number { return false }
+  if level == :fraction_line { return last.level == :numerator }
+  print is '0'..='9' | ',' | '.'
+    and (level == last.level or (last.level, level) is (:fraction_line, :denominator))
 }
 
 fn kind_of(print: Char) -> Kind { signs.of_print(print)?.kind else :unknown }

@@ -4,6 +4,7 @@ import ./cells { Cell, Role, Writer }
 import ./choosing
 import ./contractions { Table }
 import ./dots { Dots }
+import ./numbers { student_after }
 import ./reading
 import ./signs { Kind }
 import ./spelling
@@ -21,6 +22,7 @@ pub fn write(table: Table, word: [Symbol]) -> List<Cell> {
   claim cells.has_clear_numbers(result)
   claim cells.has_clear_contractions(result)
   claim spelling.spell(result, table, word, word.size)
+  claim numbers.agree(result, word)
   claim word.is_empty() or cells.are_one_word(result)
 
   if word.all(symbol => symbol.kind != :unknown) and grade_1_indicators_for_runs(word) <= 1 {
@@ -55,6 +57,7 @@ fn write_in(style: Style, table: Table, word: [Symbol]) -> List<Cell> {
   claim cells.has_clear_numbers(result)
   claim cells.has_clear_contractions(result)
   claim spelling.spell(result, table, word, word.size)
+  claim numbers.agree(result, word)
   claim word.is_empty() or cells.are_one_word(result)
 
   choices = if style == :contracted {
@@ -69,17 +72,23 @@ fn write_in(style: Style, table: Table, word: [Symbol]) -> List<Cell> {
     invariant 0 <= at <= word.size and spelling.spell(writer.cells, table, word, at)
     invariant (at == 0 and writer.cells.is_empty()) or cells.are_one_word(writer.cells)
     invariant spelling.will_be_clear(writer.cells, choices, table, word, at)
+    invariant numbers.keeps_up(writer.cells, word, at, group_end)
 
     spec (before, start) = (writer.cells, at)
     source = word[at].source
     put_marks(edit writer, style, table, word, choices, at)
     if symbols.run_at(word, at) is some(run) {
       put_level(edit writer, style, run)
+      prove numbers.is_run(word, at, at + run.size, word[at].level)
       if needs_group(run) { group_end = at + run.size }
+      proof if not needs_group(run) {
+        numbers.digits_are_plain(word, at, at + run.size, word[at].level)
+      }
     }
 
     spec marked = writer.cells
     prove spelling.adds_marks(marked, before, source)
+    prove numbers.is_ready(marked, word, at)
     if choices[at] is some(index) {
       put_contraction(edit writer, table, index, word, at)
       at += table.entries[index].letters.size
@@ -99,6 +108,7 @@ fn write_in(style: Style, table: Table, word: [Symbol]) -> List<Cell> {
     proof spelling.stays_clear(writer.cells, before, choices, table, word, start, at)
     prove writer.cells[..before.size] == before
     prove spelling.spell(writer.cells, table, word, at) and cells.are_one_word(writer.cells)
+    prove numbers.has_found(writer.cells, word, at) and numbers.moves_on(writer.cells, marked)
     if at == group_end {
       spec open = writer.cells
       put_group_end(edit writer, word[at - 1].source)
@@ -118,12 +128,18 @@ fn put_marks(
   choices: [Size?],
   at: Size,
 ) {
+  proved require symbols.are_sound(word)
   claim spelling.adds_marks(writer.cells, old writer.cells, word[at].source)
+  claim student_after(writer.cells) == student_after(old writer.cells)
+  claim if at > 0 and word[at].print is '0'..='9' | ',' | '.' | '/' {
+    writer.cells == old writer.cells
+  }
 
   source = word[at].source
   if style == :grade_1 and at == 0 {
     for _ in 0..2 {
       invariant spelling.adds_marks(writer.cells, old writer.cells, source)
+      invariant student_after(writer.cells) == student_after(old writer.cells)
 
       writer.put(signs.grade_1_indicator, :grade_1_indicator, source)
     }
@@ -152,12 +168,17 @@ fn looks_contracted(table: Table, word: [Symbol], choices: [Size?], start: Size)
 // Every contraction in a worksheet is written here.
 fn put_contraction(edit writer: Writer, table: Table, index: Size, word: [Symbol], at: Size) {
   proved require index < table.entries.size and choosing.is_allowed(table.entries[index], word, at)
+  proved require symbols.are_sound(word) and numbers.is_ready(writer.cells, word, at)
   spec end = at + table.entries[index].letters.size
   claim spelling.adds_symbols(writer.cells, old writer.cells, table, word, at, end)
   claim writer.cells.last()?.role == :contraction(index)
+  claim numbers.has_found(writer.cells, word, end)
+    and numbers.moves_on(writer.cells, old writer.cells)
 
   entry = table.entries[index]
   source = Source { ..word[at].source, end: word[at + entry.letters.size - 1].source.end }
+  prove every covered in at..end { signs.is_letter(word[covered].print) }
+  proof numbers.letters_have_no_numbers(word, at, end)
   put_sign(edit writer, entry.cells, :contraction(index), source)
 }
 
@@ -165,9 +186,11 @@ fn put_sign(edit writer: Writer, sign: [Dots], role: Role, source: Source) {
   proved require role is not :capital_indicator | :number_indicator | :grade_1_indicator
     | :level_indicator | :grouping_indicator
   claim spelling.adds_sign(writer.cells, old writer.cells, sign, role, source)
+  claim numbers.takes_sign(writer.cells, old writer.cells, sign, role)
 
   for at, cell in sign {
     invariant spelling.adds_sign(writer.cells, old writer.cells, sign[..at], role, source)
+    invariant numbers.takes_sign(writer.cells, old writer.cells, sign[..at], role)
 
     writer.put(cell, role, source)
   }
@@ -175,6 +198,7 @@ fn put_sign(edit writer: Writer, sign: [Dots], role: Role, source: Source) {
 
 fn put_case_mark(edit writer: Writer, mark: CaseMark, source: Source) {
   claim spelling.adds_marks(writer.cells, old writer.cells, source)
+  claim student_after(writer.cells) == student_after(old writer.cells)
 
   writer.put(signs.capital_indicator, :capital_indicator, source)
   match mark {
@@ -186,7 +210,15 @@ fn put_case_mark(edit writer: Writer, mark: CaseMark, source: Source) {
 
 // A word that isn't in grade 1 has a group only after a digit.
 fn put_level(edit writer: Writer, style: Style, run: [Symbol]) {
+  proved require run.size > 0
+    and run[0].level.is_in_run()
+    and not student_after(writer.cells).is_in_group
   claim spelling.adds_marks(writer.cells, old writer.cells, run[0].source)
+  claim student_after(writer.cells) == numbers.Student {
+    ..student_after(old writer.cells),
+    level: run[0].level,
+    is_in_group: needs_group(run),
+  }
 
   source = run[0].source
   if style != :grade_1 and not run[0].is_after_number {
@@ -216,6 +248,9 @@ fn put_symbol(edit writer: Writer, style: Style, word: [Symbol], at: Size, is_op
     is_opening_quote == (facing == :opening)
   }
 
+  proved require symbols.are_sound(word) and numbers.is_ready(writer.cells, word, at)
+  claim numbers.has_found(writer.cells, word, at + 1)
+    and numbers.moves_on(writer.cells, old writer.cells)
   claim writer.cells.last() is some(last) and last.role is not :contraction(_)
   claim every table: Table {
     spelling.adds_symbols(writer.cells, old writer.cells, table, word, at, at + 1)

@@ -1,0 +1,112 @@
+// What a student knows between the writer's steps.
+
+part of numbers
+
+// Whether a student who has read the signs for the symbols up to `at` has found their numbers, and
+// is at the right level for what's next. Any group that's open ends at `group_end`.
+pub spec fn keeps_up(written: [Cell], word: [Symbol], at: Int, group_end: Int) -> Bool {
+  student = student_after(written)
+  has_found(written, word, at)
+    and student.is_in_group == (at < group_end)
+    and if at < group_end {
+      0 < at
+        and student.level is :raised | :lowered
+        and is_run(word, at - 1, group_end, student.level)
+    } else {
+      student.level == :base and is_plain_rest(word, at)
+    }
+}
+
+// A leading point has started its number already, and a number that goes on is still open.
+pub spec fn has_found(written: [Cell], word: [Symbol], at: Int) -> Bool {
+  0 <= at <= word.size
+    and student_after(written).items
+      == (if follows_point(word, at) {
+        in_print(word, at) + [:start(:base)]
+      } else {
+        in_print(word, at)
+      })
+    and if follows_point(word, at) or (at < word.size and word[at].continues_number) {
+      cells.ends_in_number(written)
+    }
+}
+
+// Whether the symbol before this is the point in a number such as ".5".
+pub spec fn follows_point(word: [Symbol], at: Int) -> Bool {
+  0 < at < word.size
+    and word[at].kind == :digit
+    and word[at].level == :base
+    and word[at - 1].print == '.'
+    and (at == 1
+      or (word[at - 2].kind == :punctuation
+        and word[at - 2].level == :base
+        and word[at - 2].print is not '.' | ','))
+}
+
+// Whether these symbols are at this level, and the next isn't.
+pub spec fn is_run(word: [Symbol], start: Int, end: Int, level: Level) -> Bool {
+  0 <= start < end <= word.size
+    and (every at in start..end { word[at].level == level })
+    and (end == word.size or word[end].level != level)
+}
+
+// Whether this goes on from raised or lowered print at the same level.
+pub spec fn is_mid_run(word: [Symbol], at: Int) -> Bool {
+  0 < at < word.size
+    and word[at].level is :raised | :lowered
+    and word[at].level == word[at - 1].level
+}
+
+// Whether any run that goes on here has only digits, from the symbol before this to its end.
+pub spec fn is_plain_rest(word: [Symbol], at: Int) -> Bool {
+  decreases word.size - at
+
+  not is_mid_run(word, at)
+    or (word[at - 1].kind == :digit and word[at].kind == :digit and is_plain_rest(word, at + 1))
+}
+
+// Whether a student is ready for the sign of the symbol at `at`, after its indicators.
+pub spec fn is_ready(written: [Cell], word: [Symbol], at: Int) -> Bool {
+  has_found(written, word, at)
+    and at < word.size
+    and (word[at].continues_number or student_after(written).level == level_of(word[at]))
+}
+
+// Whether `now` has a sign more than `before`, as far as levels go.
+pub spec fn moves_on(now: [Cell], before: [Cell]) -> Bool {
+  student_after(now).level == moved_on(student_after(before)).level
+    and student_after(now).is_in_group == student_after(before).is_in_group
+}
+
+pub proof fn digits_are_plain(word: [Symbol], start: Int, end: Int, level: Level) {
+  require is_run(word, start, end, level)
+  require end == start + 1 or every at in start..end { word[at].kind == :digit }
+  decreases end - start
+  claim is_plain_rest(word, start + 1)
+
+  if start + 1 < end { digits_are_plain(word, start + 1, end, level) }
+}
+
+pub proof fn letters_have_no_numbers(word: [Symbol], start: Int, end: Int) {
+  require 0 <= start <= end <= word.size
+    and every at in start..end { word[at].print is not '0'..='9' }
+  decreases end
+  claim in_print(word, end) == in_print(word, start)
+
+  if start < end { letters_have_no_numbers(word, start, end - 1) }
+}
+
+// What a student makes of the sign that `now` has and `before` doesn't.
+pub spec fn takes_sign(now: [Cell], before: [Cell], sign: [Dots], role: Role) -> Bool {
+  if sign.is_empty() { return now == before }
+
+  was_in_number = cells.ends_in_number(before)
+  (if role != :digit or (sign.size == 1 and was_in_number) {
+    student_after(now) == step(student_after(before), sign[0], role)
+  })
+    and if was_in_number
+        and sign.size == 1
+        and (role == :digit or sign[0] is 0b000010 | 0b110010 | 0b001100) {
+          cells.ends_in_number(now)
+        }
+}
