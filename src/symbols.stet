@@ -260,11 +260,7 @@ fn add_fraction(edit symbols: List<Symbol>, parts: [Char], source: Source) {
   spec before = old symbols
   claim are_sound(symbols) and adds_parts(symbols, before, parts, source)
 
-  for count, part in parts {
-    invariant are_sound(symbols) and adds_parts(symbols, before, parts[..count], source)
-
-    add(edit symbols, part, source, is_in_fraction: true)
-  }
+  for part in parts { add(edit symbols, part, source, is_in_fraction: true) }
 }
 
 spec fn adds_parts(now: [Symbol], before: [Symbol], parts: [Char], source: Source) -> Bool {

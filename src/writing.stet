@@ -177,7 +177,6 @@ fn put_contraction(edit writer: Writer, table: Table, index: Size, word: [Symbol
 
   entry = table.entries[index]
   source = Source { ..word[at].source, end: word[at + entry.letters.size - 1].source.end }
-  prove every covered in at..end { signs.is_letter(word[covered].print) }
   proof numbers.letters_have_no_numbers(word, at, end)
   put_sign(edit writer, entry.cells, :contraction(index), source)
 }
@@ -286,8 +285,6 @@ fn put_symbol(edit writer: Writer, style: Style, word: [Symbol], at: Size, is_op
 
   prove every table: Table {
     spelling.adds_symbols(writer.cells, old writer.cells, table, word, at, at + 1)
-  } by {
-    spelling.marks_may_come_first(writer.cells, marked, old writer.cells, table, word, at, at + 1)
   }
 }
 

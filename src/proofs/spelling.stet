@@ -112,8 +112,6 @@ pub proof fn group_may_end(
   require now
     == before + [Cell { dots: 0b011100, role: :grouping_indicator, source: word[at - 1].source }]
   claim spell(now, table, word, at) and will_be_clear(now, choices, table, word, at)
-
-  prove now[..before.size] == before
 }
 
 pub proof fn words_add_up(written: [List<Cell>], table: Table, words: [Word]) {
