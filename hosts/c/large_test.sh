@@ -21,9 +21,11 @@ round_trip() {
 # About 1,300 pages.
 repeat 15000 '12. Which of the children in Room 4B planted "3.5" rows of beans?\n' > large.txt
 round_trip
+repeat 15000 '12. Add 2½ cups of H₂O to 3⁵⁄₁₆ cm² of SO₄²⁻ at 10⁻³ x⁻³.\n' > large.txt
+round_trip
 
 # Single words that fill hundreds of pages.
-for piece in 1 the aB b- '"' "a'" '(b' 3a, in-; do
+for piece in 1 the aB b- '"' "a'" '(b' 3a, in- ² ²⁻ ½ ²/ x₂-; do
   { repeat 200000 "$piece"; echo a; } > large.txt
   round_trip
 done
