@@ -24,6 +24,49 @@ Braille has different signs for opening and closing quotes. A straight quote's d
 from what's around it, and a wrong guess isn't flagged: `said:"Hi"` gets two closing quotes. Curly
 quotes settle it, since “ always opens and ” always closes.
 
+## Math
+Fractions, powers and formulas are written as UEB writes them. After the build above:
+
+```sh
+dist/emboss write tables/sample.txt examples/math.txt 40 8
+```
+
+That turns the first of these into the second:
+
+```
+# Math and Science
+1. Is 3¼ cups more than 3½ cups?
+2. A tile is 2⁵⁄₁₆ in². Find √16 × 10⁻³.
+3. Name H₂O, Ca²⁺ and SO₄²⁻.
+```
+
+```
+             ,MA? & ,SCI;E
+
+#A4 ,IS #C#A/D CUPS M ?AN #C#A/B CUPS8
+#B4 ,A TILE IS #B#E/AF 9;9#B4 ,F9D "%#AF
+  "8 #AJ9<"-#C>4
+#C4 ,"N ,H;5#B,O1 ;;,CA9<#B"6> &
+  ,,SO;5#D9<#B"->4
+                                      #A
+```
+
+| Print | Braille ASCII | How it's written |
+|-|-|-|
+| ¼, ½, ¾ and ⅐ to ⅞ | `#A/B` for ½ | A fraction is one number, with dots 34 for its line. "3/4" keeps its slash. |
+| Raised digits, / or ⁄, lowered digits | `#E/AF` for ⁵⁄₁₆ | The same. Any other ⁄ is a plain slash. |
+| ⁰¹²³⁴⁵⁶⁷⁸⁹⁺⁻ and ₀₁₂₃₄₅₆₇₈₉₊₋ | `X;9#B` for x² | A level indicator comes first: dots 35 for raised, and 26 for lowered. |
+| A run of those that isn't all digits or a single sign | `#AJ9<"-#C>` for 10⁻³ | Dots 126 and 345 enclose it. |
+| √ ∠ ≈ · | `"%` `_[` `^9` `"4` | Each is just a mark, like ×. |
+
+Other raised and lowered print, such as ⁿ, has no sign and is flagged. A fraction is always on the
+line, so `x⁻¹⁄₂` is x, a raised minus and ½, and not a power.
+
+All of this reads back. A fraction comes back as a single character if there's one with its digits,
+and otherwise as raised digits, ⁄ and lowered digits. If that isn't how it was typed, the word is
+flagged as `typography`. Its own cells have the roles `fraction_line`, `level_indicator` and
+`grouping_indicator`. NOTES.md has the rules in full.
+
 ## Call it
 ```c
 #include <stdio.h>
@@ -90,14 +133,15 @@ doesn't.
 
 ## What's proved
 These are claimed of the pages that `translate` returns, for any table, worksheet and layout. The
-first six take the cells as a reader meets them, who passes over indents and page numbers and joins
+first seven take the cells as a reader meets them, who passes over indents and page numbers and joins
 a word whose line ends with dot 5.
 
 - **Nothing is lost, repeated or moved.** The pages have the worksheet's words in order, and each
   word has the signs for its characters in order, and nothing else but indicators. A sign is a
   contraction, the chart's sign for a character or its plainer form, or the placeholder if the chart
-  has none. The chart's dots are only tested. So is which indicators a word gets, apart from what
-  the rule on digits needs, and that includes its capitals.
+  has none. A fraction has its digits and its line. The chart's dots are only tested, as are the
+  digits of each fraction that's a single character. So is which indicators a word gets, apart from
+  what the rules on digits and numbers need, and that includes its capitals.
 - **Curly quotes.** A “ is always dots 236 or 45-236, and a ” is always dots 356. Which of the two
   opening signs is used is only tested, and so is which way a straight quote faces.
 - **Positions.** Each contraction has its entry's cells and matches the print, in a place that the
@@ -110,11 +154,18 @@ a word whose line ends with dot 5.
   all lower. A lower contraction for a whole word touches no punctuation but brackets, unless it's
   allowed `anywhere`. Which spelling such a word gets instead is only tested.
 - **Digits.** The cells that a reader would take for digits are exactly those that stand for digits
-  in the print, even in a number that's divided between lines or pages. Page numbers are only tested.
+  in the print, even in a fraction, a power, or a number that's divided between lines or pages. Page
+  numbers are only tested.
+- **Numbers and levels.** Number indicators part a word's digits into just the numbers that the print
+  has, and level and grouping indicators put each number at its level in print. So 2½ is never 21
+  over 2, nor x²5 x²⁵. The claim's student knows an indicator by its role. That the dots alone show
+  it, which may take a grade 1 indicator, is only tested. So are the level of a ⁺ or ⁻, which number
+  a comma or period belongs to, and finding which raised and lowered digits make a fraction.
 - **Sources.** Each cell of a sign leads to exactly the bytes that it stands for, and an indicator to
-  those of its sign or to their first character. A space leads to the print between the cells on
-  either side, and the layout's own cells lead nowhere. That two blocks never share a line is only
-  tested.
+  those of its sign or to their first character. Every cell of ½ leads to that character, and the
+  indicator that closes a group to the character before it. A space leads to the print between the
+  cells on either side, and the layout's own cells lead nowhere. That two blocks never share a line
+  is only tested.
 - **Sizes.** Every page has exactly the lines that you asked for, and no line has too many cells. A
   size that's in range is never refused if pages are unnumbered or a line has 20 cells or more. That
   narrower pages are refused only when a page's number won't fit is only tested.
@@ -127,8 +178,8 @@ The embosser's file has one character for each cell of those pages, and the same
 Which character goes with which cell is only tested.
 
 All this is about calls that return. It isn't proved that no call panics. The claims are at the top
-of `translate` in braille.stet, and src/spelling.stet, src/cells.stet and src/flow.stet define their
-main terms.
+of `translate` in braille.stet, and src/spelling.stet, src/cells.stet, src/numbers.stet and
+src/flow.stet define their main terms.
 
 ## What's checked on every call, or only tested
 Each call checks that the reader finds as many words on the pages as the print has, and panics if
@@ -137,7 +188,8 @@ not. Each word is also read back as it's written, and is spelled out if it would
 Besides what's named above, the choice of the shortest spelling, indents, where lines and pages
 break, the flags' order and locations, telling `typography` from `misread`, reading a file back and
 the C caller are only tested. The tests have examples in UEB, generated worksheets and tables, a
-search of every spelling of short words, and worksheets of over a thousand pages.
+search of every spelling of short words, a student who finds the numbers in short formulas from
+their dots alone, and worksheets of over a thousand pages.
 
 The writer and the reader share their charts, so a wrong sign would never be flagged. To catch one,
 tests/charts.tests spells out every sign and every entry of the sample table a second time. Both

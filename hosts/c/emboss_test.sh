@@ -4,6 +4,7 @@ set -eu
 emboss=$1
 table=$PWD/tables/sample.txt
 garden=$PWD/examples/garden.txt
+math=$PWD/examples/math.txt
 cd "$2"
 
 # run STATUS ARGUMENTS leaves the program's output in the files out and err.
@@ -41,6 +42,21 @@ cut -d ' ' -f 3- out > roles
 has roles 'number-indicator 1 "½"\ndigit 1 "½"\nfraction-line 1 "½"\ndigit 1 "½"
 level-indicator 1 "⁻"\ngrouping-indicator 1 "⁻"\npunctuation 1 "⁻"\npunctuation 1 "⁻"
 number-indicator 1 "³"\ndigit 1 "³"\ngrouping-indicator 1 "³"\npage-number\npage-number\n'
+
+# This is the example in README.md.
+run 0 write "$table" "$math" 40 8
+has err ''
+tr -d '\r\f' < out > math.brf
+diff - math.brf <<'END'
+             ,MA? & ,SCI;E
+
+#A4 ,IS #C#A/D CUPS M ?AN #C#A/B CUPS8
+#B4 ,A TILE IS #B#E/AF 9;9#B4 ,F9D "%#AF
+  "8 #AJ9<"-#C>4
+#C4 ,"N ,H;5#B,O1 ;;,CA9<#B"6> &
+  ,,SO;5#D9<#B"->4
+                                      #A
+END
 
 # Typography is reported, and a character that has no sign also changes the exit status.
 run 0 write "$table" "$garden"
