@@ -1,9 +1,11 @@
 # Notes
 
 ## Open questions
-- **Can a fraction be part of a power?** The ticket's fraction wins wherever its characters appear,
-  and is never raised. So `x⁻¹⁄₂` is x, a raised minus and then ½ on the line, and `x¹⁄₂` is x and ½.
-  The alternative is to put the whole exponent in a group.
+- **Where do joined words break if no line can hold them all?** The ticket puts them on one line, but
+  rule 3 comes first. They begin a line, so that "C." still isn't left after answer B, and each line
+  takes as many of them as fit. That isn't flagged, by rule 10. A paragraph's first line keeps its
+  indent, so words that begin a paragraph break even if a later line could hold them. The
+  alternative is to ignore those no-break spaces, which can save a line.
 
 ## Rules that must always hold
 1. A contraction is used only in the positions that its table allows. One that's allowed at `start`
@@ -22,6 +24,7 @@
 8. A curly double quote faces the same way in braille as in print.
 9. A student gives every digit the number and level that it has in print. 2½ is never read as 21
    over 2, nor x²5 as x²⁵.
+10. Joining words never changes how they're spelled, or which of them are flagged.
 
 ## Other rules
 The code is Unified English Braille (UEB), in six dots, and every contraction comes from the table.
@@ -39,6 +42,9 @@ UEB's other limits on contractions, such as those on syllables, aren't applied.
 
 **Words**
 - Any white space separates words, including a line break or a no-break space.
+- Two words are joined if there's nothing between them but no-break spaces, which are U+00A0, U+2007
+  and U+202F. One at either end of a text joins nothing, and a question's label isn't joined to its
+  text. The blank cell between joined words is a space like any other, and reads back as a plain one.
 - Capitals are marked word by word, and never as a passage. No contraction covers an indicator.
 - A run of capitals is ended before π as before any small letter. In a table's places, π isn't a
   letter.
@@ -75,6 +81,7 @@ UEB's other limits on contractions, such as those on syllables, aren't applied.
 - A fraction is ¼, ½, ¾, one of U+2150 to U+215E, or a whole run of raised digits, a slash or ⁄, and
   a whole run of lowered digits. It's the number indicator, the numerator, dots 34 and the
   denominator, and the number goes on through dots 34. Any other ⁄ is a plain slash.
+- A fraction is always on the line, and never part of a power. So `x⁻¹⁄₂` is x, a raised minus and ½.
 - Outside a fraction, a run of raised or lowered digits, pluses and minuses has a level indicator,
   dots 35 or 26, and then the usual signs. Unless it's all digits or a single sign, dots 126 and 345
   enclose it.
@@ -99,5 +106,8 @@ UEB's other limits on contractions, such as those on syllables, aren't applied.
   the line after it if one page can hold both. Headings in a row count as one, and if no page can
   hold them all with that line, the last ones stay with it.
 - An empty heading or paragraph takes no room, and an empty question is just its label.
+- Joined words go on the same line, in every kind of block. If they don't all fit in what's left of a
+  line, they move to the next together. If that can't hold them either, they break between words,
+  and each line takes as many as fit.
 - A word is divided only if a whole line can't hold it, and each line that it goes on from ends with
   dot 5.
