@@ -145,6 +145,12 @@ test "a fraction takes just the digits on each side of its slash" {
     == ["x⁻¹/₂₊ x⁻½₊ typography", "¹/₂/₃ ½/₃ typography", "²\u{2044}₊₃ ²/₊₃ typography"]
 }
 
+test "a fraction is on the line, and never part of a power" {
+  expect embossed("x⁻½") == `X;9"-#A/B`
+  expect paragraph("x⁻¹\u{2044}₂").brf().trim() == `X;9"-#A/B`
+  expect paragraph("x¹\u{2044}₂").brf().trim() == "X#A/B"
+}
+
 test "an indicator leads to the character after it, but one that closes a group to the last" {
   expect sources_of("10⁻³") == `#a 0-1, j 1-2, 9<"- 2-5, #c> 5-7`
   expect sources_of("x²") == "x 0-1, ;9#b 1-3"
