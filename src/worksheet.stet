@@ -10,8 +10,9 @@ pub type Part = text | label
 // counted from 0.
 pub data Source { block: Size, part: Part, start: Size, end: Size }
 
-// Print between spaces, with its punctuation.
-pub data Word { print: Text, source: Source }
+// Print between spaces, with its punctuation. It's joined if only no-break spaces are between it
+// and the word before it in the same text.
+pub data Word { print: Text, source: Source, is_joined: Bool = false }
 
 // Whether these are all the words of a worksheet, each once and in order.
 pub spec fn are_words_of(words: [Word], blocks: [Block]) -> Bool {
@@ -90,7 +91,7 @@ fn split(text: Str, block: Size, part: Part) -> List<Word> {
   claim are_words_in(result, text, block, part)
   claim every word in result { word.print.size > 0 }
 
-  var words = List<Word>(), end: Size = 0
+  var words = List<Word>(), end: Size = 0, joins_next = false
   for char in text.chars {
     invariant end <= text.size and _rest == text.bytes[end..]
     invariant are_words_in(words, text.bytes[..end], block, part)
@@ -102,18 +103,21 @@ fn split(text: Str, block: Size, part: Part) -> List<Word> {
     if char.is_space() {
       proof space_follows(words, text.bytes[..start], "{char}", block, part)
       prove text.bytes[..end] == text.bytes[..start] + "{char}".bytes
+      if char is not '\u{a0}' | '\u{2007}' | '\u{202f}' { joins_next = false }
       continue
     }
 
     spec before = words
     if words.last()?.source.end != start {
-      words.push(Word { print: "", source: Source { block, part, start, end: start } })
+      source = Source { block, part, start, end: start }
+      words.push(Word { print: "", source, is_joined: joins_next })
     }
 
     edit word = words[words.size - 1]
     proof utf8_chars_join(word.print, "{char}")
     word.print.push_char(char)
     word.source.end = end
+    joins_next = true
   }
 
   words
