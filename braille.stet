@@ -1,11 +1,11 @@
 // Translates worksheets into pages of braille, and reads braille back into print.
 
 import ./src/brf { NotBraille }
-import ./src/cells { Cell }
+import ./src/cells
 import ./src/contractions { Table }
 import ./src/dots { Dots }
 import ./src/flow
-import ./src/lines
+import ./src/lines { WrittenWord }
 import ./src/pages { BadLayout, Layout, Page, Passage }
 import ./src/proofreading { Flag }
 import ./src/spelling
@@ -77,9 +77,9 @@ export fn translate(table: Table, blocks: [Block], layout: Layout) -> Document f
 }
 
 // Returns the cells of each of a block's words.
-fn write_block(table: Table, block: Block, index: Size) -> List<List<Cell>> {
+fn write_block(table: Table, block: Block, index: Size) -> List<WrittenWord> {
   claim spelling.spell_block(flow.of_words(result), table, block, index)
-  claim every word in result { cells.are_one_word(word) }
+  claim every word in result { cells.are_one_word(word.cells) }
 
   words = block.words(index)
   written = words.map(word => write_word(table, word))
@@ -87,11 +87,11 @@ fn write_block(table: Table, block: Block, index: Size) -> List<List<Cell>> {
   written
 }
 
-fn write_word(table: Table, word: Word) -> List<Cell> {
+fn write_word(table: Table, word: Word) -> WrittenWord {
   proved require word.print.size > 0
-  claim spelling.spell_word(result, table, word)
+  claim spelling.spell_word(result.cells, table, word)
 
-  writing.write(table, symbols.of(word))
+  WrittenWord { cells: writing.write(table, symbols.of(word)), is_joined: word.is_joined }
 }
 
 // Returns the file that an embosser takes: Braille ASCII, with CR LF after each line and a form

@@ -2,7 +2,7 @@
 // alone, as the reader has to, and not by the cells' roles.
 
 import ./cells { Cell }
-import ./lines { Line }
+import ./lines { Line, WrittenWord }
 import ./worksheet { Source }
 
 // This stands for any blank between words, and for the end of a line.
@@ -26,7 +26,7 @@ spec fn with_gaps(run: [Cell]) -> [Cell] {
 }
 
 // The run that has just these words.
-pub spec fn of_words(words: [List<Cell>]) -> [Cell] { words.flat_map(word => word + [gap]) }
+pub spec fn of_words(words: [WrittenWord]) -> [Cell] { words.flat_map(word => word.cells + [gap]) }
 
 // Whether the cells that `along` passes over or replaces have the right roles and sources.
 pub spec fn has_true_gaps(line: [Cell]) -> Bool {

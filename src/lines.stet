@@ -5,6 +5,9 @@ import ./flow
 import ./signs
 import ./worksheet { Block, Source }
 
+// The cells of one word, and whether it's joined to the word before it.
+pub data WrittenWord { cells: List<Cell>, is_joined: Bool }
+
 // A line has no blank cells at its end.
 pub data Line { cells: List<Cell> }
 
@@ -15,9 +18,9 @@ const heading_margin = 3
 pub const min_width = 2 * heading_margin + 2
 
 // A heading is centered. A paragraph indents its first line, and a question all but its first.
-pub fn of_block(block: Block, words: [List<Cell>], width: Size) -> List<Line> {
+pub fn of_block(block: Block, words: [WrittenWord], width: Size) -> List<Line> {
   require width >= min_width
-  proved require every word in words { cells.are_one_word(word) }
+  proved require every word in words { cells.are_one_word(word.cells) }
   claim every line in result { line.cells.size <= width }
   claim flow.of(result) == flow.of_words(words)
   claim flow.have_true_gaps(result)
@@ -42,9 +45,9 @@ pub fn margin(size: Size) -> List<Cell> {
   List.filled(size, Cell { dots: signs.blank, role: :margin, source: none })
 }
 
-fn wrap(words: [List<Cell>], first_indent: Size, later_indent: Size, width: Size) -> List<Line> {
+fn wrap(words: [WrittenWord], first_indent: Size, later_indent: Size, width: Size) -> List<Line> {
   require first_indent + 2 <= width, later_indent + 2 <= width
-  proved require every word in words { cells.are_one_word(word) }
+  proved require every word in words { cells.are_one_word(word.cells) }
   claim every line in result { line.cells.size <= width }
   claim flow.of(result) == flow.of_words(words)
   claim flow.have_true_gaps(result)
@@ -57,19 +60,22 @@ fn wrap(words: [List<Cell>], first_indent: Size, later_indent: Size, width: Size
       line.cells.last() is some(end) and end.dots is not 0 | 0b010000
     }
 
+    // The first of some joined words needs room for them all. So the others only begin a line if a
+    // whole one is too short.
+    needed = if word.is_joined { word.cells.size } else { joined_size(words[at..]) }
     spec before = lines
-    if edit lines.last() is some(last) and last.cells.size + 1 + word.size <= width {
-      add_word(edit last, word)
+    if edit lines.last() is some(last) and last.cells.size + 1 + needed <= width {
+      add_word(edit last, word.cells)
       prove before == before[..before.size - 1] + [before[before.size - 1]]
       prove lines == before[..before.size - 1] + [lines[before.size - 1]]
       continue
     }
 
     // The word begins a line, and is divided only if a whole line can't hold it.
-    var rest = word[..], start = if lines.is_empty() { first_indent } else { later_indent }
+    var rest = word.cells[..], start = if lines.is_empty() { first_indent } else { later_indent }
     while start + rest.size > width {
       invariant cells.are_one_word(rest) and (start == first_indent or start == later_indent)
-      invariant flow.of(lines) + rest == flow.of(before) + word
+      invariant flow.of(lines) + rest == flow.of(before) + word.cells
       invariant every line in lines { line.cells.size <= width and flow.has_true_gaps(line.cells) }
 
       cut = division(rest, width - start - 1)
@@ -81,6 +87,19 @@ fn wrap(words: [List<Cell>], first_indent: Size, later_indent: Size, width: Size
   }
 
   lines
+}
+
+// Returns the cells that a line needs for the first of these words and all that are joined to it.
+fn joined_size(words: [WrittenWord]) -> Int {
+  require words.size > 0
+
+  var size = words[0].cells.size
+  for word in words[1..] {
+    if not word.is_joined { break }
+    size += 1 + word.cells.size
+  }
+
+  size
 }
 
 fn new_line(start: Size, word: [Cell]) -> Line {

@@ -5,7 +5,11 @@ import ./writing
 
 fn lines_of(block: Block, width: Size) -> List<Line> {
   table = small_table()
-  of_block(block, block.words(0).map(word => writing.write(table, symbols.of(word))), width)
+  words = block.words(0).map(word => {
+    WrittenWord { cells: writing.write(table, symbols.of(word)), is_joined: word.is_joined }
+  })
+
+  of_block(block, words, width)
 }
 
 fn laid_out(block: Block, width: Size) -> List<Text> {

@@ -8,6 +8,7 @@ import ./choosing
 import ./contractions { Table }
 import ./dots { Dots }
 import ./flow
+import ./lines { WrittenWord }
 import ./numbers
 import ./signs
 import ./symbols { Symbol }

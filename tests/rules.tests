@@ -11,7 +11,7 @@ import ../src/pages { Layout }
 import ../src/worksheet { Block, Part, Question }
 
 // Worksheets are made of a few pieces that are likely to clash.
-const spaces: List<Text> = [" ", " ", " ", "\u{a0}\n"]
+const spaces: List<Text> = [" ", " ", " ", "\u{a0}\n", "\u{a0}", "\u{2007}", "\u{202f}"]
 
 const visible =
   `a b e s t k A B T É π ea the ing st his con ence 1 20 . , : ? ! ' " - — ( ) / _ ’ “ ” … ☃`
@@ -20,7 +20,7 @@ const math = "½ ² ⁻ ₃ \u{2044} ≈"
 
 const pieces: List<Text> = spaces + "{visible} {math}".words().map(piece => "{piece}")
 
-type Piece = Int where 0 <= it < 48
+type Piece = Int where 0 <= it < 51
 type Kind = heading | paragraph | question
 data Draft { kind: Kind, pieces: List<Piece> }
 
@@ -165,22 +165,48 @@ fn check_lines(blocks: [Block], document: Document, width: Int) {
       }
 
       expect line.size == indent + text.size and text.size <= room and text.last()?.dots != 0
-      check_break(text, own[at + 1..], room)
+      check_break(print_of(blocks[index], :text), text, own[at + 1..], room)
     }
   }
 }
 
-// A line ends only when the next word won't fit, and a word is divided only if the line has no
-// other.
-fn check_break(text: [Cell], later: [List<Cell>], room: Int) {
+// A line ends only when the next word won't fit, along with any that are joined to it. A word is
+// divided only if the line has no other, and joined words are parted only if it has none but them.
+fn check_break(print: Str, text: [Cell], later: [List<Cell>], room: Int) {
   next = without_margin(later.first() else return)
   next_word = next.split_where(cell => cell.dots == 0)[0]
   if text.last()?.role == :continuation {
     expect text.all(cell => cell.dots != 0)
     expect next.last()?.role == :continuation or text.size - 1 + next_word.size > room
-  } else {
+  } else if are_joined(print, text[text.size - 1], next[0]) {
+    expect first_joined(print, text) == text
     expect next.last()?.role == :continuation or text.size + 1 + next_word.size > room
+  } else {
+    moved = first_joined(print, next)
+    is_parted = moved == next
+      and later.get(1) is some(third)
+      and are_joined(print, next[next.size - 1], without_margin(third)[0])
+
+    expect next.last()?.role == :continuation or is_parted or text.size + 1 + moved.size > room
   }
+}
+
+// The cells of a line's first word, and of those on the line that are joined to it.
+fn first_joined(print: Str, line: [Cell]) -> [Cell] {
+  for at, cell in line {
+    if cell.dots == 0 and not are_joined(print, line[at - 1], line[at + 1]) { return line[..at] }
+  }
+
+  line
+}
+
+// Takes the last cell of one word and the first cell of the next.
+fn are_joined(print: Str, last: Cell, first: Cell) -> Bool {
+  left = last.source else return false
+  right = first.source else panic("a word begins in print")
+  left.part == :text
+    and print[left.end..right.start].char_list()
+      .all(char => char is '\u{a0}' | '\u{2007}' | '\u{202f}')
 }
 
 fn blocks_in(line: [Cell]) -> List<Size> {
@@ -331,7 +357,7 @@ fn begins_word(before: Str) -> Bool {
 fn is_gap(char: Char) -> Bool { char.is_space() or char is '-' | '—' }
 
 test "every piece, print and sign can be drawn" {
-  expect (pieces.size, prints.size, signs.size) == (48, 8, 19)
+  expect (pieces.size, prints.size, signs.size) == (51, 8, 19)
 }
 
 test "the rules hold with the sample table" (drafts: List<Draft>, shape: Shape) {

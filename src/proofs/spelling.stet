@@ -114,9 +114,9 @@ pub proof fn group_may_end(
   claim spell(now, table, word, at) and will_be_clear(now, choices, table, word, at)
 }
 
-pub proof fn words_add_up(written: [List<Cell>], table: Table, words: [Word]) {
+pub proof fn words_add_up(written: [WrittenWord], table: Table, words: [Word]) {
   require written.size == words.size,
-    every at, word in words { spell_word(written[at], table, word) }
+    every at, word in words { spell_word(written[at].cells, table, word) }
   decreases words.size
   claim spell_words(flow.of_words(written), table, words)
 
@@ -124,7 +124,7 @@ pub proof fn words_add_up(written: [List<Cell>], table: Table, words: [Word]) {
     count = words.size - 1
     words_add_up(written[..count], table, words[..count])
     (run, before) = (flow.of_words(written), flow.of_words(written[..count]))
-    prove run[..before.size] == before and run[before.size..run.size - 1] == written[count]
+    prove run[..before.size] == before and run[before.size..run.size - 1] == written[count].cells
   }
 }
 
