@@ -8,6 +8,7 @@ import ../src/contractions { Contraction, Places, Table }
 import ../src/dots { Dots }
 import ../src/helpers { dots_of, sample_table, shown }
 import ../src/pages { Layout }
+import ../src/proofreading { Flag }
 import ../src/worksheet { Block, Part, Question }
 
 // Worksheets are made of a few pieces that are likely to clash.
@@ -68,16 +69,19 @@ fn print_of(block: Block, part: Part) -> Text {
   }
 }
 
-fn check_rules(table: Table, blocks: [Block], shape: Shape) {
+fn layout_of(shape: Shape) -> Layout {
   has_page_numbers = shape.has_page_numbers
-  layout = Layout { cells_per_line: shape.width, lines_per_page: shape.height, has_page_numbers }
-  document = translate(table, blocks, layout)
+  Layout { cells_per_line: shape.width, lines_per_page: shape.height, has_page_numbers }
+}
+
+fn check_rules(table: Table, blocks: [Block], shape: Shape) {
+  document = translate(table, blocks, layout_of(shape))
   cells = document.pages
     .flat_map(page => page.lines.flat_map(line => line.cells))
     .filter(cell => cell.role is not :margin | :continuation | :page_number)
 
   check_sizes(document.brf(), shape)
-  check_flags(table, blocks, document, has_page_numbers)
+  check_flags(table, blocks, document, shape.has_page_numbers)
   check_sources(blocks, cells)
   check_lines(blocks, document, shape.width)
   for cell in cells { check_cell(table, blocks, cell) }
@@ -366,6 +370,60 @@ test "the rules hold with the sample table" (drafts: List<Draft>, shape: Shape) 
 
 test "the rules hold with any table" (rows: List<Row>, drafts: List<Draft>, shape: Shape) {
   check_rules(table_of(rows), drafts.map(block_of), shape)
+}
+
+// Each no-break space becomes another space of as many bytes, so that no source moves.
+fn unjoined(block: Block) -> Block {
+  text = print_of(block, :text)
+    .replace("\u{a0}", "\u{85}")
+    .replace("\u{2007}", "\u{2003}")
+    .replace("\u{202f}", "\u{2003}")
+
+  match block {
+    :heading(_) => :heading(text)
+    :paragraph(_) => :paragraph(text)
+    :question(question) => :question(Question { ..question, text })
+  }
+}
+
+fn check_joins_change_no_word(table: Table, blocks: [Block], shape: Shape) {
+  layout = layout_of(shape)
+  joined = translate(table, blocks, layout)
+  apart = translate(table, blocks.map(unjoined), layout)
+  expect words_of(joined) == words_of(apart)
+  expect joined.flags.map(flag => Flag { ..flag, page: 0, line: 0 })
+    == apart.flags.map(flag => Flag { ..flag, page: 0, line: 0 })
+}
+
+test "joining words changes neither their cells nor their flags" (
+  drafts: List<Draft>,
+  shape: Shape,
+) {
+  check_joins_change_no_word(sample_table(), drafts.map(block_of), shape)
+}
+
+// Generated worksheets seldom have many joins in a row, or ones that just fill a line.
+test "the rules hold for every way of joining four words that are short, long or too long" {
+  set_time_limit(120s)
+  table = sample_table()
+  words = ["a", "in’", "12345", "mmmmmmmmmmm"]
+  gaps = [" ", "\u{a0}"]
+  texts = List.filled_by(8.pow(4), code => {
+    List
+      .filled_by(4, at => code / 8.pow(at) % 8)
+      .map(part => gaps[part % 2] + words[part / 2])
+      .join("")
+  })
+
+  blocks = texts.flat_map(text => {
+    [Block.heading(text), :paragraph(text), :question(Question { number: 1, text })]
+  })
+
+  shape = Shape { width: each(8, 10, 13, 16), height: 3, has_page_numbers: true }
+  for some_blocks in blocks.chunks(24) {
+    check_rules(table, some_blocks, shape)
+    check_joins_change_no_word(table, some_blocks, shape)
+  }
 }
 
 test "the rules hold for every word of three pieces" {
