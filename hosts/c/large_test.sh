@@ -1,9 +1,10 @@
-# Runs large worksheets through the built caller, and checks that they come back unchanged. Its
+# Runs large worksheets through the built caller, and checks that they come back word for word. Its
 # arguments are that program and a folder to work in.
 set -eu
 
 emboss=$1
 table=$PWD/tables/sample.txt
+nbsp=$(printf '\302\240')
 cd "$2"
 
 # repeat COUNT TEXT
@@ -15,13 +16,23 @@ round_trip() {
   tr -d '\r\f' < large.brf | awk 'length > 40 { exit 1 } END { if (NR % 25) exit 1 }'
   timeout 60 "$emboss" read "$table" large.brf > large.print
   tr -d '\f' < large.print | awk 'NR % 25 { for (i = 1; i <= NF; i++) print $i }' > found
-  awk '{ for (i = 1; i <= NF; i++) print $i }' large.txt | cmp - found
+  sed "s/$nbsp/ /g" large.txt | awk '{ for (i = 1; i <= NF; i++) print $i }' | cmp - found
 }
 
 # About 1,300 pages.
 repeat 15000 '12. Which of the children in Room 4B planted "3.5" rows of beans?\n' > large.txt
 round_trip
 repeat 15000 '12. Add 2½ cups of H₂O to 3⁵⁄₁₆ cm² of SO₄²⁻ at 10⁻³ x⁻³.\n' > large.txt
+round_trip
+
+# Every answer stays with its letter.
+repeat 15000 "12. Pick the longest rope. A.${nbsp}12${nbsp}m B.${nbsp}3½${nbsp}feet\n" > large.txt
+round_trip
+[ "$(grep -c 'A\. 12 m$' large.print)" = 15000 ]
+[ "$(grep -c '^B\. 3½ feet$' large.print)" = 15000 ]
+
+# Joined words that fill hundreds of pages.
+repeat 300000 "a$nbsp" > large.txt
 round_trip
 
 # Single words that fill hundreds of pages.
