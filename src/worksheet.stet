@@ -35,7 +35,8 @@ pub spec fn are_block_words(words: [Word], block: Block, index: Int) -> Bool {
   }
 }
 
-// Whether these are all the words of a text, in order, and each says where it is.
+// Whether these are all the words of a text, in order, and each says where it is and whether it's
+// joined.
 spec fn are_words_in(words: [Word], text: [u8], block: Int, part: Part) -> Bool {
   last = words.last() else return is_white_space(text)
   source = last.source
@@ -46,8 +47,17 @@ spec fn are_words_in(words: [Word], text: [u8], block: Int, part: Part) -> Bool 
     and utf8_chars(last.print).all(code => not is_space(code))
     and is_white_space(text[source.end..])
     and (words.size == 1 or words[words.size - 2].source.end < source.start)
+    and last.is_joined == ends_in_join(words[..words.size - 1], text[..source.start])
     and are_words_in(words[..words.size - 1], text[..source.start], block, part)
 }
+
+// Whether a text has a word, and nothing after its last one but no-break spaces.
+spec fn ends_in_join(words: [Word], text: [u8]) -> Bool {
+  last = words.last() else return false
+  last.source.end <= text.size and utf8_chars(text[last.source.end..]).all(is_no_break)
+}
+
+spec fn is_no_break(code: Int) -> Bool { code is 0xa0 | 0x2007 | 0x202f }
 
 spec fn is_white_space(text: [u8]) -> Bool { is_utf8(text) and utf8_chars(text).all(is_space) }
 
@@ -95,6 +105,7 @@ fn split(text: Str, block: Size, part: Part) -> List<Word> {
   for char in text.chars {
     invariant end <= text.size and _rest == text.bytes[end..]
     invariant are_words_in(words, text.bytes[..end], block, part)
+    invariant joins_next == ends_in_join(words, text.bytes[..end])
 
     start = end
     end += char.utf8_size()
@@ -126,7 +137,10 @@ fn split(text: Str, block: Size, part: Part) -> List<Word> {
 proof fn space_follows(words: [Word], text: [u8], space: [u8], block: Int, part: Part) {
   require are_words_in(words, text, block, part), is_white_space(space)
   claim are_words_in(words, text + space, block, part)
+  claim ends_in_join(words, text + space)
+    == (ends_in_join(words, text) and utf8_chars(space).all(is_no_break))
 
   end = words.last()?.source.end else 0
   utf8_join(text[end..], space)
+  utf8_chars_join(text[end..], space)
 }
