@@ -2,6 +2,7 @@
 
 import ./cells { Cell }
 import ./flow
+import ./joins
 import ./signs
 import ./worksheet { Block, Source }
 
@@ -24,6 +25,7 @@ pub fn of_block(block: Block, words: [WrittenWord], width: Size) -> List<Line> {
   claim every line in result { line.cells.size <= width }
   claim flow.of(result) == flow.of_words(words)
   claim flow.have_true_gaps(result)
+  claim joins.are_kept(result, block, words, width)
 
   match block {
     :heading(_) => wrap(words, 0, 0, width - 2 * heading_margin).map(line => centered(line, width))
@@ -51,10 +53,13 @@ fn wrap(words: [WrittenWord], first_indent: Size, later_indent: Size, width: Siz
   claim every line in result { line.cells.size <= width }
   claim flow.of(result) == flow.of_words(words)
   claim flow.have_true_gaps(result)
+  spec room = joins.Room { first: width - first_indent, later: width - later_indent }
+  claim joins.are_kept_within(result, words, room)
 
   var lines = List<Line>()
   for at, word in words {
     invariant flow.of(lines) == flow.of_words(words[..at])
+    invariant joins.will_be_kept(lines, words, at, width, room)
     invariant every line in lines { line.cells.size <= width and flow.has_true_gaps(line.cells) }
     invariant if lines.last() is some(line) {
       line.cells.last() is some(end) and end.dots is not 0 | 0b010000
@@ -68,6 +73,7 @@ fn wrap(words: [WrittenWord], first_indent: Size, later_indent: Size, width: Siz
       add_word(edit last, word.cells)
       prove before == before[..before.size - 1] + [before[before.size - 1]]
       prove lines == before[..before.size - 1] + [lines[before.size - 1]]
+      proof joins.word_is_added(lines, before, words, at, width, room)
       continue
     }
 
@@ -84,6 +90,7 @@ fn wrap(words: [WrittenWord], first_indent: Size, later_indent: Size, width: Siz
     }
 
     lines.push(new_line(start, rest))
+    proof joins.word_begins_line(lines, before, words, at, width, room)
   }
 
   lines
@@ -92,9 +99,13 @@ fn wrap(words: [WrittenWord], first_indent: Size, later_indent: Size, width: Siz
 // Returns the cells that a line needs for the first of these words and all that are joined to it.
 fn joined_size(words: [WrittenWord]) -> Int {
   require words.size > 0
+  claim result == words[0].cells.size + joins.still_to_come(words[1..])
 
   var size = words[0].cells.size
-  for word in words[1..] {
+  for at, word in words[1..] {
+    invariant size + joins.still_to_come(words[1 + at..])
+      == words[0].cells.size + joins.still_to_come(words[1..])
+
     if not word.is_joined { break }
     size += 1 + word.cells.size
   }

@@ -1,0 +1,48 @@
+// Says what it means for lines to keep joined words together. Only claims use this.
+
+part proofs/joins
+
+import ./cells { Cell }
+import ./flow
+import ./lines { Line, WrittenWord }
+import ./worksheet { Block }
+
+// Whether each of a block's words shares a line with all the earlier ones that it's joined to, if a
+// line has room for them beside its indent or margins.
+pub spec fn are_kept(some_lines: [Line], block: Block, words: [WrittenWord], width: Int) -> Bool {
+  are_kept_within(some_lines, words, match block {
+    :heading(_) => Room { first: width - 6, later: width - 6 }
+    :paragraph(_) => Room { first: width - 2, later: width }
+    :question(_) => Room { first: width, later: width - 2 }
+  })
+}
+
+// The cells that a block's first line has for words, and that each later line has.
+pub spec data Room { first: Int, later: Int }
+
+pub spec fn are_kept_within(some_lines: [Line], words: [WrittenWord], room: Room) -> Bool {
+  every end in 1..=words.size {
+    if spare_room(words[..end], room) >= 0 {
+      any line in some_lines { has_run(flow.along(line.cells), last_joined(words[..end])) }
+    }
+  }
+}
+
+// The run that has the last of these words, and all that it's joined to.
+spec fn last_joined(words: [WrittenWord]) -> [Cell] {
+  last = words.last() else return []
+  before = if last.is_joined { last_joined(words[..words.size - 1]) } else { [] }
+  before + last.cells + [flow.gap]
+}
+
+// How many cells would be left if that run had a line to itself.
+spec fn spare_room(words: [WrittenWord], room: Room) -> Int {
+  last = words.last() else return 0
+  if words.size == 1 { return room.first - last.cells.size }
+  if not last.is_joined { return room.later - last.cells.size }
+  spare_room(words[..words.size - 1], room) - 1 - last.cells.size
+}
+
+spec fn has_run(whole: [Cell], run: [Cell]) -> Bool {
+  any start in 0..=whole.size { run.is_prefix_of(whole[start..]) }
+}

@@ -1,0 +1,101 @@
+// What holds as each word is put on a line.
+
+part of joins
+
+// The cells that these words will add to a line because they're joined to the word before them.
+pub spec fn still_to_come(words: [WrittenWord]) -> Int {
+  claim result >= 0
+
+  first = words.first() else return 0
+  if first.is_joined { 1 + first.cells.size + still_to_come(words[1..]) } else { 0 }
+}
+
+// Whether these lines keep the words before `at` together, and will be able to go on doing so. The
+// last ones are at the end of a line that has room for the rest, or that they have to themselves.
+pub spec fn will_be_kept(
+  some_lines: [Line],
+  words: [WrittenWord],
+  at: Int,
+  width: Int,
+  room: Room,
+) -> Bool {
+  if not 0 < at <= words.size { return at == 0 and some_lines.is_empty() }
+
+  last = some_lines.last() else return false
+  spare = spare_room(words[..at], room)
+  are_kept_within(some_lines, words[..at], room)
+    and if spare >= 0 {
+      ends_with(flow.along(last.cells), last_joined(words[..at]))
+        and width - last.cells.size >= min(spare, still_to_come(words[at..]))
+    }
+}
+
+spec fn ends_with(whole: [Cell], run: [Cell]) -> Bool {
+  run.size <= whole.size and whole[whole.size - run.size..] == run
+}
+
+// Whether there's room on the last line for a word, and for the rest if it's the first of several.
+spec fn has_room(some_lines: [Line], words: [WrittenWord], at: Int, width: Int) -> Bool {
+  last = some_lines.last() else return false
+  word = words.get(at) else return false
+  rest = if word.is_joined { 0 } else { still_to_come(words[at + 1..]) }
+  last.cells.size + 1 + word.cells.size + rest <= width
+}
+
+pub proof fn word_is_added(
+  now: [Line],
+  before: [Line],
+  words: [WrittenWord],
+  at: Int,
+  width: Int,
+  room: Room,
+) {
+  require will_be_kept(before, words, at, width, room), has_room(before, words, at, width)
+  require now.size == before.size, now[..now.size - 1] == before[..now.size - 1]
+  require now[now.size - 1].cells.size == before[now.size - 1].cells.size + 1 + words[at].cells.size
+  require flow.along(now[now.size - 1].cells)
+    == flow.along(before[now.size - 1].cells) + words[at].cells + [flow.gap]
+  claim will_be_kept(now, words, at + 1, width, room)
+
+  prove words[..at + 1][..at] == words[..at] and words[at..][1..] == words[at + 1..]
+
+  word_follows(now, before, words[..at + 1], room)
+}
+
+pub proof fn word_begins_line(
+  now: [Line],
+  before: [Line],
+  words: [WrittenWord],
+  at: Int,
+  width: Int,
+  room: Room,
+) {
+  require at < words.size, will_be_kept(before, words, at, width, room)
+  require not has_room(before, words, at, width), before.size < now.size, before.is_prefix_of(now)
+  require if words[at].cells.size <= (if at == 0 { room.first } else { room.later }) {
+    flow.along(now[now.size - 1].cells) == words[at].cells + [flow.gap]
+      and width - now[now.size - 1].cells.size
+        == (if at == 0 { room.first } else { room.later }) - words[at].cells.size
+  }
+
+  claim will_be_kept(now, words, at + 1, width, room)
+
+  prove words[..at + 1][..at] == words[..at] and words[at..][1..] == words[at + 1..]
+  prove if at > 0 and words[at].is_joined { spare_room(words[..at + 1], room) < 0 }
+
+  word_follows(now, before, words[..at + 1], room)
+}
+
+proof fn word_follows(now: [Line], before: [Line], words: [WrittenWord], room: Room) {
+  require words.size > 0, now.size > 0, before.size <= now.size
+  require every at, line in before {
+    flow.along(line.cells).is_prefix_of(flow.along(now[at].cells))
+  }
+
+  require are_kept_within(before, words[..words.size - 1], room)
+  require if spare_room(words, room) >= 0 {
+    ends_with(flow.along(now[now.size - 1].cells), last_joined(words))
+  }
+
+  claim are_kept_within(now, words, room)
+}
