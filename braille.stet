@@ -5,6 +5,7 @@ import ./src/cells
 import ./src/contractions { Table }
 import ./src/dots { Dots }
 import ./src/flow
+import ./src/joins
 import ./src/lines { WrittenWord }
 import ./src/pages { BadLayout, Layout, Page, Passage }
 import ./src/proofreading { Flag }
@@ -41,6 +42,18 @@ export fn translate(table: Table, blocks: [Block], layout: Layout) -> Document f
   // between lines or pages.
   claim if succeeds { cells.has_clear_numbers(pages.flow_of(result.pages, layout)) }
 
+  // Joined words share a line, if one can hold them.
+  claim if succeeds {
+    every index, block in blocks {
+      joins.are_kept(
+        pages.lines_of(result.pages),
+        block,
+        write_block(table, block, index),
+        layout.cells_per_line,
+      )
+    }
+  }
+
   // A space leads back to the print between its neighbors, and the layout's cells lead nowhere.
   claim if succeeds {
     every page in result.pages { pages.has_true_gaps(page, layout) }
@@ -60,6 +73,14 @@ export fn translate(table: Table, blocks: [Block], layout: Layout) -> Document f
   for index, block in blocks {
     // The passages so far spell the blocks so far.
     invariant spelling.spell_blocks(pages.flow_of_passages(passages), table, blocks[..index])
+    invariant passages.size == index and every at, passage in passages {
+      joins.are_kept(
+        passage.lines,
+        blocks[at],
+        write_block(table, blocks[at], at),
+        layout.cells_per_line,
+      )
+    }
 
     spec before = pages.flow_of_passages(passages)
     block_lines = lines.of_block(block, write_block(table, block, index), layout.cells_per_line)
@@ -70,7 +91,25 @@ export fn translate(table: Table, blocks: [Block], layout: Layout) -> Document f
   }
 
   proof spelling.blocks_have_clear_numbers(pages.flow_of_passages(passages), table, blocks)
+  spec all_passages = passages
   finished = pages.paginate(passages, layout)
+  prove every index, block in blocks {
+    joins.are_kept(
+      pages.lines_of(finished),
+      block,
+      write_block(table, block, index),
+      layout.cells_per_line,
+    )
+  } by {
+    joins.lines_may_move(
+      pages.lines_of(finished),
+      all_passages[index].lines,
+      block,
+      write_block(table, block, index),
+      layout.cells_per_line,
+    )
+  }
+
   found = proofreading.words_on(proofreading.sheets_of(finished), layout.has_page_numbers)
   flags = proofreading.find_flags(table, worksheet.words_of(blocks), found)
   Document { pages: finished, flags }
@@ -80,6 +119,7 @@ export fn translate(table: Table, blocks: [Block], layout: Layout) -> Document f
 fn write_block(table: Table, block: Block, index: Size) -> List<WrittenWord> {
   claim spelling.spell_block(flow.of_words(result), table, block, index)
   claim every word in result { cells.are_one_word(word.cells) }
+  claim result.map(word => word.is_joined) == block.words(index).map(word => word.is_joined)
 
   words = block.words(index)
   written = words.map(word => write_word(table, word))

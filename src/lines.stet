@@ -12,6 +12,11 @@ pub data WrittenWord { cells: List<Cell>, is_joined: Bool }
 // A line has no blank cells at its end.
 pub data Line { cells: List<Cell> }
 
+// Whether each line that has cells is one of the others.
+pub spec fn are_among(some_lines: [Line], others: [Line]) -> Bool {
+  every line in some_lines { line.cells.is_empty() or others.has(line) }
+}
+
 const indent = 2
 const heading_margin = 3
 

@@ -41,6 +41,8 @@ spec fn text_lines(page: Page, layout: Layout) -> [Line] {
   page.lines[..max(page.lines.size - Int(layout.has_page_numbers), 0)]
 }
 
+pub spec fn lines_of(pages: [Page]) -> [Line] { pages.flat_map(page => page.lines) }
+
 // Whether the cells that `flow_of` passes over or replaces have the right roles and sources.
 pub spec fn has_true_gaps(page: Page, layout: Layout) -> Bool {
   flow.have_true_gaps(text_lines(page, layout))
@@ -78,6 +80,10 @@ pub fn paginate(take passages: List<Passage>, layout: Layout) -> List<Page> fail
     every page in result { has_true_gaps(page, layout) }
   }
 
+  claim if succeeds {
+    every passage in old passages { lines.are_among(passage.lines, lines_of(result)) }
+  }
+
   room = layout.lines_per_page - Int(layout.has_page_numbers)
   rows = rows_of(passages)
   groups = group_sizes(rows)
@@ -87,6 +93,9 @@ pub fn paginate(take passages: List<Passage>, layout: Layout) -> List<Page> fail
     invariant flow_of(pages, layout) + flow.of(body) == flow_of_rows(all_rows[..at])
     invariant body.size <= room and are_narrow(body, layout) and flow.have_true_gaps(body)
     invariant every page in pages { fits(page, layout) and has_true_gaps(page, layout) }
+    invariant every done in all_rows[..at] {
+      done.line.cells.is_empty() or body.has(done.line) or lines_of(pages).has(done.line)
+    }
 
     needed = if groups[at] <= room { groups[at] } else { 1 }
     if body.size + needed > room { pages.push(finish(body.take(), pages.size + 1, layout)) }
@@ -106,9 +115,20 @@ fn rows_of(take passages: List<Passage>) -> List<Row> {
     row.line.cells.is_empty() or any passage in old passages { passage.lines.has(row.line) }
   }
 
+  claim every passage in old passages {
+    every line in passage.lines {
+      any row in result { row.line == line }
+    }
+  }
+
   var rows = List<Row>(), is_after_heading = false
   for at, passage in take passages {
     invariant flow_of_rows(rows) == flow_of_passages((old passages)[..at])
+    invariant every done in (old passages)[..at] {
+      every line in done.lines {
+        any row in rows { row.line == line }
+      }
+    }
 
     if passage.lines.is_empty() { continue }
 
@@ -151,6 +171,7 @@ fn finish(take body: List<Line>, number: Int, layout: Layout) -> Page fails BadL
     or (layout.has_page_numbers and layout.cells_per_line < 20 and fails :too_many_pages)
   claim if succeeds { fits(result, layout) and has_true_gaps(result, layout) }
   claim if succeeds { flow.of(text_lines(result, layout)) == flow.of(old body) }
+  claim if succeeds { (old body).is_prefix_of(result.lines) }
 
   var page = Page { lines: body }
   page.lines.grow_to(layout.lines_per_page - Int(layout.has_page_numbers), Line { cells: [] })

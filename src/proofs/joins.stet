@@ -99,3 +99,15 @@ proof fn word_follows(now: [Line], before: [Line], words: [WrittenWord], room: R
 
   claim are_kept_within(now, words, room)
 }
+
+// Putting the lines on pages changes none of that.
+pub proof fn lines_may_move(
+  now: [Line],
+  before: [Line],
+  block: Block,
+  words: [WrittenWord],
+  width: Int,
+) {
+  require are_kept(before, block, words, width), lines.are_among(before, now)
+  claim are_kept(now, block, words, width)
+}
