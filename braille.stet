@@ -42,7 +42,8 @@ export fn translate(table: Table, blocks: [Block], layout: Layout) -> Document f
   // between lines or pages.
   claim if succeeds { cells.has_clear_numbers(pages.flow_of(result.pages, layout)) }
 
-  // Joined words share a line, if one can hold them.
+  // Joined words share a line, if one can hold them. If not, they're only parted at the end of a
+  // line that has no other words.
   claim if succeeds {
     every index, block in blocks {
       joins.are_kept(

@@ -23,15 +23,30 @@ pub spec fn will_be_kept(
 
   last = some_lines.last() else return false
   spare = spare_room(words[..at], room)
+  run = flow.along(last.cells)
   are_kept_within(some_lines, words[..at], room)
+    and joins_stay_shown(some_lines, words[..at])
+    and run.last() == flow.gap
+    and (ends_with(last_joined(words[..at]), run)
+      or width - last.cells.size >= still_to_come(words[at..]))
     and if spare >= 0 {
-      ends_with(flow.along(last.cells), last_joined(words[..at]))
+      ends_with(run, last_joined(words[..at]))
         and width - last.cells.size >= min(spare, still_to_come(words[at..]))
     }
 }
 
-spec fn ends_with(whole: [Cell], run: [Cell]) -> Bool {
-  run.size <= whole.size and whole[whole.size - run.size..] == run
+// The last line may still grow, so a join can't count on its having no other words.
+spec fn joins_stay_shown(some_lines: [Line], words: [WrittenWord]) -> Bool {
+  every at in 1..words.size {
+    if words[at].is_joined { join_stays_shown(some_lines, words[..at], words[at]) }
+  }
+}
+
+spec fn join_stays_shown(some_lines: [Line], before: [WrittenWord], word: WrittenWord) -> Bool {
+  any at in 0..some_lines.size {
+    has_run(flow.along(some_lines[at].cells), [flow.gap] + word.cells)
+      or (at < some_lines.size - 1 and shows_join(flow.along(some_lines[at].cells), before, word))
+  }
 }
 
 // Whether there's room on the last line for a word, and for the rest if it's the first of several.
@@ -58,6 +73,11 @@ pub proof fn word_is_added(
   claim will_be_kept(now, words, at + 1, width, room)
 
   prove words[..at + 1][..at] == words[..at] and words[at..][1..] == words[at + 1..]
+  prove has_run(flow.along(now[now.size - 1].cells), [flow.gap] + words[at].cells) by {
+    prove ([flow.gap] + words[at].cells).is_prefix_of(
+      flow.along(now[now.size - 1].cells)[flow.along(before[now.size - 1].cells).size - 1..]
+    )
+  }
 
   word_follows(now, before, words[..at + 1], room)
 }
@@ -72,6 +92,8 @@ pub proof fn word_begins_line(
 ) {
   require at < words.size, will_be_kept(before, words, at, width, room)
   require not has_room(before, words, at, width), before.size < now.size, before.is_prefix_of(now)
+  require flow.along(now[now.size - 1].cells).size > 0,
+    ends_with(words[at].cells + [flow.gap], flow.along(now[now.size - 1].cells))
   require if words[at].cells.size <= (if at == 0 { room.first } else { room.later }) {
     flow.along(now[now.size - 1].cells) == words[at].cells + [flow.gap]
       and width - now[now.size - 1].cells.size
@@ -82,6 +104,9 @@ pub proof fn word_begins_line(
 
   prove words[..at + 1][..at] == words[..at] and words[at..][1..] == words[at + 1..]
   prove if at > 0 and words[at].is_joined { spare_room(words[..at + 1], room) < 0 }
+  prove if at > 0 and words[at].is_joined {
+    shows_join(flow.along(now[before.size - 1].cells), words[..at], words[at])
+  }
 
   word_follows(now, before, words[..at + 1], room)
 }
@@ -97,6 +122,13 @@ proof fn word_follows(now: [Line], before: [Line], words: [WrittenWord], room: R
     ends_with(flow.along(now[now.size - 1].cells), last_joined(words))
   }
 
+  require joins_stay_shown(before, words[..words.size - 1]), before.size > 0 or words.size == 1
+  require every at in 0..before.size - 1 { now[at] == before[at] }
+  require if words.size > 1 and words[words.size - 1].is_joined {
+    join_stays_shown(now, words[..words.size - 1], words[words.size - 1])
+  }
+
+  claim joins_stay_shown(now, words)
   claim are_kept_within(now, words, room)
 }
 
