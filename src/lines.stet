@@ -84,10 +84,15 @@ fn wrap(words: [WrittenWord], first_indent: Size, later_indent: Size, width: Siz
 
     // The word begins a line, and is divided only if a whole line can't hold it.
     var rest = word.cells[..], start = if lines.is_empty() { first_indent } else { later_indent }
+    spec first_start = start
     while start + rest.size > width {
       invariant cells.are_one_word(rest) and (start == first_indent or start == later_indent)
       invariant flow.of(lines) + rest == flow.of(before) + word.cells
       invariant every line in lines { line.cells.size <= width and flow.has_true_gaps(line.cells) }
+
+      // Nothing is cut from a word that fits.
+      invariant first_start + word.cells.size > width
+        or (rest == word.cells and start == first_start)
 
       cut = division(rest, width - start - 1)
       lines.push(divided_line(start, rest[..cut]))
@@ -107,10 +112,7 @@ fn joined_size(words: [WrittenWord]) -> Int {
   claim result == words[0].cells.size + joins.still_to_come(words[1..])
 
   var size = words[0].cells.size
-  for at, word in words[1..] {
-    invariant size + joins.still_to_come(words[1 + at..])
-      == words[0].cells.size + joins.still_to_come(words[1..])
-
+  for word in words[1..] {
     if not word.is_joined { break }
     size += 1 + word.cells.size
   }

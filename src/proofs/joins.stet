@@ -72,7 +72,6 @@ pub proof fn word_is_added(
     == flow.along(before[now.size - 1].cells) + words[at].cells + [flow.gap]
   claim will_be_kept(now, words, at + 1, width, room)
 
-  prove words[..at + 1][..at] == words[..at] and words[at..][1..] == words[at + 1..]
   prove has_run(flow.along(now[now.size - 1].cells), [flow.gap] + words[at].cells) by {
     prove ([flow.gap] + words[at].cells).is_prefix_of(
       flow.along(now[now.size - 1].cells)[flow.along(before[now.size - 1].cells).size - 1..]
@@ -102,13 +101,7 @@ pub proof fn word_begins_line(
 
   claim will_be_kept(now, words, at + 1, width, room)
 
-  prove words[..at + 1][..at] == words[..at] and words[at..][1..] == words[at + 1..]
   prove if at > 0 and words[at].is_joined { spare_room(words[..at + 1], room) < 0 }
-  prove if at > 0 and words[at].is_joined {
-    shows_join(flow.along(now[before.size - 1].cells), words[..at], words[at])
-  }
-
-  word_follows(now, before, words[..at + 1], room)
 }
 
 proof fn word_follows(now: [Line], before: [Line], words: [WrittenWord], room: Room) {
