@@ -24,6 +24,24 @@ Braille has different signs for opening and closing quotes. A straight quote's d
 from what's around it, and a wrong guess isn't flagged: `said:"Hi"` gets two closing quotes. Curly
 quotes settle it, since “ always opens and ” always closes.
 
+## Keeping words together
+To keep words on one line, such as a number and its unit or an answer and its letter, put a no-break
+space between them in place of the plain one. U+00A0, U+2007 and U+202F all work, in headings,
+paragraphs and questions. With `~` for a no-break space and 24 cells to a line, the question
+`Pick one. A.~3¼~cups B.~3½~cups` is:
+
+```
+#A4 ,PICK "O4
+  ,A4 #C#A/D CUPS
+  ;,B4 #C#A/B CUPS
+```
+
+- Joined words that don't fit in what's left of a line move to the next together. They're spelled and
+  flagged as before, and the blank cell between them reads back as a plain space.
+- Any other white space between two words undoes the join, even beside a no-break space.
+- If a whole line can't hold them, they begin a line and break between words, with no flag. So join
+  just what has to stay together, such as a long answer's letter and its first word.
+
 ## Math
 Fractions, powers and formulas are written as UEB writes them. After the build above:
 
@@ -166,6 +184,11 @@ a word whose line ends with dot 5.
   indicator that closes a group to the character before it. A space leads to the print between the
   cells on either side, and the layout's own cells lead nowhere. That two blocks never share a line
   is only tested.
+- **Joined words.** Words with only no-break spaces between them share a line, if one has room for
+  them beside its indent or margins. That's the first line, for those that begin a block. If not,
+  they're parted only at the end of a line that has no other words, so "C." is never left after
+  answer B. That they move only when they have to is only tested, and so is that joining words
+  changes neither their spelling nor which are flagged.
 - **Sizes.** Every page has exactly the lines that you asked for, and no line has too many cells. A
   size that's in range is never refused if pages are unnumbered or a line has 20 cells or more. That
   narrower pages are refused only when a page's number won't fit is only tested.
@@ -178,14 +201,14 @@ The embosser's file has one character for each cell of those pages, and the same
 Which character goes with which cell is only tested.
 
 All this is about calls that return. It isn't proved that no call panics. The claims are at the top
-of `translate` in braille.stet, and src/spelling.stet, src/cells.stet, src/numbers.stet and
-src/flow.stet define their main terms.
+of `translate` in braille.stet, and src/spelling.stet, src/cells.stet, src/numbers.stet,
+src/joins.stet and src/flow.stet define their main terms.
 
 ## What's checked on every call, or only tested
 Each call checks that the reader finds as many words on the pages as the print has, and panics if
 not. Each word is also read back as it's written, and is spelled out if it would be misread.
 
-Besides what's named above, the choice of the shortest spelling, indents, where lines and pages
+Besides what's named above, the choice of the shortest spelling, indents, where else lines and pages
 break, the flags' order and locations, telling `typography` from `misread`, reading a file back and
 the C caller are only tested. The tests have examples in UEB, generated worksheets and tables, a
 search of every spelling of short words, a student who finds the numbers in short formulas from
