@@ -40,7 +40,8 @@ paragraphs and questions. With `~` for a no-break space and 24 cells to a line, 
   flagged as before, and the blank cell between them reads back as a plain space.
 - Any other white space between two words undoes the join, even beside a no-break space.
 - If a whole line can't hold them, they begin a line and break between words, with no flag. So join
-  just what has to stay together, such as a long answer's letter and its first word.
+  just what has to stay together, such as a long answer's letter and its first word, and put a plain
+  space between one answer and the next.
 
 ## Math
 Fractions, powers and formulas are written as UEB writes them. After the build above:
@@ -150,69 +151,72 @@ tables/sample.txt has most of UEB's contractions, but no transcriber has checked
 doesn't.
 
 ## What's proved
-These are claimed of the pages that `translate` returns, for any table, worksheet and layout. The
-first seven take the cells as a reader meets them, who passes over indents and page numbers and joins
-a word whose line ends with dot 5.
+These hold for the pages that `translate` returns, with any table, worksheet and layout. A word that's
+divided between lines or pages counts as one word.
 
-- **Nothing is lost, repeated or moved.** The pages have the worksheet's words in order, and each
-  word has the signs for its characters in order, and nothing else but indicators. A sign is a
-  contraction, the chart's sign for a character or its plainer form, or the placeholder if the chart
-  has none. A fraction has its digits and its line. The chart's dots are only tested, as are the
-  digits of each fraction that's a single character. So is which indicators a word gets, apart from
-  what the rules on digits and numbers need, and that includes its capitals.
-- **Curly quotes.** A “ is always dots 236 or 45-236, and a ” is always dots 356. Which of the two
-  opening signs is used is only tested, and so is which way a straight quote faces.
-- **Positions.** Each contraction has its entry's cells and matches the print, in a place that the
-  entry allows, including the limit on `start`. The claim has its own lists of letters, and of what
-  may be around a word. A table has just the entries that it was given, but reading them from text
-  is only tested, as is refusing two meanings for the same cells. So is that a contraction is used
-  wherever it should be, and that none is used beside a letter that has no sign, such as ø, which
-  the claim doesn't count as a letter.
+- **Nothing is lost, repeated or moved.** The pages have the worksheet's words in order. Each word has
+  the signs for its characters in order, and nothing else but indicators. A sign may be a contraction,
+  a plainer form such as ' for ’, or a placeholder for a character that has no sign. A whole run of
+  underscores may be one sign, so a blank's length isn't kept.
+- **Curly quotes.** A “ always gets an opening sign, and a ” the closing one. Which of the two opening
+  signs is used is only tested, and so is which way a straight quote faces.
+- **Positions.** Each contraction has its entry's cells, matches the print, and is in a place that the
+  entry allows. The proof doesn't count a letter that has no sign, such as ø, as a letter. That no
+  contraction is used in such a word is only tested.
 - **Lower signs.** From space to space, a word that has a contraction and any other sign is never
   all lower. A lower contraction for a whole word touches no punctuation but brackets, unless it's
-  allowed `anywhere`. Which spelling such a word gets instead is only tested.
-- **Digits.** The cells that a reader would take for digits are exactly those that stand for digits
-  in the print, even in a fraction, a power, or a number that's divided between lines or pages. Page
-  numbers are only tested.
-- **Numbers and levels.** Number indicators part a word's digits into just the numbers that the print
-  has, and level and grouping indicators put each number at its level in print. So 2½ is never 21
-  over 2, nor x²5 x²⁵. The claim's student knows an indicator by its role. That the dots alone show
-  it, which may take a grade 1 indicator, is only tested. So are the level of a ⁺ or ⁻, which number
-  a comma or period belongs to, and finding which raised and lowered digits make a fraction.
-- **Sources.** Each cell of a sign leads to exactly the bytes that it stands for, and an indicator to
-  those of its sign or to their first character. Every cell of ½ leads to that character, and the
-  indicator that closes a group to the character before it. A space leads to the print between the
-  cells on either side, and the layout's own cells lead nowhere. That two blocks never share a line
-  is only tested.
-- **Joined words.** Words with only no-break spaces between them share a line, if one has room for
-  them beside its indent or margins. That's the first line, for those that begin a block. If not,
-  they're parted only at the end of a line that has no other words, so "C." is never left after
-  answer B. That they move only when they have to is only tested, and so is that joining words
-  changes neither their spelling nor which are flagged.
-- **Sizes.** Every page has exactly the lines that you asked for, and no line has too many cells. A
-  size that's in range is never refused if pages are unnumbered or a line has 20 cells or more. That
-  narrower pages are refused only when a page's number won't fit is only tested.
-- **Flags.** A word is flagged as `no_sign` exactly when it has a character that the chart doesn't.
-  Any other is flagged exactly when the library's reader, given just the dots on the finished pages,
-  gets something other than its print. The reader itself, and how it finds the words on the pages,
-  are only tested.
+  allowed `anywhere`.
+- **Digits.** The cells that a student would take for digits are exactly those that are digits in
+  print, even in a fraction or a power.
+- **Numbers and levels.** Each digit stays in its own number, and is raised, lowered or on the line as
+  it is in print. So 2½ is never 21 over 2, nor x²5 x²⁵. This assumes that a student can tell an
+  indicator from a sign with the same dots, which is only tested. So are the level of a ⁺ or ⁻, which
+  number a comma or period belongs to, and finding which digits make a fraction.
+- **Sources.** Each cell of a sign leads to exactly the print that it stands for. An indicator leads
+  to the print of the sign after it, or to that print's first character, but one that closes a group
+  leads to the character before it. A space leads to the print between its neighbors. Margins, page
+  numbers and the mark that divides a word lead nowhere.
+- **Joined words.** Words with only no-break spaces between them share a line, if they fit on one.
+  An indent takes two cells of that room, and a heading's margins take six. Words that begin a
+  paragraph have to fit on its first line. Joined words that don't fit may break anywhere, but only on
+  a line that has no other words. So "C." stays clear of answer B, unless that answer is joined to
+  it too. It's only tested that joined words move no sooner than they have to, and that joining
+  changes no spelling or flag.
+- **Sizes.** Every page has exactly the lines that you asked for, and no line has too many cells.
+  Pages of 20 to 1,000 cells by 2 to 1,000 lines are never refused. Nor are unnumbered ones, down to
+  8 cells and 1 line. That narrow pages are refused only when a page's number won't fit is only tested.
+- **Flags.** A word is flagged as `no_sign` exactly when one of its characters has no sign. Any other
+  word is flagged exactly when the library's reader, given just the dots on the finished pages, gets
+  something other than its print. The reader itself, and how it finds the words on the pages, are only
+  tested.
 
-The embosser's file has one character for each cell of those pages, and the same line and page ends.
-Which character goes with which cell is only tested.
+A table has just the entries that `Table_new` was given. The embosser's file has one character for
+each cell of the pages, and the same line and page ends.
 
-All this is about calls that return. It isn't proved that no call panics. The claims are at the top
-of `translate` in braille.stet, and src/spelling.stet, src/cells.stet, src/numbers.stet,
-src/joins.stet and src/flow.stet define their main terms.
+These gaps apply to all of the rules:
+- The library's charts are only tested. They give each character its dots, each fraction such as ½
+  its digits, and each cell its character in the embosser's file.
+- Which indicators a word gets is only tested, apart from what the rules on digits and numbers need.
+  That includes its capitals.
+- Reading a table from text is only tested, as is refusing two meanings for the same cells.
+- The rules are about calls that return. It isn't proved that no call panics.
+
+The claims are at the top of `translate` in braille.stet. src/spelling.stet, src/cells.stet,
+src/numbers.stet, src/joins.stet and src/flow.stet define their main terms.
 
 ## What's checked on every call, or only tested
 Each call checks that the reader finds as many words on the pages as the print has, and panics if
 not. Each word is also read back as it's written, and is spelled out if it would be misread.
 
-Besides what's named above, the choice of the shortest spelling, indents, where else lines and pages
-break, the flags' order and locations, telling `typography` from `misread`, reading a file back and
-the C caller are only tested. The tests have examples in UEB, generated worksheets and tables, a
-search of every spelling of short words, a student who finds the numbers in short formulas from
-their dots alone, and worksheets of over a thousand pages.
+Besides what's named above, these are only tested:
+- that a word gets the contractions that it should, and its shortest spelling
+- indents, page numbers, that each block begins a line, and where else lines and pages break
+- the flags' order, pages and lines, and telling `typography` from `misread`
+- reading a file back, and the C caller
+
+The tests have examples in UEB, generated worksheets and tables, a search of every spelling of short
+words, a student who finds the numbers in short formulas from their dots alone, and worksheets of
+over a thousand pages.
 
 The writer and the reader share their charts, so a wrong sign would never be flagged. To catch one,
 tests/charts.tests spells out every sign and every entry of the sample table a second time. Both
