@@ -44,3 +44,51 @@ use the sample table and 40 cells unless they say otherwise, and `~` is U+00A0.
    quotes and no flag.
 6. **emboss can mistake a line's kind.** `# of apples: 5` becomes the heading "of apples: 5", so its
    "#" is lost with no flag. A no-break space or a tab after `1.` makes a paragraph, not a question.
+
+## 2027-01-09, second review
+**No bug found.** I looked at what the first review didn't: the choice of spelling, where pages break,
+the text of a table, and the C interface. I used a release, with emboss and two other C callers.
+
+### What I tried
+- A separate model of NOTES.md's rules on words and math, on 110,000 random words by the sample table
+  and 111,000 more by 400 random tables. Every word had the model's cells, in its contracted, spelled
+  or grade 1 form. The model has no reader, so I judged the choice of form by eye, for 160 words.
+- 6,000 worksheets at 8 to 40 cells and 1 to 9 lines, with empty blocks, headings in a row, divided
+  words and nine kinds of white space. Indents, centering, blank lines, page numbers, each heading's
+  page and each flag's line followed NOTES.md. Cells, sources, flags and the words read back were the
+  same as on 1,000-cell lines.
+- Eight threads on one table, with calls that stop among good ones. Also 4,000 memory limits, null
+  texts, input freed straight after the call, and the extremes of each size and question number. The
+  sanitizers, which see just the C side, found nothing but case 2 below. README.md's C example works.
+- 19 odd or broken tables, one of 300,000 entries, the sample 300 times over, and six million random
+  cells read by 300 random tables. Also swapped files, pipes, UTF-16 and a full disk. 8,500 full pages
+  took 8 seconds and 1.1 GB, which is somewhat more than README.md's figures.
+
+### For the owner to decide
+None of these is ruled out. They use the sample table and 40 cells, and emboss exits with 0 for each
+worksheet.
+
+1. **A paragraph after a question looks like more of that question.** Both are indented by two cells,
+   with no blank line between. The question `1. Which of the animals in the picture can fly?` and then
+   the paragraph `Skip this page if you were away.` give exactly the file that one question with both
+   sentences does:
+   ```
+   #A4 ,: ( ! ANIMALS 9 ! PICTURE C FLY8
+     ,SKIP ? PAGE IF Y 7 AWAY4
+   ```
+   So a student can take the directions for the next part as belonging to the last question.
+2. **One bad worksheet can free the good ones.** README.md says to use the `braille_try_` forms "as
+   emboss.c does", which is with one heap for everything. I translated a good worksheet that way, and
+   then `café` in Latin-1. The next call gave `braille_HEAP_LOST`, and reading the first document was a
+   use after free. emboss is safe, since it exits, and braille_rt.h has the warning, but README.md
+   doesn't. A table made with no heap, and a heap for each worksheet, worked.
+3. **A contraction beside a capital can read as punctuation.** `SeaWorld` gives `,S1,_W`, with no flag.
+   As I recall UEB, it doesn't use ea there, so a student reads "S,World". An entry for the whole word
+   doesn't help, since no contraction covers a capital indicator.
+4. **A minus that's typed as an en dash becomes a long dash.** `–5` gives `,-#E` where `−5` gives `"-#E`,
+   and `7 – 9` gives `#G ,- #I`. Word processors put in that dash, and the flag is only `typography`.
+5. **A number that's grouped by no-break spaces becomes several.** `1 000 000` with U+202F gives
+   `#A #JJJ #JJJ`, with no flag. The ticket does say that joined words are still separate.
+6. **A paragraph's first word can be divided though it's no longer than a line.** This is the first
+   review's case 2, for a single word. `www.nationalgeographic.com/kids/animals` has 39 cells. It's
+   divided as a paragraph by itself, because of the indent, but stays whole after `See`.
