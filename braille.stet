@@ -5,6 +5,7 @@ import ./src/cells
 import ./src/contractions { Table }
 import ./src/dots { Dots }
 import ./src/flow
+import ./src/indents
 import ./src/joins
 import ./src/lines { WrittenWord }
 import ./src/pages { BadLayout, Layout, Page, Passage }
@@ -55,6 +56,13 @@ export fn translate(table: Table, blocks: [Block], layout: Layout) -> Document f
     }
   }
 
+  // A paragraph's first line begins after two blanks, and a question's later lines after four.
+  claim if succeeds {
+    every index, block in blocks {
+      indents.are_kept(pages.lines_of(result.pages), block, write_block(table, block, index))
+    }
+  }
+
   // A space leads back to the print between its neighbors, and the layout's cells lead nowhere.
   claim if succeeds {
     every page in result.pages { pages.has_true_gaps(page, layout) }
@@ -83,6 +91,11 @@ export fn translate(table: Table, blocks: [Block], layout: Layout) -> Document f
       )
     }
 
+    invariant every at, passage in passages {
+      indents.suit(passage.lines, blocks[at])
+        and flow.of(passage.lines) == flow.of_words(write_block(table, blocks[at], at))
+    }
+
     spec before = pages.flow_of_passages(passages)
     block_lines = lines.of_block(block, write_block(table, block, index), layout.cells_per_line)
     passages.push(Passage { lines: block_lines, is_heading: block is :heading(_) })
@@ -109,6 +122,12 @@ export fn translate(table: Table, blocks: [Block], layout: Layout) -> Document f
       write_block(table, block, index),
       layout.cells_per_line,
     )
+  }
+
+  prove every index, block in blocks {
+    indents.are_kept(pages.lines_of(finished), block, write_block(table, block, index))
+  } by {
+    prove lines.are_among(all_passages[index].lines, pages.lines_of(finished))
   }
 
   found = proofreading.words_on(proofreading.sheets_of(finished), layout.has_page_numbers)

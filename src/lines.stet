@@ -2,6 +2,7 @@
 
 import ./cells { Cell }
 import ./flow
+import ./indents
 import ./joins
 import ./signs
 import ./worksheet { Block, Source }
@@ -31,6 +32,7 @@ pub fn of_block(block: Block, words: [WrittenWord], width: Size) -> List<Line> {
   claim flow.of(result) == flow.of_words(words)
   claim flow.have_true_gaps(result)
   claim joins.are_kept(result, block, words, width)
+  claim indents.suit(result, block)
 
   match block {
     :heading(_) => wrap(words, 0, 0, width - 2 * heading_margin).map(line => centered(line, width))
@@ -60,11 +62,13 @@ fn wrap(words: [WrittenWord], first_indent: Size, later_indent: Size, width: Siz
   claim flow.have_true_gaps(result)
   spec room = joins.Room { first: width - first_indent, later: width - later_indent }
   claim joins.are_kept_within(result, words, room)
+  claim indents.are(result, first_indent, later_indent)
 
   var lines = List<Line>()
   for at, word in words {
     invariant flow.of(lines) == flow.of_words(words[..at])
     invariant joins.will_be_kept(lines, words, at, width, room)
+    invariant indents.are(lines, first_indent, later_indent)
     invariant every line in lines { line.cells.size <= width and flow.has_true_gaps(line.cells) }
     invariant if lines.last() is some(line) {
       line.cells.last() is some(end) and end.dots is not 0 | 0b010000
@@ -86,7 +90,8 @@ fn wrap(words: [WrittenWord], first_indent: Size, later_indent: Size, width: Siz
     var rest = word.cells[..], start = if lines.is_empty() { first_indent } else { later_indent }
     spec first_start = start
     while start + rest.size > width {
-      invariant cells.are_one_word(rest) and (start == first_indent or start == later_indent)
+      invariant cells.are_one_word(rest) and indents.are(lines, first_indent, later_indent)
+      invariant start == if lines.is_empty() { first_indent } else { later_indent }
       invariant flow.of(lines) + rest == flow.of(before) + word.cells
       invariant every line in lines { line.cells.size <= width and flow.has_true_gaps(line.cells) }
 
@@ -124,6 +129,7 @@ fn new_line(start: Size, word: [Cell]) -> Line {
   proved require cells.are_one_word(word)
   claim result.cells.size == start + word.size and result.cells.last() == word.last()
   claim flow.along(result.cells) == word + [flow.gap] and flow.has_true_gaps(result.cells)
+  claim indents.of(result) == start
 
   Line { cells: margin(start) + word }
 }
@@ -132,6 +138,7 @@ fn divided_line(start: Size, piece: [Cell]) -> Line {
   proved require every cell in piece { cell.dots != 0 }
   claim result.cells.size == start + piece.size + 1
   claim flow.along(result.cells) == piece and flow.has_true_gaps(result.cells)
+  claim indents.of(result) == start
 
   continuation = Cell { dots: signs.continuation, role: :continuation, source: none }
   Line { cells: margin(start) + piece + [continuation] }
@@ -142,7 +149,7 @@ fn add_word(edit line: Line, word: [Cell]) {
   proved require cells.are_one_word(word) and flow.has_true_gaps(line.cells)
   claim line.cells.size == old line.cells.size + 1 + word.size and line.cells.last() == word.last()
   claim flow.along(line.cells) == flow.along(old line.cells) + word + [flow.gap]
-  claim flow.has_true_gaps(line.cells)
+  claim flow.has_true_gaps(line.cells) and indents.of(line) == indents.of(old line)
 
   space = space_between(line.cells, word)
   line.cells.push(space)
