@@ -25,6 +25,7 @@
 9. A student gives every digit the number and level that it has in print. 2½ is never read as 21
    over 2, nor x²5 as x²⁵.
 10. Joining words never changes how they're spelled, or which of them are flagged.
+11. A question's later line never begins in the same cell as a paragraph's first.
 
 ## Other rules
 The code is Unified English Braille (UEB), in six dots, and every contraction comes from the table.
@@ -100,8 +101,8 @@ UEB's other limits on contractions, such as those on syllables, aren't applied.
 **Pages**
 - A line has 8 to 1,000 cells. A page has 1 to 1,000 lines, and at least 2 if it's numbered.
 - A page's number, counted from 1, is at the right of its last line, which holds nothing else.
-- A paragraph's first line is indented by two cells, and so are a question's later lines. A question
-  keeps the number that it's given.
+- A paragraph's first line is indented by two cells. A question's later lines are indented by four,
+  including those that go on with a divided word. A question keeps the number that it's given.
 - A heading is centered, with a blank line on each side except at the top of a page. It stays with
   the line after it if one page can hold both. Headings in a row count as one, and if no page can
   hold them all with that line, the last ones stay with it.

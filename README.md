@@ -32,8 +32,8 @@ paragraphs and questions. With `~` for a no-break space and 24 cells to a line, 
 
 ```
 #A4 ,PICK "O4
-  ,A4 #C#A/D CUPS
-  ;,B4 #C#A/B CUPS
+    ,A4 #C#A/D CUPS
+    ;,B4 #C#A/B CUPS
 ```
 
 - Joined words that don't fit in what's left of a line move to the next together. They're spelled and
@@ -64,9 +64,9 @@ That turns the first of these into the second:
 
 #A4 ,IS #C#A/D CUPS M ?AN #C#A/B CUPS8
 #B4 ,A TILE IS #B#E/AF 9;9#B4 ,F9D "%#AF
-  "8 #AJ9<"-#C>4
+    "8 #AJ9<"-#C>4
 #C4 ,"N ,H;5#B,O1 ;;,CA9<#B"6> &
-  ,,SO;5#D9<#B"->4
+    ,,SO;5#D9<#B"->4
                                       #A
 ```
 
@@ -177,11 +177,14 @@ divided between lines or pages counts as one word.
   leads to the character before it. A space leads to the print between its neighbors. Margins, page
   numbers and the mark that divides a word lead nowhere.
 - **Joined words.** Words with only no-break spaces between them share a line, if they fit on one.
-  An indent takes two cells of that room, and a heading's margins take six. Words that begin a
+  An indent takes some of that room, and a heading's margins take six cells. Words that begin a
   paragraph have to fit on its first line. Joined words that don't fit may break anywhere, but only on
   a line that has no other words. So "C." stays clear of answer B, unless that answer is joined to
   it too. It's only tested that joined words move no sooner than they have to, and that joining
   changes no spelling or flag.
+- **Indents.** A paragraph's first line begins after two blanks, and a question's later lines after
+  four. Their other lines have no indent. So no line of a question begins in the same cell as a
+  paragraph's first.
 - **Sizes.** Every page has exactly the lines that you asked for, and no line has too many cells.
   Pages of 20 to 1,000 cells by 2 to 1,000 lines are never refused. Nor are unnumbered ones, down to
   8 cells and 1 line. That narrow pages are refused only when a page's number won't fit is only tested.
@@ -202,7 +205,7 @@ These gaps apply to all of the rules:
 - The rules are about calls that return. It isn't proved that no call panics.
 
 The claims are at the top of `translate` in braille.stet. src/spelling.stet, src/cells.stet,
-src/numbers.stet, src/joins.stet and src/flow.stet define their main terms.
+src/numbers.stet, src/joins.stet, src/indents.stet and src/flow.stet define their main terms.
 
 ## What's checked on every call, or only tested
 Each call checks that the reader finds as many words on the pages as the print has, and panics if
@@ -210,7 +213,7 @@ not. Each word is also read back as it's written, and is spelled out if it would
 
 Besides what's named above, these are only tested:
 - that a word gets the contractions that it should, and its shortest spelling
-- indents, page numbers, that each block begins a line, and where else lines and pages break
+- centering, page numbers, and where else lines and pages break
 - the flags' order, pages and lines, and telling `typography` from `misread`
 - reading a file back, and the C caller
 

@@ -12,7 +12,7 @@ test "a worksheet becomes an embosser's file" {
 
   pages = [
     ["    ,! ,SEA", "", "  ,R1D AB X & !N", "/>T4", "              #A"],
-    ["#A4 ,IS #C;A NE>", "  #D,B8", "", "", "              #B"],
+    ["#A4 ,IS #C;A NE>", "    #D,B8", "", "", "              #B"],
   ]
 
   expected = pages.map(page => page.join("\r\n") + "\r\n\u{c}").join("")

@@ -13,7 +13,7 @@ pub spec fn are_kept(some_lines: [Line], block: Block, words: [WrittenWord], wid
   are_kept_within(some_lines, words, match block {
     :heading(_) => Room { first: width - 6, later: width - 6 }
     :paragraph(_) => Room { first: width - 2, later: width }
-    :question(_) => Room { first: width, later: width - 2 }
+    :question(_) => Room { first: width, later: width - 4 }
   })
 }
 

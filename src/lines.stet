@@ -18,7 +18,8 @@ pub spec fn are_among(some_lines: [Line], others: [Line]) -> Bool {
   every line in some_lines { line.cells.is_empty() or others.has(line) }
 }
 
-const indent = 2
+const paragraph_indent = 2
+const question_indent = 4
 const heading_margin = 3
 
 // Between a heading's margins, there has to be room for a cell and a continuation indicator.
@@ -36,8 +37,8 @@ pub fn of_block(block: Block, words: [WrittenWord], width: Size) -> List<Line> {
 
   match block {
     :heading(_) => wrap(words, 0, 0, width - 2 * heading_margin).map(line => centered(line, width))
-    :paragraph(_) => wrap(words, indent, 0, width)
-    :question(_) => wrap(words, 0, indent, width)
+    :paragraph(_) => wrap(words, paragraph_indent, 0, width)
+    :question(_) => wrap(words, 0, question_indent, width)
   }
 }
 

@@ -23,7 +23,7 @@ test "a paragraph indents its first line, and fills each to the last cell" {
 
 test "a question's lines hang from its label" {
   question = Question { number: 12, text: "one two four" }
-  expect laid_out(:question(question), 10) == ["#ab4 one", "  two four"]
+  expect laid_out(:question(question), 10) == ["#ab4 one", "    two", "    four"]
   expect laid_out(:question(Question { number: 0, text: "" }), 10) == ["#j4"]
 }
 

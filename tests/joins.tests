@@ -47,7 +47,7 @@ test "any no-break spaces join words, but not with a plain space among them" {
 
 test "each answer stays with its letter" {
   expect lines_of(question("Pick one. A.~3¼~cups B.~3½~cups"), 24)
-    == [`#A4 ,PICK "O4`, "  ,A4 #C#A/D CUPS", "  ;,B4 #C#A/B CUPS"]
+    == [`#A4 ,PICK "O4`, "    ,A4 #C#A/D CUPS", "    ;,B4 #C#A/B CUPS"]
 }
 
 test "a heading keeps joined words together" {
@@ -59,7 +59,9 @@ test "a no-break space at either end of a text joins nothing" {
 }
 
 test "a question's label isn't joined to its text" {
-  expect lines_of(question("~Room~4B"), 12) == ["#A4", "  ,ROOM #D,B"]
+  expect lines_of(question("~Room~4B"), 12) == ["#A4", "    ,ROOM", "    #D,B"]
+  expect lines_of(:question(Question { number: 12, text: typed("~Room~4B") }), 14)
+    == ["#AB4", "    ,ROOM #D,B"]
 }
 
 test "a flag follows joined words to the next page" {
@@ -74,7 +76,7 @@ test "a flag follows joined words to the next page" {
 
 test "joined words that no line can hold begin a line, and break between words" {
   expect lines_of(question("B.~no C.~six~big~red~maps or"), 20)
-    == ["#A4 ;,B4 NO", "  ;,C4 SIX BIG R$", "  MAPS OR"]
+    == ["#A4 ;,B4 NO", "    ;,C4 SIX BIG R$", "    MAPS OR"]
 
   expect lines_of(heading("A big~red~map"), 12) == ["     ,A", "   BIG R$", "    MAP"]
 }

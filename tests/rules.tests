@@ -165,7 +165,7 @@ fn check_lines(blocks: [Block], document: Document, width: Int) {
       (indent, room) = match blocks[index] {
         :heading(_) => ((width - text.size) / 2, width - 6)
         :paragraph(_) => if at == 0 { (2, width - 2) } else { (0, width) }
-        :question(_) => if at == 0 { (0, width) } else { (2, width - 2) }
+        :question(_) => if at == 0 { (0, width) } else { (4, width - 4) }
       }
 
       expect line.size == indent + text.size and text.size <= room and text.last()?.dots != 0

@@ -21,7 +21,7 @@ has() { printf "$2" | diff - "$1"; }
 
 printf '# The Sea\r\n\r\n1. Is 3a near x?\r\n' > sea.txt
 run 0 write "$table" sea.txt 16 5
-has out '    ,! ,SEA\r\n\r\n#A4 ,IS #C;A NE>\r\n  ;X8\r\n              #A\r\n\f'
+has out '    ,! ,SEA\r\n\r\n#A4 ,IS #C;A NE>\r\n    ;X8\r\n              #A\r\n\f'
 has err ''
 mv out sea.brf
 run 0 read "$table" sea.brf
@@ -52,9 +52,9 @@ diff - math.brf <<'END'
 
 #A4 ,IS #C#A/D CUPS M ?AN #C#A/B CUPS8
 #B4 ,A TILE IS #B#E/AF 9;9#B4 ,F9D "%#AF
-  "8 #AJ9<"-#C>4
+    "8 #AJ9<"-#C>4
 #C4 ,"N ,H;5#B,O1 ;;,CA9<#B"6> &
-  ,,SO;5#D9<#B"->4
+    ,,SO;5#D9<#B"->4
                                       #A
 END
 
