@@ -1,11 +1,7 @@
 # Notes
 
 ## Open questions
-- **Where do joined words break if no line can hold them all?** The ticket puts them on one line, but
-  rule 3 comes first. They begin a line, so that "C." still isn't left after answer B, and each line
-  takes as many of them as fit. That isn't flagged, by rule 10. A paragraph's first line keeps its
-  indent, so words that begin a paragraph break even if a later line could hold them. The
-  alternative is to ignore those no-break spaces, which can save a line.
+None.
 
 ## Rules that must always hold
 1. A contraction is used only in the positions that its table allows. One that's allowed at `start`
@@ -109,6 +105,8 @@ UEB's other limits on contractions, such as those on syllables, aren't applied.
 - An empty heading or paragraph takes no room, and an empty question is just its label.
 - Joined words go on the same line, in every kind of block. If they don't all fit in what's left of a
   line, they move to the next together. If that can't hold them either, they break between words,
-  and each line takes as many as fit.
+  with no flag, and each line takes as many as fit.
 - A word is divided only if a whole line can't hold it, and each line that it goes on from ends with
   dot 5.
+- A paragraph's first line keeps its indent, even if that divides its first word or parts the words
+  that are joined to it.

@@ -24,6 +24,10 @@ test "directions after a question don't look like more of it" {
     == [first, "  ,SKIP ? PAGE IF Y 7 AWAY4"]
 }
 
+test "a paragraph keeps its indent, even if that divides its first word" {
+  expect lines_of([:paragraph("mmmmmmmm mmmmmmmm")], 8) == [`  MMMMM"`, "MMM", "MMMMMMMM"]
+}
+
 test "a question's divided word goes on after four blanks" {
   expect lines_of([question(2, "Spell xylophones.")], 12)
     == ["#B4 ,SPELL", `    XYLOPH"`, `    "OS4`]
