@@ -21,3 +21,9 @@ sh hosts/c/large_test.sh "$work/emboss" "$work"
 
 compile api_test -O2
 "$work/api_test"
+
+# One worksheet of the three stops, and the other two are still printed.
+compile batch -O2
+"$work/batch" > "$work/out" 2> "$work/err"
+printf '  ! CAT\r\n\f  ! DOG\r\n\f' | diff - "$work/out"
+[ "$(grep -c '^stopped: ' "$work/err")" = 1 ]
