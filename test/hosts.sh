@@ -22,6 +22,10 @@ sh hosts/c/large_test.sh "$work/emboss" "$work"
 compile api_test -O2
 "$work/api_test"
 
+# Without spans, each small block is an allocation of its own. Every stop prints a line.
+compile batch_test -O2 -Dbraille_WITHOUT_SPANS "$work/c/braille_rt.c"
+"$work/batch_test" 2> "$work/err" || { tail -n 3 "$work/err"; exit 1; }
+
 # One worksheet of the three stops, and the other two are still printed.
 compile batch -O2
 "$work/batch" > "$work/out" 2> "$work/err"
