@@ -125,8 +125,72 @@ of bytes in that block's text or label. Only margins, page numbers and the mark 
 word's line have no source. dist/braille.h has all the types.
 
 A call aborts if it's given text that isn't UTF-8, a cell above 63, or a question number below 0 or
-above 2^56. To get a status instead, use its `braille_try_` form, as emboss.c does. Translating
-8,000 full-size pages at once takes emboss about 5 seconds and 800 MB.
+above 2^56, and also if memory runs out. Translating 8,000 full-size pages at once takes emboss about
+5 seconds and 800 MB.
+
+## Carrying on after a bad worksheet
+To get a status in place of an abort, use a call's `braille_try_` form, which takes a heap.
+
+**If a call stops, everything that was made with its heap is lost,** including the tables, documents
+and texts from earlier calls. Their memory has been freed, so don't read or drop them. Later calls
+with that heap are refused, with `braille_HEAP_LOST`. Other heaps aren't harmed. With NULL for the
+heap, earlier results survive, but a call that stops leaks what it held.
+
+So give the table one heap, and each worksheet another. `braille_free_heap` frees all that's in one,
+whether or not a call stopped, and takes the place of the `braille_drop_` calls. emboss.c has a single
+heap only because it exits at the first stop. This is hosts/c/batch.c, which builds as emboss.c does:
+
+```c
+// Translates a batch of worksheets, and carries on after a bad one.
+#include <stdio.h>
+#include <string.h>
+#include "braille.h"
+
+typedef struct {
+  const char *text;
+  braille_Heap heap;  // This starts zeroed, and mustn't move once it has been used.
+  braille_TryStatus status;
+  braille_DocumentOrBadLayout made;  // Use this only while the status is braille_RETURNED.
+} Job;
+
+static void translate(Job *job, const braille_Table *table) {
+  braille_Block block = {.kind = braille_Block_paragraph, .paragraph = {job->text, strlen(job->text), 0}};
+  braille_Layout layout = {.cells_per_line = 40, .lines_per_page = 1, .has_page_numbers = false};
+  job->status = braille_try_translate(&job->heap, table, (braille_BlockSlice){&block, 1}, &layout, &job->made);
+  if (job->status != braille_RETURNED) fprintf(stderr, "stopped: %s\n", braille_stopped());
+}
+
+static void print(Job *job, FILE *out) {
+  if (job->status != braille_RETURNED || job->made.kind != braille_DocumentOrBadLayout_ok) return;
+
+  braille_Text file;
+  job->status = braille_try_Document_brf(&job->heap, &job->made.ok, &file);
+  if (job->status != braille_RETURNED) fprintf(stderr, "stopped: %s\n", braille_stopped());
+  else if (file.size > 0) fwrite(file.data, 1, file.size, out);
+}
+
+// Returns false if there's no table. Otherwise each job has its own status.
+static bool run_batch(const char *rules, Job *jobs, size_t count, FILE *out) {
+  braille_Heap table_heap = {0};  // No later call is given this, so none can lose the table.
+  braille_TableOrBadTable table;
+  braille_TryStatus status = braille_try_parse_table(&table_heap, (braille_Str){rules, strlen(rules)}, &table);
+  bool has_table = status == braille_RETURNED && table.kind == braille_TableOrBadTable_ok;
+  if (has_table) {
+    for (size_t i = 0; i < count; i++) translate(&jobs[i], &table.ok);
+    for (size_t i = 0; i < count; i++) print(&jobs[i], out);
+    for (size_t i = 0; i < count; i++) braille_free_heap(&jobs[i].heap);
+  }
+
+  braille_free_heap(&table_heap);
+  return has_table;
+}
+
+int main(void) {
+  // The second is in Latin-1, so this prints ! CAT and ! DOG.
+  Job jobs[] = {{.text = "the cat"}, {.text = "caf\xe9"}, {.text = "the dog"}};
+  return run_batch("the 2346 anywhere\n", jobs, 3, stdout) ? 0 : 1;
+}
+```
 
 ## The table
 Each line has lower-case letters, their cells as dot numbers, and the places where they're allowed,
@@ -215,7 +279,7 @@ Besides what's named above, these are only tested:
 - that a word gets the contractions that it should, and its shortest spelling
 - centering, page numbers, and where else lines and pages break
 - the flags' order, pages and lines, and telling `typography` from `misread`
-- reading a file back, and the C caller
+- reading a file back, and the C callers
 
 The tests have examples in UEB, generated worksheets and tables, a search of every spelling of short
 words, a student who finds the numbers in short formulas from their dots alone, and worksheets of

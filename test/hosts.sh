@@ -31,3 +31,6 @@ compile batch -O2
 "$work/batch" > "$work/out" 2> "$work/err"
 printf '  ! CAT\r\n\f  ! DOG\r\n\f' | diff - "$work/out"
 [ "$(grep -c '^stopped: ' "$work/err")" = 1 ]
+
+# README.md shows that program just as it is.
+sed -n '/^\/\/ Translates a batch/,/^```$/p' README.md | sed '$d' | diff hosts/c/batch.c -

@@ -13,7 +13,8 @@ static const char usage[] =
   "       emboss map   TABLE WORKSHEET [CELLS LINES]   prints each cell beside its print\n"
   "       emboss read  TABLE BRF                       prints an embosser's file as print\n";
 
-// Everything that the library makes is in this heap, and is freed with it.
+// Everything that the library makes is in this heap, and is lost if any call stops. That only suits
+// a program that then exits. batch.c shows how to carry on.
 static braille_Heap heap;
 
 static _Noreturn void die(const char *about, const char *why) {
