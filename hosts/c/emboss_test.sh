@@ -31,6 +31,18 @@ printf '# The Sea\r\r1. Is 3a near x?\r' > returns.txt
 run 0 write "$table" returns.txt 16 5
 cmp out sea.brf
 
+# A word processor may put a tab, a no-break space or an em space after a question's number.
+for gap in '\t' '\302\240' '\342\200\203'; do
+  printf "1.${gap}What is it that we have to do when the bell rings at noon?" > pasted.txt
+  run 0 write "$table" pasted.txt 40 3
+  has out '#A4 ,:AT IS X T WE H TO D :5 ! BELL R+S\r\n    AT NOON8\r\n%38s#A\r\n\f'
+  has err ''
+done
+
+printf '1.5 liters\n # of apples: 5\n1.\n#\ta' > paragraphs.txt
+run 0 write "$table" paragraphs.txt 40 5
+has out '  #A4E LIT]S\r\n  _? ( APPLES3 #E\r\n  #A4\r\n  _? A\r\n%38s#A\r\n\f'
+
 printf '\n7. the' > short.txt
 run 0 map "$table" short.txt 8 2
 has out '1:1:1 ⠼ number-indicator 2 "7"\n1:1:2 ⠛ digit 2 "7"\n1:1:3 ⠲ punctuation 2 "."
