@@ -43,6 +43,30 @@ printf '1.5 liters\n # of apples: 5\n1.\n#\ta' > paragraphs.txt
 run 0 write "$table" paragraphs.txt 40 5
 has out '  #A4E LIT]S\r\n  _? ( APPLES3 #E\r\n  #A4\r\n  _? A\r\n%38s#A\r\n\f'
 
+# around BEFORE AFTER prints a line for each character from U+0001 to U+FFFF that doesn't end one.
+around() {
+  LC_ALL=C awk -v before="$1" -v after="$2" 'BEGIN {
+    for (code = 1; code < 65536; code++) {
+      if (code == 10 || code == 13 || (code >= 55296 && code < 57344)) continue
+      printf "%s", before
+      if (code < 128) printf "%c", code
+      else if (code < 2048) printf "%c%c", 192 + int(code / 64), 128 + code % 64
+      else printf "%c%c%c", 224 + int(code / 4096), 128 + int(code / 64) % 64, 128 + code % 64
+      print after
+    }
+  }'
+}
+
+# A question's period may be followed by just the characters that the library takes to separate
+# words. Of these short lines, only a question has a cell in the first column.
+around a a > words.txt
+run 3 map "$table" words.txt
+LC_ALL=C awk '$3 == "space" { print $4 }' out > spaces
+[ "$(wc -l < spaces)" -eq 23 ]
+around 1. a > labels.txt
+run 3 map "$table" labels.txt
+LC_ALL=C awk '$1 ~ /:1$/ { print $4 }' out | diff spaces -
+
 printf '\n7. the' > short.txt
 run 0 map "$table" short.txt 8 2
 has out '1:1:1 ⠼ number-indicator 2 "7"\n1:1:2 ⠛ digit 2 "7"\n1:1:3 ⠲ punctuation 2 "."
