@@ -37,6 +37,10 @@ UEB's other limits on contractions, such as those on syllables, aren't applied.
 - Between spellings of the same length, the one with fewer cells that lack a top dot wins. If
   that's a tie too, the one with the longer contraction where they first differ wins.
 
+**Worksheets for emboss**
+- A question's number has at most 15 digits, and doesn't begin with 0. A line with any other number
+  is a paragraph.
+
 **Words**
 - Any white space separates words, including a line break or a no-break space.
 - Two words are joined if there's nothing between them but no-break spaces, which are U+00A0, U+2007

@@ -6,8 +6,12 @@ English Braille (UEB). Every cell says which print it stands for, and the finish
 back so that any word that differs is flagged. Your program keeps the files and the embosser.
 
 ## Try it
-hosts/c/emboss.c is a small caller. In its worksheets each line is a block, where `# ` begins a
-heading and `1. ` a question.
+hosts/c/emboss.c is a small caller. In its worksheets each line is a block:
+- A line that begins with `# ` is always a heading. To keep a line such as `# of apples: 5` a
+  paragraph, put a space before it.
+- A line that begins with a number, a period and white space, as in `1. `, is a question. A tab, a
+  no-break space or any other white space that separates words will do, short of the line's end.
+- Any other line is a paragraph.
 
 ```sh
 stet release braille.stet --lib c -o dist

@@ -66,7 +66,23 @@ static braille_Table load_table(const char *path) {
   exit(FAILED);
 }
 
-// "# " begins a heading, and a number and ". " begin a question.
+// The white space that separates words, apart from a line's end.
+static const char *const spaces[] = {
+  " ", "\t", "\v", "\f", "\xc2\x85", "\u00a0", "\u1680", "\u2000", "\u2001", "\u2002", "\u2003", "\u2004",
+  "\u2005", "\u2006", "\u2007", "\u2008", "\u2009", "\u200a", "\u2028", "\u2029", "\u202f", "\u205f",
+  "\u3000", NULL,
+};
+
+// Returns the size of the character that's here if it's one of these, or else 0.
+static size_t match(const char *at, const char *const *characters) {
+  for (; *characters; characters++) {
+    if (strncmp(at, *characters, strlen(*characters)) == 0) return strlen(*characters);
+  }
+
+  return 0;
+}
+
+// "# " begins a heading. A number, a period and any white space begin a question.
 static braille_Block parse_block(const char *line, size_t size) {
   if (strncmp(line, "# ", 2) == 0) {
     return (braille_Block){.kind = braille_Block_heading, .heading = {line + 2, size - 2, 0}};
@@ -74,8 +90,10 @@ static braille_Block parse_block(const char *line, size_t size) {
 
   // A number that a label couldn't repeat exactly, such as 007, stays in a paragraph.
   size_t digits = strspn(line, "0123456789");
-  if (digits >= 1 && digits <= 15 && line[0] != '0' && strncmp(line + digits, ". ", 2) == 0) {
-    braille_Question question = {.number = atoll(line), .text = {line + digits + 2, size - digits - 2, 0}};
+  size_t space = line[digits] == '.' ? match(line + digits + 1, spaces) : 0;
+  if (digits >= 1 && digits <= 15 && line[0] != '0' && space > 0) {
+    size_t start = digits + 1 + space;
+    braille_Question question = {.number = atoll(line), .text = {line + start, size - start, 0}};
     return (braille_Block){.kind = braille_Block_question, .question = question};
   }
 
