@@ -24,7 +24,23 @@ pub spec fn is_allowed(entry: Entry, word: [Symbol], start: Int) -> Bool {
         or is_alone(word, start, end) and not is_lower_beside_mark(entry, word, start, end))
   }
 
-  is_in_place and every at, letter in entry.letters { word[start + at].print == letter }
+  is_in_place
+    and (places.start or not changes_case(word, start))
+    and (places.end or not changes_case(word, end))
+    and every at, letter in entry.letters { word[start + at].print == letter }
+}
+
+// Whether the letters on either side of `at` need an indicator between them: a capital follows a
+// small letter, or a small letter follows two capitals. This goes by the print, and not
+// `case_mark`.
+spec fn changes_case(word: [Symbol], at: Int) -> Bool {
+  if not 0 < at < word.size { return false }
+
+  (left, right) = (word[at - 1], word[at])
+  signs.is_letter(left.print)
+    and signs.is_letter(right.print)
+    and left.is_capital != right.is_capital
+    and (right.is_capital or (at > 1 and word[at - 2].is_capital))
 }
 
 // Whether no cell of this entry has dot 1 or 4, and its letters touch anything but a bracket.

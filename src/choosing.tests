@@ -99,23 +99,35 @@ fn table_of(rows: [Row]) -> Table {
   Table(given)
 }
 
-// The rest is a slow model, for words made of a, b and a few marks.
+// The rest is a slow model, for words made of a and b, in either case, and a few marks.
 data Piece { print: List<Char>, cells: List<Dots>, is_contraction: Bool }
 
 fn by_itself(char: Char) -> Piece {
-  Piece { print: [char], cells: signs.cells_of(char), is_contraction: false }
+  Piece { print: [char], cells: signs.cells_of(char.lower_ascii()), is_contraction: false }
 }
 
 fn lacks_top_dots(cell: Dots) -> Bool { cell % 2 == 0 and cell / 8 % 2 == 0 }
-fn has_letter(word: [Char], at: Int) -> Bool { word.get(at) is some('a' | 'b') }
+fn has_letter(word: [Char], at: Int) -> Bool { word.get(at) is some('a' | 'b' | 'A' | 'B') }
+
+// Whether an indicator comes between the letter at `at` and one before it.
+fn has_indicator(word: [Char], at: Int) -> Bool {
+  at < word.size
+    and word[..at + 1] is [.., 'a' | 'b', 'A' | 'B'] | [.., 'A' | 'B', 'A' | 'B', 'a' | 'b']
+}
 
 // The entries for the letters from `start` to `end` whose places allow them there.
 fn entries_for(table: Table, word: [Char], start: Int, end: Int) -> List<Entry> {
+  for at in start + 1..end {
+    if has_indicator(word, at) { return [] }
+  }
+
   begins = Text.from_chars(word[..start]).trim_chars(ascii_set(`("`))
   ends = Text.from_chars(word[end..]).cut('-').0.trim_chars(ascii_set(`)".`))
   is_at_beginning = begins.is_empty() or begins.ends_with("-")
   table.entries.filter(entry => {
-    entry.letters == word[start..end]
+    entry.letters == word[start..end].map(char => char.lower_ascii())
+      and (entry.places.start or not has_indicator(word, start))
+      and (entry.places.end or not has_indicator(word, end))
       and match (has_letter(word, start - 1), has_letter(word, end)) {
         (false, false) =>
           entry.places == anywhere or (entry.places.alone and is_at_beginning and ends.is_empty())
@@ -174,7 +186,7 @@ fn chosen(table: Table, word: [Char]) -> List<Dots> {
       cells.extend(table.entries[index].cells)
       at += table.entries[index].letters.size
     } else {
-      cells.extend(signs.cells_of(word[at]))
+      cells.extend(by_itself(word[at]).cells)
       at += 1
     }
   }
@@ -182,15 +194,24 @@ fn chosen(table: Table, word: [Char]) -> List<Dots> {
   cells
 }
 
-// Every word of a's and b's, up to this size.
-fn words_up_to(longest: Int) -> List<Text> {
+// Every word of these letters, up to this size.
+fn words_up_to(longest: Int, letters: Str = "ab") -> List<Text> {
   if longest == 0 { return [] }
-  ([""] + words_up_to(longest - 1)).flat_map(word => [word + "a", word + "b"])
+  ([""] + words_up_to(longest - 1, letters)).flat_map(
+    word => letters.char_list().map(letter => "{word}{letter}")
+  )
 }
 
 test "the spelling is the table's for the whole word, or else the best there is" (rows: List<Row>) {
   table = table_of(rows)
   for word in words_up_to(5) {
+    expect chosen(table, word.char_list()) == modeled(table, word.char_list())
+  }
+}
+
+test "with capitals, it's the best that their indicators leave" (rows: List<Row>) {
+  table = table_of(rows)
+  for word in words_up_to(4, "abAB") {
     expect chosen(table, word.char_list()) == modeled(table, word.char_list())
   }
 }

@@ -90,6 +90,7 @@ fn check_rules(table: Table, blocks: [Block], shape: Shape) {
     check_dots_236(blocks, word)
     check_curly_quotes(blocks, word)
     check_capitals(blocks, word)
+    check_beside_capitals(table, word)
   }
 }
 
@@ -294,6 +295,20 @@ fn check_capitals(blocks: [Block], word: [Cell]) {
       expect unicode.is_upper(char) == (unicode.is_letter(char) and in_force is "," | ",,")
       if in_force != ",," or not unicode.is_letter(char) { in_force = "" }
     }
+  }
+}
+
+// A student takes a capital indicator between two letters for the end of one word and the start of
+// another.
+fn check_beside_capitals(table: Table, word: [Cell]) {
+  runs = word.chunks_by(cell => cell.role)
+  for at in 1..runs.size - 1 {
+    if runs[at][0].role != :capital_indicator { continue }
+
+    (before, after) = (runs[at - 1][0].role, runs[at + 1][0].role)
+    if [before, after].any(role => role is not :letter | :contraction(_)) { continue }
+    if before is :contraction(index) { expect table.entries[index].places.end }
+    if after is :contraction(index) { expect table.entries[index].places.start }
   }
 }
 
