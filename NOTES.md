@@ -22,6 +22,8 @@ None.
    over 2, nor x²5 as x²⁵.
 10. Joining words never changes how they're spelled, or which of them are flagged.
 11. A question's later line never begins in the same cell as a paragraph's first.
+12. Where a capital indicator, or the one that ends a run of capitals, comes between two letters, a
+    contraction straight before it is also allowed at `end`, and one straight after it at `start`.
 
 ## Other rules
 The code is Unified English Braille (UEB), in six dots, and every contraction comes from the table.
@@ -74,8 +76,8 @@ UEB's other limits on contractions, such as those on syllables, aren't applied.
 - There are signs for ASCII, common accented letters, the math below, and a few marks for math and
   money. Any other character, such as ⁿ or a combining accent, becomes dots 1456 in an uncontracted
   word, which is flagged as `no_sign`.
-- Reading doesn't apply the rules on lower signs or the limit on `start`, so a file that has `,X 04`
-  or `,O',3NOR` reads back as its words.
+- Reading doesn't apply the rules on lower signs, the limit on `start` or rule 12, so a file that has
+  `,X 04`, `,O',3NOR` or `,S1,_W` reads back as its words.
 - When reading, a cell that has no meaning where it is comes back as its Unicode braille pattern.
 
 **Math**

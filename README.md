@@ -208,6 +208,10 @@ as in `ence 56-15 middle end`. `#` begins a comment.
 | `end` | after a letter, and aren't followed by one |
 | `anywhere` | in any of those, or a whole word that isn't alone, as in "and/or" |
 
+Where a capital indicator, or the one that ends a run of capitals, comes between two letters, a
+contraction straight before it needs `end` as well as its real place, and one straight after it needs
+`start`. So "SeaWorld" is `,SEA,_W`, with no sign for ea.
+
 Each word gets the spelling with the fewest cells. An entry for the whole word wins, which is how a
 table lists exceptions. UEB's rules on lower signs, which have no dot 1 or 4, come before both, so
 "was." and "in," are written in letters. NOTES.md has those rules.
@@ -231,6 +235,9 @@ divided between lines or pages counts as one word.
 - **Positions.** Each contraction has its entry's cells, matches the print, and is in a place that the
   entry allows. The proof doesn't count a letter that has no sign, such as ø, as a letter. That no
   contraction is used in such a word is only tested.
+- **Beside capitals.** Where a capital follows a small letter, or a small letter follows two capitals,
+  a contraction that ends there is also allowed at `end`, and one that begins there at `start`. That
+  those are the only places between letters that get a capital indicator is only tested.
 - **Lower signs.** From space to space, a word that has a contraction and any other sign is never
   all lower. A lower contraction for a whole word touches no punctuation but brackets, unless it's
   allowed `anywhere`.

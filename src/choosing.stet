@@ -190,9 +190,20 @@ fn is_clear(entry: Entry, place: Position, word: [Symbol], start: Size, end: Siz
   match place {
     :alone => entry.places.allow(:attached)
       or not (signs.is_lower(entry.cells) and (is_mark(word, start - 1) or is_mark(word, end)))
-    :start => entry.places.middle or word[start].is_at_opening
-    :middle | :end | :attached => true
+    :start => (entry.places.middle or word[start].is_at_opening) and may_end(entry, word, end)
+    :middle => may_start(entry, word, start) and may_end(entry, word, end)
+    :end => may_start(entry, word, start)
+    :attached => true
   }
+}
+
+// To a reader, a capital indicator between two letters ends one word and starts another.
+fn may_start(entry: Entry, word: [Symbol], start: Size) -> Bool {
+  entry.places.start or symbols.case_mark(word, start) is none
+}
+
+fn may_end(entry: Entry, word: [Symbol], end: Size) -> Bool {
+  entry.places.end or symbols.case_mark(word, end) is none
 }
 
 // Whether a word's neighbor is there, and isn't a bracket.
