@@ -31,8 +31,8 @@ printf '# The Sea\r\r1. Is 3a near x?\r' > returns.txt
 run 0 write "$table" returns.txt 16 5
 cmp out sea.brf
 
-# A word processor may put a tab, a no-break space or an em space after a question's number.
-for gap in '\t' '\302\240' '\342\200\203'; do
+# Pasted print may have a tab, U+00A0, U+2003, or U+200B and a space after a question's number.
+for gap in '\t' '\302\240' '\342\200\203' '\342\200\213 '; do
   printf "1.${gap}What is it that we have to do when the bell rings at noon?" > pasted.txt
   run 0 write "$table" pasted.txt 40 3
   has out '#A4 ,:AT IS X T WE H TO D :5 ! BELL R+S\r\n    AT NOON8\r\n%38s#A\r\n\f'
@@ -98,6 +98,10 @@ END
 run 0 write "$table" "$garden"
 has err "$garden:7: typography: plant’s reads back as plant's (page 1, line 12)
 $garden:7: typography: ________ reads back as _ (page 1, line 12)\n"
+printf 'The un\302\255der\302\255stand\302\255ing is \342\200\213 here.' > web.txt
+run 0 write "$table" web.txt 40 2
+has out '  ,! "U/&+ IS "H4\r\n%38s#A\r\n\f'
+has err 'web.txt:1: typography: un\302\255der\302\255stand\302\255ing reads back as understanding (page 1, line 1)\n'
 printf 'a\r\nb\rc\n\r\n☃\r' > ends.txt
 run 3 write "$table" ends.txt
 has err 'ends.txt:5: no sign: ☃ reads back as ⠹ (page 1, line 4)\n'
