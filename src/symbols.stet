@@ -87,20 +87,22 @@ pub spec fn are_symbols_of(symbols: [Symbol], word: Word) -> Bool {
 }
 
 // Whether these stand for the first `size` bytes of a word, each once and in order, and each says
-// where its own bytes are.
+// where its own bytes are. None stands for an invisible character.
 spec fn cover(symbols: [Symbol], word: Word, size: Int) -> Bool {
   decreases symbols.size
 
-  last = symbols.last() else return size == 0
-  start = last.source.start - word.source.start
-  if not 0 <= start < size <= word.print.size { return false }
+  if not 0 <= size <= word.print.size { return false }
 
-  print = word.print.bytes[start..size]
+  last = symbols.last() else return worksheet.is_unseen(word.print.bytes[..size])
+  (start, end) = (last.source.start - word.source.start, last.source.end - word.source.start)
+  if not 0 <= start < end <= size { return false }
+
+  print = word.print.bytes[start..end]
   parts = if last.level == :denominator { parts_of_fraction(print) } else { none }
   count = if parts is some(chars) { chars.size } else if print == "…" { 3 } else { 1 }
   last.source.block == word.source.block
     and last.source.part == word.source.part
-    and last.source.end == word.source.start + size
+    and worksheet.is_unseen(word.print.bytes[end..size])
     and 0 < count <= symbols.size
     and (every at in symbols.size - count..symbols.size {
       symbols[at].source == last.source and match parts {
@@ -169,7 +171,7 @@ spec fn stands_on_line_for(symbol: Symbol, print: [u8]) -> Bool {
   }
 
   match symbol.print {
-    '_' => print.all(byte => byte == '_')
+    '_' => is_blank(print)
     '\'' => print == "'" or print == "‘" or print == "’"
     '"' => match symbol.facing {
       some(:opening) => print == "“"
@@ -182,8 +184,16 @@ spec fn stands_on_line_for(symbol: Symbol, print: [u8]) -> Bool {
     '/' => print == "/" or print == "\u{2044}"
     '…' | '“' | '”' | '\u{2044}' | '¼'..='¾' | '⅐'..='⅞' => false
     '⁰' | '¹' | '²' | '³' | '⁴'..='⁻' | '₀'..='₋' => false
+    _ if worksheet.is_unseen_code(Int(symbol.print)) => false
     else => print == "{symbol.print}" and not is_capital_letter(symbol.print)
   }
+}
+
+// Whether this is a run of underscores, which may have invisible characters among them.
+spec fn is_blank(print: [u8]) -> Bool {
+  is_utf8(print)
+    and print.first() == '_'
+    and utf8_chars(print).all(code => code == Int('_') or worksheet.is_unseen_code(code))
 }
 
 spec fn is_capital_letter(char: Char) -> Bool {

@@ -10,8 +10,9 @@ pub type Part = text | label
 // counted from 0.
 pub data Source { block: Size, part: Part, start: Size, end: Size }
 
-// Print between spaces, with its punctuation. It's joined if only no-break spaces are between it
-// and the word before it in the same text.
+// Print between spaces, with its punctuation and any invisible characters, though those aren't a
+// word by themselves. It's joined if the only spaces between it and the word before it in the same
+// text are no-break ones.
 pub data Word { print: Text, source: Source, is_joined: Bool = false }
 
 // Whether these are all the words of a worksheet, each once and in order.
@@ -38,28 +39,47 @@ pub spec fn are_block_words(words: [Word], block: Block, index: Int) -> Bool {
 // Whether these are all the words of a text, in order, and each says where it is and whether it's
 // joined.
 spec fn are_words_in(words: [Word], text: [u8], block: Int, part: Part) -> Bool {
-  last = words.last() else return is_white_space(text)
+  last = words.last() else return is_gap(text)
   source = last.source
+  earlier = words[..words.size - 1]
   source.block == block
     and source.part == part
     and source.start < source.end <= text.size
     and last.print == text[source.start..source.end]
     and utf8_chars(last.print).all(code => not is_space(code))
-    and is_white_space(text[source.end..])
-    and (words.size == 1 or words[words.size - 2].source.end < source.start)
-    and last.is_joined == ends_in_join(words[..words.size - 1], text[..source.start])
-    and are_words_in(words[..words.size - 1], text[..source.start], block, part)
+    and not is_unseen(last.print)
+    and is_gap(text[source.end..])
+    and utf8_chars(text[source.end..]).first_items(1).all(is_space)
+    and may_begin_word(earlier, text[..source.start])
+    and last.is_joined == ends_in_join(earlier, text[..source.start])
+    and are_words_in(earlier, text[..source.start], block, part)
 }
 
-// Whether a text has a word, and nothing after its last one but no-break spaces.
+// Whether a text is empty, or ends in a space that's after these words.
+spec fn may_begin_word(words: [Word], text: [u8]) -> Bool {
+  end = words.last()?.source.end else 0
+  (words.is_empty() and text.is_empty())
+    or (end <= text.size and utf8_chars(text[end..]).last() is some(code) and is_space(code))
+}
+
+// Whether a text has a word, and no spaces after its last one but no-break ones.
 spec fn ends_in_join(words: [Word], text: [u8]) -> Bool {
   last = words.last() else return false
-  last.source.end <= text.size and utf8_chars(text[last.source.end..]).all(is_no_break)
+  last.source.end <= text.size and utf8_chars(text[last.source.end..]).all(keeps_join)
 }
 
-spec fn is_no_break(code: Int) -> Bool { code is 0xa0 | 0x2007 | 0x202f }
+spec fn keeps_join(code: Int) -> Bool { code is 0xa0 | 0x2007 | 0x202f or is_unseen_code(code) }
 
-spec fn is_white_space(text: [u8]) -> Bool { is_utf8(text) and utf8_chars(text).all(is_space) }
+spec fn is_gap(text: [u8]) -> Bool {
+  is_utf8(text) and utf8_chars(text).all(code => is_space(code) or is_unseen_code(code))
+}
+
+// Whether this print has only invisible characters.
+pub spec fn is_unseen(print: [u8]) -> Bool {
+  is_utf8(print) and utf8_chars(print).all(is_unseen_code)
+}
+
+pub spec fn is_unseen_code(code: Int) -> Bool { code is 0xad | 0x200b | 0x2060 | 0xfeff }
 
 // Unicode's White_Space characters.
 spec fn is_space(code: Int) -> Bool {
@@ -135,10 +155,10 @@ fn split(text: Str, block: Size, part: Part) -> List<Word> {
 }
 
 proof fn space_follows(words: [Word], text: [u8], space: [u8], block: Int, part: Part) {
-  require are_words_in(words, text, block, part), is_white_space(space)
+  require are_words_in(words, text, block, part), is_gap(space)
   claim are_words_in(words, text + space, block, part)
   claim ends_in_join(words, text + space)
-    == (ends_in_join(words, text) and utf8_chars(space).all(is_no_break))
+    == (ends_in_join(words, text) and utf8_chars(space).all(keeps_join))
 
   end = words.last()?.source.end else 0
   utf8_join(text[end..], space)

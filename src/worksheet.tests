@@ -14,7 +14,10 @@ test "a question's words begin with its label" {
 
 test "the words are all that's between spaces, and each knows where it is" (text: Text) {
   words = Block.paragraph(text).words(0)
-  expect words.map(word => word.print[..]) == unicode.words(text)
+  expect words.map(word => word.print[..]) == unicode.words(text).filter(word => {
+    word.char_list().any(char => char is not '\u{ad}' | '\u{200b}' | '\u{2060}' | '\u{feff}')
+  })
+
   for word in words {
     expect text[word.source.start..word.source.end] == word.print
   }

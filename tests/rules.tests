@@ -9,7 +9,7 @@ import ../src/dots { Dots }
 import ../src/helpers { dots_of, sample_table, shown }
 import ../src/pages { Layout }
 import ../src/proofreading { Flag }
-import ../src/worksheet { Block, Part, Question }
+import ../src/worksheet { Block, Part, Question, Source }
 
 // Worksheets are made of a few pieces that are likely to clash.
 const spaces: List<Text> = [" ", " ", " ", "\u{a0}\n", "\u{a0}", "\u{2007}", "\u{202f}"]
@@ -105,7 +105,7 @@ fn check_sizes(file: Str, shape: Shape) {
 // placeholder are the flags.
 fn check_flags(table: Table, blocks: [Block], document: Document, has_page_numbers: Bool) {
   print = blocks.map(block => "{print_of(block, :label)} {print_of(block, :text)}").join(" ")
-  words = unicode.words(print)
+  words = unicode.words(print).filter(word => without_invisibles(word) != "")
   var count = 0, differences = List<Text>()
   for page, text in read_brf(table, document.brf(), has_page_numbers).split_inclusive('\u{c}') {
     var lines = text.trim_suffix("\u{c}").lines()
@@ -394,6 +394,10 @@ fn unjoined(block: Block) -> Block {
     .replace("\u{2007}", "\u{2003}")
     .replace("\u{202f}", "\u{2003}")
 
+  with_text(block, text)
+}
+
+fn with_text(block: Block, text: Str) -> Block {
   match block {
     :heading(_) => :heading(text)
     :paragraph(_) => :paragraph(text)
@@ -458,4 +462,84 @@ test "any text is translated, and only its unknown characters and typography are
   table = sample_table()
   blocks: List<Block> = [:paragraph(text)]
   check_flags(table, blocks, translate(table, blocks, layout), true)
+}
+
+const invisibles = ['\u{ad}', '\u{200b}', '\u{2060}', '\u{feff}']
+
+fn without_invisibles(print: Str) -> Text {
+  Text.from_chars(print.char_list().filter(char => not invisibles.has(char)))
+}
+
+// Where this print is once the invisible characters are gone.
+fn visible_source(blocks: [Block], source: Source) -> Source {
+  text = print_of(blocks[source.block], source.part)
+  Source {
+    ..source,
+    start: without_invisibles(text[..source.start]).size,
+    end: without_invisibles(text[..source.end]).size,
+  }
+}
+
+// The pages have the cells that they would without the invisible characters, for the same print.
+// So are the flags the same, but that any other word which has such a character is `typography`.
+fn check_invisibles(table: Table, blocks: [Block], shape: Shape) {
+  visible_blocks = blocks.map(block => with_text(block, without_invisibles(print_of(block, :text))))
+  plain = translate(table, visible_blocks, layout_of(shape))
+  var document = translate(table, blocks, layout_of(shape))
+  check_flags(table, blocks, document, shape.has_page_numbers)
+  for flag in document.flags {
+    source = visible_source(blocks, flag.source)
+    expect flag.reason
+      == (plain.flags.first_where(old_flag => old_flag.source == source)?.reason else :typography)
+    expect flag.print
+      == print_of(blocks[source.block], source.part)[flag.source.start..flag.source.end]
+  }
+
+  for edit page in document.pages {
+    for edit line in page.lines {
+      for edit cell in line.cells {
+        cell.source = cell.source.map(source => visible_source(blocks, source))
+      }
+    }
+  }
+
+  expect document.pages == plain.pages
+}
+
+type InvisibleIndex = Int where 0 <= it < 4
+data Insertion { at: u8, invisible: InvisibleIndex }
+
+fn with_insertions(block: Block, insertions: [Insertion]) -> Block {
+  var chars = print_of(block, :text).char_list()
+  for insertion in insertions {
+    chars.insert(Int(insertion.at) % (chars.size + 1), invisibles[insertion.invisible])
+  }
+
+  with_text(block, Text.from_chars(chars))
+}
+
+test "invisible characters change no cell, wherever they are" (
+  rows: List<Row>,
+  drafts: List<Draft>,
+  insertions: List<Insertion>,
+  shape: Shape,
+) {
+  blocks = drafts.map(draft => with_insertions(block_of(draft), insertions))
+  check_invisibles(sample_table(), blocks, shape)
+  check_invisibles(table_of(rows), blocks, shape)
+}
+
+test "nor do they on every side of any three pieces" {
+  set_time_limit(120s)
+  table = sample_table()
+  for at, first in pieces {
+    mark = invisibles[at % 4]
+    blocks = pieces.flat_map(second => {
+      pieces.map(third => Block.paragraph("{mark}{first}{mark}{second}{mark}{third}{mark}"))
+    })
+
+    for some_blocks in blocks.chunks(24) {
+      check_invisibles(table, some_blocks, Shape { width: 9, height: 8, has_page_numbers: true })
+    }
+  }
 }

@@ -67,6 +67,25 @@ around 1. a > labels.txt
 run 3 map "$table" labels.txt
 LC_ALL=C awk '$1 ~ /:1$/ { print $4 }' out | diff spaces -
 
+# Invisible characters change no dot, wherever they are in any kind of line.
+printf '# Sea\n#a\n # a\n12. a\n1.\ta\n1. \n1.\n1.5 a\n07. a\n123456789012345. a\n1234567890123456. a\n\n' > kinds.txt
+
+# inserted MARK prints each of those lines with the mark at each of its places in turn.
+inserted() {
+  LC_ALL=C awk -v mark="$1" '{
+    for (at = 0; at <= length($0); at++) print substr($0, 1, at) mark substr($0, at + 1)
+  }' kinds.txt
+}
+
+inserted '' > visible.txt
+run 0 write "$table" visible.txt
+mv out visible.brf
+for mark in '\302\255' '\342\200\213' '\342\201\240' '\357\273\277' '\357\273\277\302\255\357\273\277'; do
+  inserted "$mark" > invisible.txt
+  run 0 write "$table" invisible.txt
+  cmp out visible.brf
+done
+
 printf '\n7. the' > short.txt
 run 0 map "$table" short.txt 8 2
 has out '1:1:1 ⠼ number-indicator 2 "7"\n1:1:2 ⠛ digit 2 "7"\n1:1:3 ⠲ punctuation 2 "."
