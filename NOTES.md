@@ -1,7 +1,9 @@
 # Notes
 
 ## Open questions
-None.
+- **Should emboss pass over invisible characters inside a question's number, or after a `#`?** The
+  ticket names only a line's beginning and the place after the period. But one elsewhere in `12. ` or
+  `# ` would then make the line a paragraph, and rule 13 comes first. So emboss passes over those too.
 
 ## Rules that must always hold
 1. A contraction is used only in the positions that its table allows. One that's allowed at `start`
@@ -24,6 +26,8 @@ None.
 11. A question's later line never begins in the same cell as a paragraph's first.
 12. Where a capital indicator, or the one that ends a run of capitals, comes between two letters, a
     contraction straight before it is also allowed at `end`, and one straight after it at `start`.
+13. The invisible characters, which are U+00AD, U+200B, U+2060 and U+FEFF, never change a dot on the
+    pages. Every other rule on spelling and layout goes by the text without them.
 
 ## Other rules
 The code is Unified English Braille (UEB), in six dots, and every contraction comes from the table.
@@ -42,9 +46,13 @@ UEB's other limits on contractions, such as those on syllables, aren't applied.
 **Worksheets for emboss**
 - A question's number has at most 15 digits, and doesn't begin with 0. A line with any other number
   is a paragraph.
+- Invisible characters in or before a heading's `# ` or a question's `1. ` aren't part of the block's
+  text, and aren't flagged. Nor is a U+FEFF that begins the file.
 
 **Words**
 - Any white space separates words, including a line break or a no-break space.
+- A word's print and source take in the invisible characters at either end of it. A sign's source has
+  only those within its print, and a space's has all that are between the signs on either side.
 - Two words are joined if there's nothing between them but no-break spaces, which are U+00A0, U+2007
   and U+202F. One at either end of a text joins nothing, and a question's label isn't joined to its
   text. The blank cell between joined words is a space like any other, and reads back as a plain one.
@@ -75,7 +83,7 @@ UEB's other limits on contractions, such as those on syllables, aren't applied.
   one sign. A word that changes in just those ways is flagged as `typography`.
 - There are signs for ASCII, common accented letters, the math below, and a few marks for math and
   money. Any other character, such as ⁿ or a combining accent, becomes dots 1456 in an uncontracted
-  word, which is flagged as `no_sign`.
+  word, which is flagged as `no_sign`. That includes any that can't be seen but isn't in rule 13.
 - Reading doesn't apply the rules on lower signs, the limit on `start` or rule 12, so a file that has
   `,X 04`, `,O',3NOR` or `,S1,_W` reads back as its words.
 - When reading, a cell that has no meaning where it is comes back as its Unicode braille pattern.

@@ -28,6 +28,12 @@ Braille has different signs for opening and closing quotes. A straight quote's d
 from what's around it, and a wrong guess isn't flagged: `said:"Hi"` gets two closing quotes. Curly
 quotes settle it, since “ always opens and ” always closes.
 
+Text from the web often has invisible characters. U+00AD (the soft hyphen), U+200B, U+2060 and U+FEFF
+get no cell, and the pages have the same dots as if they weren't there. A word that has one is flagged
+as `typography`, unless it has a more serious flag. By themselves they aren't a word, and aren't
+flagged. Sources are still bytes of the text as you gave it, and may take them in. emboss also passes
+over them in telling a line's kind.
+
 ## Keeping words together
 To keep words on one line, such as a number and its unit or an answer and its letter, put a no-break
 space between them in place of the plain one. U+00A0, U+2007 and U+202F all work, in headings,
@@ -230,6 +236,9 @@ divided between lines or pages counts as one word.
   the signs for its characters in order, and nothing else but indicators. A sign may be a contraction,
   a plainer form such as ' for ’, or a placeholder for a character that has no sign. A whole run of
   underscores may be one sign, so a blank's length isn't kept.
+- **Invisible characters.** The four named above are the only exception to that. No sign stands for
+  one, and they never make a word, part one or undo a join. That the pages have just the same dots as
+  without them is only tested.
 - **Curly quotes.** A “ always gets an opening sign, and a ” the closing one. Which of the two opening
   signs is used is only tested, and so is which way a straight quote faces.
 - **Positions.** Each contraction has its entry's cells, matches the print, and is in a place that the
@@ -247,10 +256,11 @@ divided between lines or pages counts as one word.
   it is in print. So 2½ is never 21 over 2, nor x²5 x²⁵. This assumes that a student can tell an
   indicator from a sign with the same dots, which is only tested. So are the level of a ⁺ or ⁻, which
   number a comma or period belongs to, and finding which digits make a fraction.
-- **Sources.** Each cell of a sign leads to exactly the print that it stands for. An indicator leads
-  to the print of the sign after it, or to that print's first character, but one that closes a group
-  leads to the character before it. A space leads to the print between its neighbors. Margins, page
-  numbers and the mark that divides a word lead nowhere.
+- **Sources.** Each cell of a sign leads to exactly the print that it stands for, with any invisible
+  characters inside that. An indicator leads to the print of the sign after it, or to that print's
+  first character, but one that closes a group leads to the visible character before it. A space leads
+  to the print between its neighbors. Margins, page numbers and the mark that divides a word lead
+  nowhere.
 - **Joined words.** Words with only no-break spaces between them share a line, if they fit on one.
   An indent takes some of that room, and a heading's margins take six cells. Words that begin a
   paragraph have to fit on its first line. Joined words that don't fit may break anywhere, but only on
@@ -263,10 +273,10 @@ divided between lines or pages counts as one word.
 - **Sizes.** Every page has exactly the lines that you asked for, and no line has too many cells.
   Pages of 20 to 1,000 cells by 2 to 1,000 lines are never refused. Nor are unnumbered ones, down to
   8 cells and 1 line. That narrow pages are refused only when a page's number won't fit is only tested.
-- **Flags.** A word is flagged as `no_sign` exactly when one of its characters has no sign. Any other
-  word is flagged exactly when the library's reader, given just the dots on the finished pages, gets
-  something other than its print. The reader itself, and how it finds the words on the pages, are only
-  tested.
+- **Flags.** A word is flagged as `no_sign` exactly when one of its characters, other than those
+  invisible ones, has no sign. Any other word is flagged exactly when the library's reader, given just
+  the dots on the finished pages, gets something other than its print. The reader itself, and how it
+  finds the words on the pages, are only tested.
 
 A table has just the entries that `Table_new` was given. The embosser's file has one character for
 each cell of the pages, and the same line and page ends.

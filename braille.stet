@@ -148,7 +148,7 @@ fn write_block(table: Table, block: Block, index: Size) -> List<WrittenWord> {
 }
 
 fn write_word(table: Table, word: Word) -> WrittenWord {
-  proved require word.print.size > 0
+  proved require not worksheet.is_unseen(word.print)
   claim spelling.spell_word(result.cells, table, word)
 
   WrittenWord { cells: writing.write(table, symbols.of(word)), is_joined: word.is_joined }

@@ -1,6 +1,7 @@
 // The print that's above or below the line, and the characters that stand for it.
 
 import unicode
+import ./worksheet { is_invisible }
 
 // A fraction's three parts count as levels of their own.
 pub type Level = base | raised | lowered | numerator | fraction_line | denominator
@@ -45,12 +46,18 @@ fn position_of(char: Char) -> Size {
 }
 
 // Returns how many bytes there are in the fraction that this begins with, if it begins with raised
-// digits, a slash and lowered digits.
+// digits, a slash and lowered digits. Invisible characters may be among them.
 pub fn size_of_fraction(print: Str) -> Size? {
-  (top, rest) = unicode.split_prefix_where(print, is_raised_digit)
+  (top, rest) =
+    unicode.split_prefix_where(print, char => is_raised_digit(char) or is_invisible(char))
   after_slash = try (rest.strip_prefix("/") else rest.strip_prefix(fraction_slash))
-  (bottom, after) = unicode.split_prefix_where(after_slash, is_lowered_digit)
-  if top.is_empty() or bottom.is_empty() { none } else { print.size - after.size }
+  (bottom, after) =
+    unicode.split_prefix_where(after_slash, char => is_lowered_digit(char) or is_invisible(char))
+  if top.chars.all(is_invisible) or bottom.chars.all(is_invisible) {
+    none
+  } else {
+    print.size - after.size
+  }
 }
 
 // The fractions that are single characters.

@@ -43,7 +43,8 @@ fn words_in(line: [Dots]) -> List<[Dots]> {
 
 pub type Reason =
   | no_sign  // It has a character that has no sign, and a placeholder is there instead.
-  // Only the shape of a quote, a dash, an ellipsis, a blank, a slash or a fraction is different.
+  // Only the shape of a quote, a dash, an ellipsis, a blank, a slash or a fraction is different, or
+  // invisible characters are left out.
   | typography
   | misread  // It's different in some other way.
 

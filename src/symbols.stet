@@ -1,4 +1,5 @@
-// Takes a word apart into symbols, each of which has one sign in uncontracted braille.
+// Takes a word apart into symbols, each of which has one sign in uncontracted braille. An invisible
+// character gets none.
 
 import unicode
 import ./levels { Level }
@@ -193,6 +194,7 @@ spec fn stands_on_line_for(symbol: Symbol, print: [u8]) -> Bool {
 spec fn is_blank(print: [u8]) -> Bool {
   is_utf8(print)
     and print.first() == '_'
+    and print.last() == '_'
     and utf8_chars(print).all(code => code == Int('_') or worksheet.is_unseen_code(code))
 }
 
@@ -219,6 +221,12 @@ pub fn of(word: Word) -> List<Symbol> {
     spec to = end - word.source.start
     prove word.print.bytes[from..to] == "{char}"
 
+    prove utf8_chars("{char}") == [Int(char)]
+    if worksheet.is_invisible(char) {
+      proof invisible_is_covered(symbols, word, from, to)
+      continue
+    }
+
     // A fraction takes a whole run of raised digits, so it's only looked for where one begins.
     is_raised = levels.is_raised_digit(char)
     if is_raised
@@ -232,6 +240,7 @@ pub fn of(word: Word) -> List<Symbol> {
     if char == '_' and symbols.last()?.print == '_' {
       // A blank to fill in is one sign, however long it is in print.
       symbols[symbols.size - 1].source.end = source.end
+      proof blank_grows(symbols, before, word, from)
       prove cover(symbols, word, to)
     } else if levels.spelled_out(char) is some(fraction) {
       parts = fraction.char_list()
@@ -281,6 +290,42 @@ spec fn adds_parts(now: [Symbol], before: [Symbol], parts: [Char], source: Sourc
     }
 }
 
+proof fn invisible_is_covered(symbols: [Symbol], word: Word, from: Int, to: Int) {
+  require 0 <= from <= to <= word.print.size
+  require cover(symbols, word, from), worksheet.is_unseen(word.print.bytes[from..to])
+  claim cover(symbols, word, to)
+
+  print = word.print.bytes
+  end = (symbols.last()?.source.end else word.source.start) - word.source.start
+  prove print[end..to] == print[end..from] + print[from..to]
+  utf8_join(print[end..from], print[from..to])
+  utf8_chars_join(print[end..from], print[from..to])
+}
+
+proof fn blank_grows(now: [Symbol], before: [Symbol], word: Word, from: Int) {
+  spec (print, count) = (word.print.bytes, before.size - 1)
+
+  require 0 <= from < print.size and print[from..from + 1] == "_"
+  require count >= 0 and before[count].print == '_' and suits_level(before[count])
+  require cover(before, word, from), now.size == before.size, now[..count] == before[..count]
+  require now[count] == Symbol { ..before[count], source: now[count].source }
+  require now[count].source == Source { ..before[count].source, end: now[count].source.end }
+  require now[count].source.end == word.source.start + from + 1
+
+  claim cover(now, word, from + 1)
+
+  start = before[count].source.start - word.source.start
+  end = before[count].source.end - word.source.start
+  prove is_blank(print[start..end])
+  prove print[start..from] == print[start..end] + print[end..from]
+  utf8_join(print[start..end], print[end..from])
+  utf8_chars_join(print[start..end], print[end..from])
+  prove print[start..from + 1] == print[start..from] + "_".bytes
+  utf8_join(print[start..from], "_")
+  utf8_chars_join(print[start..from], "_")
+  prove is_blank(print[start..from + 1])
+}
+
 proof fn fraction_has_parts(char: Char, parts: [Char]) {
   require levels.spelled_out(char) is some(fraction) and parts == fraction.char_list()
   claim parts.last() is some('₀'..='₉') and every part in parts { may_be_part(part) }
@@ -304,7 +349,7 @@ proof fn fraction_is_covered(
 }
 
 fn add(edit symbols: List<Symbol>, char: Char, source: Source, is_in_fraction: Bool) {
-  proved require are_sound(symbols)
+  proved require are_sound(symbols) and not worksheet.is_invisible(char)
   claim are_sound(symbols)
   claim symbols == old symbols + [next((old symbols).last(), char, source, is_in_fraction)]
 
@@ -312,6 +357,7 @@ fn add(edit symbols: List<Symbol>, char: Char, source: Source, is_in_fraction: B
 }
 
 fn next(previous: Symbol?, char: Char, source: Source, is_in_fraction: Bool) -> Symbol {
+  proved require not worksheet.is_invisible(char)
   claim result.source == source
   claim if char is not '…' | '\u{2044}' | '¼'..='¾' | '⅐'..='⅞' { stands_for(result, "{char}") }
   claim if is_in_fraction and may_be_part(char) { is_part(result, char) }

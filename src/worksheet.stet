@@ -79,6 +79,7 @@ pub spec fn is_unseen(print: [u8]) -> Bool {
   is_utf8(print) and utf8_chars(print).all(is_unseen_code)
 }
 
+// Claims use this list, so that a slip in `is_invisible` can't change them.
 pub spec fn is_unseen_code(code: Int) -> Bool { code is 0xad | 0x200b | 0x2060 | 0xfeff }
 
 // Unicode's White_Space characters.
@@ -103,7 +104,7 @@ pub fn words_of(blocks: [Block]) -> List<Word> {
 // Returns the words of the block that's at `index` in its worksheet.
 pub fn Block.words(self, index: Size) -> List<Word> {
   claim are_block_words(result, self, index)
-  claim every word in result { word.print.size > 0 }
+  claim every word in result { not is_unseen(word.print) }
 
   match self {
     :heading(text) | :paragraph(text) => split(text, index, :text)
@@ -117,31 +118,52 @@ pub fn Block.words(self, index: Size) -> List<Word> {
   }
 }
 
+// Text from the web has these characters, which a teacher can't see. They get no cell.
+pub fn is_invisible(char: Char) -> Bool { char is '\u{ad}' | '\u{200b}' | '\u{2060}' | '\u{feff}' }
+
 fn split(text: Str, block: Size, part: Part) -> List<Word> {
   claim are_words_in(result, text, block, part)
-  claim every word in result { word.print.size > 0 }
+  claim every word in result { not is_unseen(word.print) }
 
-  var words = List<Word>(), end: Size = 0, joins_next = false
+  var words = List<Word>(), end: Size = 0, after_space: Size = 0, joins_next = false
   for char in text.chars {
     invariant end <= text.size and _rest == text.bytes[end..]
     invariant are_words_in(words, text.bytes[..end], block, part)
     invariant joins_next == ends_in_join(words, text.bytes[..end])
+    invariant every word in words { not is_unseen(word.print) }
+    invariant words.last()?.source.end == end
+      or (after_space <= end
+        and is_unseen(text.bytes[after_space..end])
+        and are_words_in(words, text.bytes[..after_space], block, part)
+        and may_begin_word(words, text.bytes[..after_space])
+        and joins_next == ends_in_join(words, text.bytes[..after_space]))
 
     start = end
     end += char.utf8_size()
     prove text.bytes[start..end] == "{char}"
     prove utf8_chars("{char}") == [Int(char)]
     if char.is_space() {
-      proof space_follows(words, text.bytes[..start], "{char}", block, part)
+      proof gap_grows(words, text.bytes[..start], "{char}", block, part)
       prove text.bytes[..end] == text.bytes[..start] + "{char}".bytes
       if char is not '\u{a0}' | '\u{2007}' | '\u{202f}' { joins_next = false }
+      after_space = end
       continue
     }
 
     spec before = words
     if words.last()?.source.end != start {
-      source = Source { block, part, start, end: start }
-      words.push(Word { print: "", source, is_joined: joins_next })
+      // A word takes in the invisible characters that come straight before its first other one.
+      if is_invisible(char) {
+        proof gap_grows(words, text.bytes[..start], "{char}", block, part)
+        prove text.bytes[..end] == text.bytes[..start] + "{char}".bytes
+        prove text.bytes[after_space..end] == text.bytes[after_space..start] + "{char}".bytes
+        proof utf8_join(text.bytes[after_space..start], "{char}")
+        proof utf8_chars_join(text.bytes[after_space..start], "{char}")
+        continue
+      }
+
+      source = Source { block, part, start: after_space, end: start }
+      words.push(Word { print: text[after_space..start], source, is_joined: joins_next })
     }
 
     edit word = words[words.size - 1]
@@ -154,13 +176,17 @@ fn split(text: Str, block: Size, part: Part) -> List<Word> {
   words
 }
 
-proof fn space_follows(words: [Word], text: [u8], space: [u8], block: Int, part: Part) {
-  require are_words_in(words, text, block, part), is_gap(space)
-  claim are_words_in(words, text + space, block, part)
-  claim ends_in_join(words, text + space)
-    == (ends_in_join(words, text) and utf8_chars(space).all(keeps_join))
+proof fn gap_grows(words: [Word], text: [u8], more: [u8], block: Int, part: Part) {
+  require are_words_in(words, text, block, part), is_gap(more)
+  require words.last()?.source.end != text.size or utf8_chars(more).first_items(1).all(is_space)
+  claim are_words_in(words, text + more, block, part)
+  claim ends_in_join(words, text + more)
+    == (ends_in_join(words, text) and utf8_chars(more).all(keeps_join))
+  claim if utf8_chars(more).last() is some(code) and is_space(code) {
+    may_begin_word(words, text + more)
+  }
 
   end = words.last()?.source.end else 0
-  utf8_join(text[end..], space)
-  utf8_chars_join(text[end..], space)
+  utf8_join(text[end..], more)
+  utf8_chars_join(text[end..], more)
 }

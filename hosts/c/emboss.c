@@ -82,19 +82,35 @@ static size_t match(const char *at, const char *const *characters) {
   return 0;
 }
 
-// "# " begins a heading. A number, a period and any white space begin a question.
+static const char *skip_invisibles(const char *at) {
+  static const char *const invisibles[] = {"\u00ad", "\u200b", "\u2060", "\ufeff", NULL};
+  for (size_t size; (size = match(at, invisibles)) > 0;) at += size;
+  return at;
+}
+
+// "# " begins a heading. A number, a period and any white space begin a question. Invisible
+// characters before or among those make no difference.
 static braille_Block parse_block(const char *line, size_t size) {
-  if (strncmp(line, "# ", 2) == 0) {
-    return (braille_Block){.kind = braille_Block_heading, .heading = {line + 2, size - 2, 0}};
+  const char *at = skip_invisibles(line), *end = line + size;
+  if (*at == '#' && *skip_invisibles(at + 1) == ' ') {
+    const char *text = skip_invisibles(at + 1) + 1;
+    return (braille_Block){.kind = braille_Block_heading, .heading = {text, end - text, 0}};
   }
 
   // A number that a label couldn't repeat exactly, such as 007, stays in a paragraph.
-  size_t digits = strspn(line, "0123456789");
-  size_t space = line[digits] == '.' ? match(line + digits + 1, spaces) : 0;
-  if (digits >= 1 && digits <= 15 && line[0] != '0' && space > 0) {
-    size_t start = digits + 1 + space;
-    braille_Question question = {.number = atoll(line), .text = {line + start, size - start, 0}};
-    return (braille_Block){.kind = braille_Block_question, .question = question};
+  int64_t number = 0;
+  if (*at != '0') {
+    for (int digits = 0; digits < 15 && *at >= '0' && *at <= '9'; digits++) {
+      number = 10 * number + (*at - '0');
+      at = skip_invisibles(at + 1);
+    }
+  }
+
+  if (number > 0 && *at == '.') {
+    at = skip_invisibles(at + 1);
+    const char *text = at + match(at, spaces);
+    braille_Question question = {.number = number, .text = {text, end - text, 0}};
+    if (text > at) return (braille_Block){.kind = braille_Block_question, .question = question};
   }
 
   return (braille_Block){.kind = braille_Block_paragraph, .paragraph = {line, size, 0}};
