@@ -40,3 +40,14 @@ for piece in 1 the aB b- '"' "a'" '(b' 3a, in- ² ²⁻ ½ ²/ x₂-; do
   { repeat 200000 "$piece"; echo a; } > large.txt
   round_trip
 done
+
+# Invisible characters change no dot of a large worksheet, or of a very long word or gap. Here a |
+# stands for U+00AD.
+for piece in '12. Un|der|stand | the Sea|World map.\n' '|' '| ' 'the|' '_|' '²|' '²|/|₂|'; do
+  { repeat 100000 "$piece"; echo a; } > marked.txt
+  tr -d '|' < marked.txt > large.txt
+  timeout 60 "$emboss" write "$table" large.txt > large.brf 2> flags
+  sed "s/|/$(printf '\302\255')/g" marked.txt > large.txt
+  timeout 60 "$emboss" write "$table" large.txt > marked.brf 2> flags
+  cmp large.brf marked.brf
+done
