@@ -126,8 +126,6 @@ export fn translate(table: Table, blocks: [Block], layout: Layout) -> Document f
 
   prove every index, block in blocks {
     indents.are_kept(pages.lines_of(finished), block, write_block(table, block, index))
-  } by {
-    prove lines.are_among(all_passages[index].lines, pages.lines_of(finished))
   }
 
   found = proofreading.words_on(proofreading.sheets_of(finished), layout.has_page_numbers)

@@ -297,11 +297,10 @@ proof fn invisible_is_covered(symbols: [Symbol], word: Word, from: Int, to: Int)
 
   print = word.print.bytes
   end = (symbols.last()?.source.end else word.source.start) - word.source.start
-  prove print[end..to] == print[end..from] + print[from..to]
   utf8_join(print[end..from], print[from..to])
-  utf8_chars_join(print[end..from], print[from..to])
 }
 
+// A blank takes in the underscore at `from`, and any invisible characters before that.
 proof fn blank_grows(now: [Symbol], before: [Symbol], word: Word, from: Int) {
   spec (print, count) = (word.print.bytes, before.size - 1)
 
@@ -316,13 +315,8 @@ proof fn blank_grows(now: [Symbol], before: [Symbol], word: Word, from: Int) {
 
   start = before[count].source.start - word.source.start
   end = before[count].source.end - word.source.start
-  prove is_blank(print[start..end])
   prove print[start..from] == print[start..end] + print[end..from]
-  utf8_join(print[start..end], print[end..from])
-  utf8_chars_join(print[start..end], print[end..from])
   prove print[start..from + 1] == print[start..from] + "_".bytes
-  utf8_join(print[start..from], "_")
-  utf8_chars_join(print[start..from], "_")
   prove is_blank(print[start..from + 1])
 }
 

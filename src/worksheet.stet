@@ -131,6 +131,8 @@ fn split(text: Str, block: Size, part: Part) -> List<Word> {
     invariant are_words_in(words, text.bytes[..end], block, part)
     invariant joins_next == ends_in_join(words, text.bytes[..end])
     invariant every word in words { not is_unseen(word.print) }
+
+    // Outside a word, there are only invisible characters since the last space.
     invariant words.last()?.source.end == end
       or (after_space <= end
         and is_unseen(text.bytes[after_space..end])
