@@ -57,3 +57,15 @@ test "they neither join words nor undo a join" {
   expect shown(embossed("The rope is 12{each("| |", " |~", "~| ")}m long.", "\u{2060}", 18))
     == "  ,! ROPE IS #AB\r\n;M L;G4"
 }
+
+test "a space's source takes in the invisible characters beside it, and so do the words' flags" {
+  document = embossed("a| \u{200b}b")
+  expect shown(document) == "  A ;B"
+  expect document.pages[0].lines[0].cells[2..].map(cell => cell.source)
+    == [bytes(0, 1), bytes(1, 7), bytes(7, 8), bytes(7, 8)]
+
+  expect document.flags.map(flag => (flag.reason, flag.source))
+    == [(:typography, bytes(0, 3)), (:typography, bytes(4, 8))]
+}
+
+fn bytes(start: Size, end: Size) -> Source { Source { block: 0, part: :text, start, end } }

@@ -43,6 +43,11 @@ printf '1.5 liters\n # of apples: 5\n1.\n#\ta' > paragraphs.txt
 run 0 write "$table" paragraphs.txt 40 5
 has out '  #A4E LIT]S\r\n  _? ( APPLES3 #E\r\n  #A4\r\n  _? A\r\n%38s#A\r\n\f'
 
+# A question's number has at most 15 digits, and doesn't begin with 0.
+printf '007. Go\n0. Go\n1234567890123456. Go\n123456789012345. Go\n' > numbers.txt
+run 0 write "$table" numbers.txt 40 5
+has out '  #JJG4 ,G\r\n  #J4 ,G\r\n  #ABCDEFGHIJABCDEF4 ,G\r\n#ABCDEFGHIJABCDE4 ,G\r\n%38s#A\r\n\f'
+
 # around BEFORE AFTER prints a line for each character from U+0001 to U+FFFF that doesn't end one.
 around() {
   LC_ALL=C awk -v before="$1" -v after="$2" 'BEGIN {
@@ -85,6 +90,50 @@ for mark in '\302\255' '\342\200\213' '\342\201\240' '\357\273\277' '\357\273\27
   run 0 write "$table" invisible.txt
   cmp out visible.brf
 done
+
+# Those in a line's "12. " or "# " aren't flagged, nor is a byte order mark that begins the file.
+printf '\342\200\2131\302\2552. Go\n#\342\200\213 Sea\n' > markers.txt
+run 0 write "$table" markers.txt 40 4
+has out '#AB4 ,G\r\n\r\n%18s,SEA\r\n%38s#A\r\n\f'
+has err ''
+printf '\357\273\277Go\n\357\273\277Go\n' > marks.txt
+run 0 write "$table" marks.txt 40 3
+has out '  ,G\r\n  ,G\r\n%38s#A\r\n\f'
+has err 'marks.txt:2: typography: \357\273\277Go reads back as Go (page 1, line 2)\n'
+
+# U+200D can't be seen either, but it's just a character that has no sign.
+printf 'the\342\200\215cat' > joiner.txt
+run 3 write "$table" joiner.txt 40 2
+has out '  ;;THE?CAT\r\n%38s#A\r\n\f'
+has err 'joiner.txt:1: no sign: the\342\200\215cat reads back as the⠹cat (page 1, line 1)\n'
+
+# Joined words that have invisible characters share a line if one can hold them.
+printf '1. Sea\302\255World has 2\342\201\240½\302\240tanks.' > tanks.txt
+flags='tanks.txt:1: typography: Sea\302\255World reads back as SeaWorld (page 1, line 1)
+tanks.txt:1: typography: 2\342\201\240½ reads back as 2½ (page 1, line 2)\n'
+run 0 write "$table" tanks.txt 17 3
+has out '#A4 ,SEA,_W HAS\r\n    #B#A/B TANKS4\r\n%15s#A\r\n\f'
+has err "$flags"
+run 0 write "$table" tanks.txt 16 4
+has out '#A4 ,SEA,_W HAS\r\n    #B#A/B\r\n    TANKS4\r\n%14s#A\r\n\f'
+has err "$flags"
+
+# Each piece of a divided word keeps a question's indent, or is centered in a heading.
+printf '2. Éé.' > divided.txt
+run 0 write "$table" divided.txt 8 5
+has out '#B4\r\n    ,^/"\r\n    E"\r\n    ^/E4\r\n%6s#A\r\n\f'
+printf '# Photosynthesis' > divided.txt
+run 0 write "$table" divided.txt 12 4
+has out '   ,PHOT"\r\n   OSYN!"\r\n    SIS\r\n%10s#A\r\n\f'
+
+# Of two entries for the same print, the first is written and both are read.
+printf 'the 2346 anywhere\nthe 1456 anywhere\n' > twice.txt
+printf 'the' > the.txt
+run 0 write twice.txt the.txt 40 2
+has out '  !\r\n%38s#A\r\n\f'
+printf '! ?\r\n#A\r\n\f' > both.brf
+run 0 read twice.txt both.brf
+has out 'the the\n1\n\f'
 
 printf '\n7. the' > short.txt
 run 0 map "$table" short.txt 8 2
@@ -136,6 +185,10 @@ run 2 write "$table"
 run 1 write "$table" missing.txt
 run 1 write "$table" sea.txt 7 25
 has err 'emboss: layout: a line has to have 8 to 1000 cells\n'
+run 1 write "$table" sea.txt 40 1
+has err 'emboss: layout: a page has to have 2 to 1000 lines\n'
+run 1 write "$table" sea.txt 40 x
+has err 'emboss: x: not a number\n'
 printf 'but 12 alone\nby 12 alone\n' > clash.txt
 run 1 write clash.txt sea.txt
 has err 'emboss: clash.txt:2: entry 1 has the same cells in the same position\n'
