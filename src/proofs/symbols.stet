@@ -1,0 +1,63 @@
+// Why the symbols still cover the print after each of its characters.
+
+part of symbols
+
+spec fn adds_parts(now: [Symbol], before: [Symbol], parts: [Char], source: Source) -> Bool {
+  now.size == before.size + parts.size
+    and now[..before.size] == before
+    and every at in before.size..now.size {
+      now[at].source == source and is_part(now[at], parts[at - before.size])
+    }
+}
+
+proof fn invisible_is_covered(symbols: [Symbol], word: Word, from: Int, to: Int) {
+  require 0 <= from <= to <= word.print.size
+  require cover(symbols, word, from), worksheet.is_unseen(word.print.bytes[from..to])
+  claim cover(symbols, word, to)
+
+  print = word.print.bytes
+  end = (symbols.last()?.source.end else word.source.start) - word.source.start
+  utf8_join(print[end..from], print[from..to])
+}
+
+// A blank takes in the underscore at `from`, and any invisible characters before that.
+proof fn blank_grows(now: [Symbol], before: [Symbol], word: Word, from: Int) {
+  spec (print, count) = (word.print.bytes, before.size - 1)
+
+  require 0 <= from < print.size and print[from..from + 1] == "_"
+  require count >= 0 and before[count].print == '_' and suits_level(before[count])
+  require cover(before, word, from), now.size == before.size, now[..count] == before[..count]
+  require now[count] == Symbol { ..before[count], source: now[count].source }
+  require now[count].source == Source { ..before[count].source, end: now[count].source.end }
+  require now[count].source.end == word.source.start + from + 1
+
+  claim cover(now, word, from + 1)
+
+  start = before[count].source.start - word.source.start
+  end = before[count].source.end - word.source.start
+  prove print[start..from] == print[start..end] + print[end..from]
+  prove print[start..from + 1] == print[start..from] + "_".bytes
+  prove is_blank(print[start..from + 1])
+}
+
+proof fn fraction_has_parts(char: Char, parts: [Char]) {
+  require levels.spelled_out(char) is some(fraction) and parts == fraction.char_list()
+  claim parts.last() is some('₀'..='₉') and every part in parts { may_be_part(part) }
+}
+
+proof fn fraction_is_covered(
+  now: [Symbol],
+  before: [Symbol],
+  parts: [Char],
+  word: Word,
+  source: Source,
+) {
+  spec (from, to) = (source.start - word.source.start, source.end - word.source.start)
+
+  require source.block == word.source.block and source.part == word.source.part
+  require 0 <= from < to <= word.print.size and cover(before, word, from)
+  require parts_of_fraction(word.print.bytes[from..to]) == parts and parts.last() is some('₀'..='₉')
+  require adds_parts(now, before, parts, source)
+
+  claim cover(now, word, to)
+}
