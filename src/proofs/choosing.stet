@@ -1,4 +1,5 @@
-// Why the choices for a word never leave a contraction among only lower signs.
+// Why the choices for a word never leave a contraction among only lower signs, and why
+// `stands_alone` may stop at the first mark that isn't closing punctuation.
 
 part of choosing
 
@@ -71,4 +72,16 @@ proof fn upper_is_reached(
   } by {
     upper_is_reached(choices, changed, table, word, from)
   }
+}
+
+proof fn closes_at_first_other(word: [Symbol], at: Int) {
+  require 0 <= at <= word.size
+  decreases word.size - at
+  claim closes(word, at)
+    == match word[at..].find_where(symbol => not signs.is_closing(symbol.print)) {
+      some(next) => signs.is_dash(word[at + next].print)
+      none => true
+    }
+
+  if at < word.size { closes_at_first_other(word, at + 1) }
 }
