@@ -2,6 +2,7 @@
 
 part claims/choosing, proofs/choosing
 
+import ./capitals
 import ./contractions { Entry, Position, Table }
 import ./dots { Dots }
 import ./signs
@@ -78,7 +79,7 @@ fn shortest(table: Table, word: [Symbol]) -> List<Size?> {
   var costs = List.filled(word.size + 1, Cost {})  // The cost of the rest, from each symbol on.
   var reach = word.size  // A contraction can't go past the letters, or over a capital indicator.
   for start, symbol in reverse word {
-    if not is_letter(word, start + 1) or symbols.case_mark(word, start + 1) is not none {
+    if not is_letter(word, start + 1) or capitals.mark_at(word, start + 1) is not none {
       reach = start + 1
     }
 
@@ -120,11 +121,11 @@ fn is_clear(entry: Entry, place: Position, word: [Symbol], start: Size, end: Siz
 
 // To a reader, a capital indicator between two letters ends one word and starts another.
 fn may_start(entry: Entry, word: [Symbol], start: Size) -> Bool {
-  entry.places.start or symbols.case_mark(word, start) is none
+  entry.places.start or capitals.mark_at(word, start) is none
 }
 
 fn may_end(entry: Entry, word: [Symbol], end: Size) -> Bool {
-  entry.places.end or symbols.case_mark(word, end) is none
+  entry.places.end or capitals.mark_at(word, end) is none
 }
 
 // Whether a word's neighbor is there, and isn't a bracket.

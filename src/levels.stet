@@ -6,7 +6,8 @@ import ./worksheet { is_invisible }
 // A fraction's three parts count as levels of their own.
 pub type Level = base | raised | lowered | numerator | fraction_line | denominator
 
-pub fn Level.is_in_run(self) -> Bool { self is :raised | :lowered }
+// Whether this is the level of a superscript or a subscript.
+pub fn Level.is_script(self) -> Bool { self is :raised | :lowered }
 pub fn Level.is_in_fraction(self) -> Bool { self is :numerator | :fraction_line | :denominator }
 
 // These three are in the same order.

@@ -141,7 +141,7 @@ fn level_of(indicator: Dots) -> Level? {
 }
 
 // Returns what a level indicator covers, if a number, a sign or a group begins here, and its end.
-fn Scan.run(self, start: Size, level: Level) -> (Text, Size)? {
+fn Scan.script(self, start: Size, level: Level) -> (Text, Size)? {
   var end = @skip_grouping(start, signs.group_start) else return @item(start, level)
   var print = ""
   while @item(end, level) is some((item, item_end)) {
@@ -210,7 +210,7 @@ fn Reader.step(edit self, word: Scan) {
       and word.takes_case(@at + size, case, @before) {
     @case = case
     @at += size
-  } else if @level_here(word) is some(level) and word.run(@at + 1, level) is some((print, end)) {
+  } else if @level_here(word) is some(level) and word.script(@at + 1, level) is some((print, end)) {
     @add_math(print, level, word.cells[@at..end])
   } else if word.fraction(@at) is some((print, end)) {
     @add_math(print, :denominator, word.cells[@at..end])

@@ -199,25 +199,6 @@ pub fn plain_print(symbols: [Symbol]) -> Text {
   print
 }
 
-// The indicator that goes before a symbol to show its case.
-pub type CaseMark = capital | capitals | capitals_end
-
-pub fn case_mark(symbols: [Symbol], at: Size) -> CaseMark? {
-  if is_capital(symbols, at) {
-    if is_capital(symbols, at - 1) { return none }
-    return if is_capital(symbols, at + 1) { :capitals } else { :capital }
-  }
-
-  // Anything but a letter ends a run of capitals by itself.
-  is_after_run = is_capital(symbols, at - 1) and is_capital(symbols, at - 2)
-  if is_after_run and symbols.get(at) is some(symbol) and signs.has_case(symbol.print) {
-    :capitals_end
-  } else {
-    none
-  }
-}
-
-fn is_capital(symbols: [Symbol], at: Int) -> Bool { symbols.get(at)?.is_capital == true }
 pub fn is_letter(symbols: [Symbol], at: Int) -> Bool { symbols.get(at)?.kind == :letter }
 
 // Returns where the run of letters that begins at `start` ends.
@@ -227,13 +208,4 @@ pub fn end_of_letters(symbols: [Symbol], start: Size) -> Size {
 
   count = symbols[start..].find_where(symbol => symbol.kind != :letter) else return symbols.size
   start + count
-}
-
-// Returns the run of raised or lowered print that begins here, if one does.
-pub fn run_at(symbols: [Symbol], start: Size) -> [Symbol]? {
-  level = symbols[start].level
-  if not level.is_in_run() or symbols.get(start - 1)?.level == level { return none }
-
-  rest = symbols[start..]
-  rest[..(rest.find_where(symbol => symbol.level != level) else rest.size)]
 }

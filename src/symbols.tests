@@ -22,9 +22,3 @@ test "a hyphen starts afresh, and a number lasts until then" {
   expect found.map(symbol => symbol.is_at_opening) == [true, true, false, false, false, true]
   expect found.map(symbol => symbol.is_after_number) == [false, false, true, true, true, false]
 }
-
-test "capitals are marked where they begin, and where lower case follows a run of them" {
-  found = symbols_of("AbCDs-EF.")
-  marks = List.filled_by(found.size, at => case_mark(found, at))
-  expect marks == [:capital, none, :capitals, none, :capitals_end, none, :capitals, none, none]
-}

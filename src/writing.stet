@@ -1,14 +1,16 @@
 // Writes one word in braille.
 
+import ./capitals
 import ./cells { Cell, Role, Writer }
 import ./choosing
 import ./contractions { Table }
 import ./dots { Dots }
 import ./numbers { student_after }
 import ./reading
+import ./scripts
 import ./signs { Kind }
 import ./spelling
-import ./symbols { CaseMark, Symbol }
+import ./symbols { Symbol }
 import ./worksheet { Source }
 
 // `grade_1` is spelled out too, after an indicator which says that nothing in it is a contraction.
@@ -25,7 +27,7 @@ pub fn write(table: Table, word: [Symbol]) -> List<Cell> {
   claim numbers.agree(result, word)
   claim word.is_empty() or cells.are_one_word(result)
 
-  if word.all(symbol => symbol.kind != :unknown) and grade_1_indicators_for_runs(word) <= 1 {
+  if word.all(symbol => symbol.kind != :unknown) and grade_1_indicators_for_scripts(word) <= 1 {
     print = symbols.plain_print(word)
     for style in [Style.contracted, :spelled] {
       written = write_in(style, table, word)
@@ -36,21 +38,18 @@ pub fn write(table: Table, word: [Symbol]) -> List<Cell> {
   write_in(:grade_1, table, word)
 }
 
-// Counts the indicators that begin a run or a group, and that no number has put in grade 1. The end
-// of a group needs one only if both of those did.
-fn grade_1_indicators_for_runs(word: [Symbol]) -> Int {
+// Counts the indicators that begin a script or a group, and that no number has put in grade 1. The
+// end of a group needs one only if both of those did.
+fn grade_1_indicators_for_scripts(word: [Symbol]) -> Int {
   var count = 0
   for at, symbol in word {
-    if not symbol.is_after_number and symbols.run_at(word, at) is some(run) {
-      count += if needs_group(run) { 2 } else { 1 }
+    if not symbol.is_after_number and scripts.beginning_at(word, at) is some(script) {
+      count += if scripts.needs_group(script) { 2 } else { 1 }
     }
   }
 
   count
 }
-
-// By itself, a level indicator covers one number or one sign.
-fn needs_group(run: [Symbol]) -> Bool { run.size > 1 and run.any(symbol => symbol.kind != :digit) }
 
 fn write_in(style: Style, table: Table, word: [Symbol]) -> List<Cell> {
   proved require symbols.are_sound(word)
@@ -77,12 +76,12 @@ fn write_in(style: Style, table: Table, word: [Symbol]) -> List<Cell> {
     spec (before, start) = (writer.cells, at)
     source = word[at].source
     put_marks(edit writer, style, table, word, choices, at)
-    if symbols.run_at(word, at) is some(run) {
-      put_level(edit writer, style, run)
-      prove numbers.is_run(word, at, at + run.size, word[at].level)
-      if needs_group(run) { group_end = at + run.size }
-      proof if not needs_group(run) {
-        numbers.digits_are_plain(word, at, at + run.size, word[at].level)
+    if scripts.beginning_at(word, at) is some(script) {
+      put_level(edit writer, style, script)
+      prove numbers.is_script(word, at, at + script.size, word[at].level)
+      if scripts.needs_group(script) { group_end = at + script.size }
+      proof if not scripts.needs_group(script) {
+        numbers.digits_are_plain(word, at, at + script.size, word[at].level)
       }
     }
 
@@ -147,7 +146,7 @@ fn put_marks(
     writer.put(signs.grade_1_indicator, :grade_1_indicator, source)
   }
 
-  if symbols.case_mark(word, at) is some(mark) { put_case_mark(edit writer, mark, source) }
+  if capitals.mark_at(word, at) is some(mark) { put_case_mark(edit writer, mark, source) }
 }
 
 // Whether letters that stand alone begin here, and have the cells of another word, as b has those
@@ -195,7 +194,7 @@ fn put_sign(edit writer: Writer, sign: [Dots], role: Role, source: Source) {
   }
 }
 
-fn put_case_mark(edit writer: Writer, mark: CaseMark, source: Source) {
+fn put_case_mark(edit writer: Writer, mark: capitals.Mark, source: Source) {
   claim spelling.adds_marks(writer.cells, old writer.cells, source)
   claim student_after(writer.cells) == student_after(old writer.cells)
 
@@ -208,25 +207,30 @@ fn put_case_mark(edit writer: Writer, mark: CaseMark, source: Source) {
 }
 
 // A word that isn't in grade 1 has a group only after a digit.
-fn put_level(edit writer: Writer, style: Style, run: [Symbol]) {
-  proved require run.size > 0
-    and run[0].level.is_in_run()
+fn put_level(edit writer: Writer, style: Style, script: [Symbol]) {
+  proved require script.size > 0
+    and script[0].level.is_script()
     and not student_after(writer.cells).is_in_group
-  claim spelling.adds_marks(writer.cells, old writer.cells, run[0].source)
+  claim spelling.adds_marks(writer.cells, old writer.cells, script[0].source)
   claim student_after(writer.cells) == numbers.Student {
     ..student_after(old writer.cells),
-    level: run[0].level,
-    is_in_group: needs_group(run),
+    level: script[0].level,
+    is_in_group: scripts.needs_group(script),
   }
 
-  source = run[0].source
-  if style != :grade_1 and not run[0].is_after_number {
+  source = script[0].source
+  if style != :grade_1 and not script[0].is_after_number {
     writer.put(signs.grade_1_indicator, :grade_1_indicator, source)
   }
 
-  indicator = if run[0].level == :raised { signs.raised_indicator } else { signs.lowered_indicator }
+  indicator = if script[0].level == :raised {
+    signs.raised_indicator
+  } else {
+    signs.lowered_indicator
+  }
+
   writer.put(indicator, :level_indicator, source)
-  if needs_group(run) { writer.put(signs.group_start, :grouping_indicator, source) }
+  if scripts.needs_group(script) { writer.put(signs.group_start, :grouping_indicator, source) }
 }
 
 fn put_group_end(edit writer: Writer, source: Source) {

@@ -116,26 +116,26 @@ test "other raised print still has no sign" {
   expect paragraph(each("ⁱ", "⁼", "⁽", "₌", "₍", "ₐ", "ª")).flags[0].reason == :no_sign
 }
 
-test "a run is grouped unless it's all digits or a single sign" {
+test "a superscript or subscript is grouped unless it's all digits or a single sign" {
   expect embossed("10⁻³ x⁻³ Ca²⁺ SO₄²⁻ x²+y² x²-y²")
     == `#AJ9<"-#C> ;;X9<"-#C> ;;,CA9<#B"6> ,,SO;5#D9<#B"-> X;9#B"6Y9#B ;;X9#B-Y9#B`
 
   expect embossed("2⁺⁺ 2³⁻¹ 2⁻³₋₃") == `#B9<"6"6> #B9<#C"-#A> #B9<"-#C>5<"-#C>`
 }
 
-test "a word is in grade 1 if its runs would need more than one grade 1 indicator" {
+test "a word is in grade 1 if its scripts would need more than one grade 1 indicator" {
   expect embossed("Na⁺Cl⁻ x⁺₂ 2—x⁻³") == `;;,NA9"6,CL9"- ;;X9"65#B ;;#B,-X9<"-#C>`
   expect embossed("b-x² ?² ½x⁻³ x²-2⁻³") == `;B-X;9#B ;8;9#B #A/BX9<"-#C> X;9#B-#B9<"-#C>`
 }
 
-test "a run is a number of its own, and isn't a letter or closing punctuation" {
+test "a superscript or subscript is a number of its own, and isn't a letter or closing punctuation" {
   expect embossed("x²5 2²,3 ½.5 x²b (1999).² it² in⁺")
     == `X;9#B#E #B9#B1#C #A/B4#E X;9#B;B "<#AIII">49#B IT;9#B IN;9"6`
 
   expect embossed(".² x².5 x⁺.5 2⁻³.5 2⁻³5") == `4;9#B X;9#B4#E X;9"64#E #B9<"-#C>4#E #B9<"-#C>#E`
 }
 
-test "only a run's digits mark a letter and stop contractions" {
+test "only a script's digits mark a letter and stop contractions" {
   expect embossed("x².b 2⁻³b x²the x⁺the x²-the") == `X;9#B4;B #B9<"-#C>B X;9#BTHE X;9"6! X;9#B-!`
 }
 

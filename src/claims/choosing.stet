@@ -27,7 +27,7 @@ pub spec fn is_allowed(entry: Entry, word: [Symbol], start: Int) -> Bool {
 
 // Whether the letters on either side of `at` need an indicator between them: a capital follows a
 // small letter, or a small letter follows two capitals. This goes by the print, and not
-// `case_mark`.
+// `capitals.mark_at`.
 spec fn changes_case(word: [Symbol], at: Int) -> Bool {
   if not 0 < at < word.size { return false }
 

@@ -11,7 +11,7 @@ pub spec fn keeps_up(written: [Cell], word: [Symbol], at: Int, group_end: Int) -
     and if at < group_end {
       0 < at
         and student.level is :raised | :lowered
-        and is_run(word, at - 1, group_end, student.level)
+        and is_script(word, at - 1, group_end, student.level)
     } else {
       student.level == :base and is_plain_rest(word, at)
     }
@@ -44,24 +44,24 @@ pub spec fn follows_point(word: [Symbol], at: Int) -> Bool {
 }
 
 // Whether these symbols are at this level, and the next isn't.
-pub spec fn is_run(word: [Symbol], start: Int, end: Int, level: Level) -> Bool {
+pub spec fn is_script(word: [Symbol], start: Int, end: Int, level: Level) -> Bool {
   0 <= start < end <= word.size
     and (every at in start..end { word[at].level == level })
     and (end == word.size or word[end].level != level)
 }
 
 // Whether this goes on from raised or lowered print at the same level.
-pub spec fn is_mid_run(word: [Symbol], at: Int) -> Bool {
+pub spec fn is_mid_script(word: [Symbol], at: Int) -> Bool {
   0 < at < word.size
     and word[at].level is :raised | :lowered
     and word[at].level == word[at - 1].level
 }
 
-// Whether any run that goes on here has only digits, from the symbol before this to its end.
+// Whether any script that goes on here has only digits, from the symbol before this to its end.
 pub spec fn is_plain_rest(word: [Symbol], at: Int) -> Bool {
   decreases word.size - at
 
-  not is_mid_run(word, at)
+  not is_mid_script(word, at)
     or (word[at - 1].kind == :digit and word[at].kind == :digit and is_plain_rest(word, at + 1))
 }
 
@@ -79,7 +79,7 @@ pub spec fn moves_on(now: [Cell], before: [Cell]) -> Bool {
 }
 
 pub proof fn digits_are_plain(word: [Symbol], start: Int, end: Int, level: Level) {
-  require is_run(word, start, end, level)
+  require is_script(word, start, end, level)
   require end == start + 1 or every at in start..end { word[at].kind == :digit }
   decreases end - start
   claim is_plain_rest(word, start + 1)
