@@ -17,7 +17,7 @@ const lowered = ['₀', '₁', '₂', '₃', '₄', '₅', '₆', '₇', '₈', 
 
 const fraction_slash = "\u{2044}"
 
-pub fn is_raised_digit(char: Char) -> Bool { char is '⁰' | '¹' | '²' | '³' | '⁴'..='⁹' }
+fn is_raised_digit(char: Char) -> Bool { char is '⁰' | '¹' | '²' | '³' | '⁴'..='⁹' }
 fn is_lowered_digit(char: Char) -> Bool { char is '₀'..='₉' }
 
 // Returns the character that this is on the line, and its level.
@@ -46,9 +46,26 @@ fn position_of(char: Char) -> Size {
   plain.find(char) else panic("only digits, pluses and minuses are off the line")
 }
 
+// Goes through a word, and finds the fractions that are typed as several characters, such as ⁵/₁₆.
+pub type FractionFinder { fraction_end: Int = 0, is_after_raised_digit: Bool = false }
+
+pub fn FractionFinder.new() -> FractionFinder { FractionFinder {} }
+
+// Takes the word's next visible character, which is at byte `at`, and returns whether it's in one.
+pub fn FractionFinder.pass(edit self, char: Char, word: Str, at: Int) -> Bool {
+  // A fraction takes all the raised digits in a row, so it's only looked for at the first.
+  is_raised = is_raised_digit(char)
+  if is_raised and not @is_after_raised_digit and size_of_fraction(word[at..]) is some(size) {
+    @fraction_end = at + size
+  }
+
+  @is_after_raised_digit = is_raised
+  at < @fraction_end
+}
+
 // Returns how many bytes there are in the fraction that this begins with, if it begins with raised
 // digits, a slash and lowered digits. Invisible characters may be among them.
-pub fn size_of_fraction(print: Str) -> Size? {
+fn size_of_fraction(print: Str) -> Size? {
   (top, rest) =
     unicode.split_prefix_where(print, char => is_raised_digit(char) or is_invisible(char))
   after_slash = try (rest.strip_prefix("/") else rest.strip_prefix(fraction_slash))

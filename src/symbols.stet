@@ -4,7 +4,7 @@
 part claims/symbols, proofs/symbols
 
 import unicode
-import ./levels { Level }
+import ./levels { FractionFinder, Level }
 import ./signs { Kind }
 import ./worksheet { Source, Word }
 
@@ -34,86 +34,57 @@ table facing_of(char: Char) -> Facing? {
 }
 
 // Word processors put in these characters, which braille writes as plainer ones.
-table lookalike(char: Char) -> Str? {
-  '‘' or '’'               => "'"
-  '\u{2010}' or '\u{2011}' => "-"
-  '–'                      => "—"
-  '…'                      => "..."
-  '\u{2044}'               => "/"
-  else                     => none
+table plain_form(char: Char) -> Char {
+  '‘' or '’'               => '\''
+  '\u{2010}' or '\u{2011}' => '-'
+  '–'                      => '—'
+  '\u{2044}'               => '/'
+  else                     => char
 }
 
+// Returns a word's symbols, in order.
 pub fn of(word: Word) -> List<Symbol> {
   claim are_symbols_of(result, word)
 
-  var symbols = List<Symbol>(), end = word.source.start, fraction_end = 0
-  var is_after_raised = false
+  var symbols = List<Symbol>(), fractions = FractionFinder.new(), end = word.source.start
   for char in word.print.chars {
     invariant 0 <= end - word.source.start <= word.print.size
     invariant _rest == word.print.bytes[end - word.source.start..]
-    invariant are_sound(symbols)
-    invariant cover(symbols, word, end - word.source.start)
+    invariant are_sound(symbols) and cover(symbols, word, end - word.source.start)
 
+    spec before = symbols
     source = Source { ..word.source, start: end, end: end + char.utf8_size() }
     end = source.end
-    spec before = symbols
-    from = source.start - word.source.start
-    spec to = end - word.source.start
-    prove word.print.bytes[from..to] == "{char}"
-
-    prove utf8_chars("{char}") == [Int(char)]
-    if worksheet.is_invisible(char) {
-      proof invisible_is_covered(symbols, word, from, to)
-      continue
+    if not worksheet.is_invisible(char) {
+      is_in_fraction = fractions.pass(char, word.print, source.start - word.source.start)
+      add_char(edit symbols, char, source, is_in_fraction)
     }
 
-    // A fraction takes a whole run of raised digits, so it's only looked for where one begins.
-    is_raised = levels.is_raised_digit(char)
-    if is_raised
-        and not is_after_raised
-        and levels.size_of_fraction(word.print[from..]) is some(size) {
-      fraction_end = from + size
-    }
-
-    is_after_raised = is_raised
-    is_in_fraction = from < fraction_end
-    if char == '_' and symbols.last()?.print == '_' {
-      // A blank to fill in is one sign, however long it is in print.
-      symbols[symbols.size - 1].source.end = source.end
-      proof blank_grows(symbols, before, word, from)
-      prove cover(symbols, word, to)
-    } else if levels.spelled_out(char) is some(fraction) {
-      parts = fraction.char_list()
-      proof fraction_has_parts(char, parts)
-      add_fraction(edit symbols, parts, source)
-      prove parts_of_fraction("{char}") == parts
-      proof fraction_is_covered(symbols, before, parts, word, source)
-    } else if lookalike(char) is some(plain) {
-      for count, each_char in plain.char_list() {
-        invariant symbols.size == before.size + count and symbols[..before.size] == before
-        invariant are_sound(symbols)
-        invariant every at in before.size..symbols.size {
-          symbols[at].source == source and stands_for(symbols[at], "{char}")
-        }
-
-        add(edit symbols, each_char, source, is_in_fraction)
-      }
-
-      prove symbols.size == before.size + if char == '…' { 3 } else { 1 }
-      prove cover(symbols, word, to)
-    } else {
-      add(edit symbols, char, source, is_in_fraction)
-      prove ("{char}" == "…") == (char == '…')
-      prove parts_of_fraction("{char}") is none
-      prove stands_for(symbols[before.size], "{char}") and symbols[..before.size] == before
-      prove cover(symbols, word, to)
-    }
+    proof char_is_covered(symbols, before, word, char, source)
   }
 
   symbols
 }
 
-// Every symbol of a fraction that's a single character has that character's source.
+// Adds what a visible character stands for. If that's several symbols, they all have its source.
+fn add_char(edit symbols: List<Symbol>, char: Char, source: Source, is_in_fraction: Bool) {
+  proved require are_sound(symbols) and not worksheet.is_invisible(char)
+  claim are_sound(symbols) and adds_char(symbols, old symbols, char, source)
+
+  if char == '_' and symbols.last()?.print == '_' {
+    // A blank to fill in is one sign, however long it is in print.
+    symbols[symbols.size - 1].source.end = source.end
+  } else if levels.spelled_out(char) is some(fraction) {
+    parts = fraction.char_list()
+    proof fraction_has_parts(char, parts)
+    add_fraction(edit symbols, parts, source)
+  } else if char == '…' {
+    for _ in 0..3 { add(edit symbols, '.', source, is_in_fraction) }
+  } else {
+    add(edit symbols, plain_form(char), source, is_in_fraction)
+  }
+}
+
 fn add_fraction(edit symbols: List<Symbol>, parts: [Char], source: Source) {
   proved require are_sound(symbols) and every part in parts { may_be_part(part) }
   spec before = old symbols
@@ -125,12 +96,14 @@ fn add_fraction(edit symbols: List<Symbol>, parts: [Char], source: Source) {
 fn add(edit symbols: List<Symbol>, char: Char, source: Source, is_in_fraction: Bool) {
   proved require are_sound(symbols) and not worksheet.is_invisible(char)
   claim are_sound(symbols)
-  claim symbols == old symbols + [next((old symbols).last(), char, source, is_in_fraction)]
+  claim symbols == old symbols + [symbol_after((old symbols).last(), char, source, is_in_fraction)]
 
-  symbols.push(next(symbols.last(), char, source, is_in_fraction))
+  symbols.push(symbol_after(symbols.last(), char, source, is_in_fraction))
 }
 
-fn next(previous: Symbol?, char: Char, source: Source, is_in_fraction: Bool) -> Symbol {
+// Makes the symbol for a character. The one before it settles whether it's at a word's opening, and
+// whether it's in a number or after one.
+fn symbol_after(previous: Symbol?, char: Char, source: Source, is_in_fraction: Bool) -> Symbol {
   proved require not worksheet.is_invisible(char)
   claim result.source == source
   claim if char is not '…' | '\u{2044}' | '¼'..='¾' | '⅐'..='⅞' { stands_for(result, "{char}") }
@@ -165,12 +138,12 @@ fn next(previous: Symbol?, char: Char, source: Source, is_in_fraction: Bool) -> 
     source,
     is_at_opening,
     is_after_number,
-    continues_number: previous is some(last) and goes_on(last, print, level),
+    continues_number: previous is some(last) and number_goes_on(last, print, level),
   }
 }
 
 // A number keeps to one level, unless it's a fraction. On the line, it has commas and periods too.
-fn goes_on(last: Symbol, print: Char, level: Level) -> Bool {
+fn number_goes_on(last: Symbol, print: Char, level: Level) -> Bool {
   if last.kind != :digit and not last.continues_number { return false }
   if level == :fraction_line { return last.level == :numerator }
   print is '0'..='9' | ',' | '.'

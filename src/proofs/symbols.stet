@@ -2,12 +2,60 @@
 
 part of symbols
 
+// Whether `now` is `before` with what a visible character stands for.
+spec fn adds_char(now: [Symbol], before: [Symbol], char: Char, source: Source) -> Bool {
+  if char == '_' and before.last()?.print == '_' { return lengthens_last(now, before, source) }
+  if parts_of_fraction("{char}") is some(parts) {
+    return parts.last() is some('₀'..='₉') and adds_parts(now, before, parts, source)
+  }
+
+  now.size == before.size + (if char == '…' { 3 } else { 1 })
+    and now[..before.size] == before
+    and every at in before.size..now.size {
+      now[at].source == source and stands_for(now[at], "{char}")
+    }
+}
+
+spec fn lengthens_last(now: [Symbol], before: [Symbol], source: Source) -> Bool {
+  last = before.last() else return false
+  now.size == before.size
+    and now[..now.size - 1] == before[..now.size - 1]
+    and now[now.size - 1] == Symbol { ..last, source: Source { ..last.source, end: source.end } }
+}
+
 spec fn adds_parts(now: [Symbol], before: [Symbol], parts: [Char], source: Source) -> Bool {
   now.size == before.size + parts.size
     and now[..before.size] == before
     and every at in before.size..now.size {
       now[at].source == source and is_part(now[at], parts[at - before.size])
     }
+}
+
+proof fn char_is_covered(now: [Symbol], before: [Symbol], word: Word, char: Char, source: Source) {
+  spec (from, to) = (source.start - word.source.start, source.end - word.source.start)
+
+  require source.block == word.source.block and source.part == word.source.part
+  require 0 <= from < to <= word.print.size and word.print.bytes[from..to] == "{char}"
+  require are_sound(before) and cover(before, word, from)
+  require if worksheet.is_unseen_code(Int(char)) {
+    now == before
+  } else {
+    adds_char(now, before, char, source)
+  }
+
+  claim cover(now, word, to)
+
+  prove utf8_chars("{char}") == [Int(char)]
+  if worksheet.is_unseen_code(Int(char)) {
+    invisible_is_covered(before, word, from, to)
+  } else if char == '_' and before.last()?.print == '_' {
+    blank_grows(now, before, word, from)
+  } else if parts_of_fraction("{char}") is some(parts) {
+    fraction_is_covered(now, before, parts, word, source)
+  } else {
+    prove ("{char}" == "…") == (char == '…')
+    prove cover(now, word, to)
+  }
 }
 
 proof fn invisible_is_covered(symbols: [Symbol], word: Word, from: Int, to: Int) {
@@ -43,6 +91,7 @@ proof fn blank_grows(now: [Symbol], before: [Symbol], word: Word, from: Int) {
 proof fn fraction_has_parts(char: Char, parts: [Char]) {
   require levels.spelled_out(char) is some(fraction) and parts == fraction.char_list()
   claim parts.last() is some('₀'..='₉') and every part in parts { may_be_part(part) }
+  claim parts_of_fraction("{char}") == parts
 }
 
 proof fn fraction_is_covered(
