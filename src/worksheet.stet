@@ -50,59 +50,42 @@ pub fn Block.words(self, index: Size) -> List<Word> {
 // Text from the web has these characters, which a teacher can't see. They get no cell.
 pub fn is_invisible(char: Char) -> Bool { char is '\u{ad}' | '\u{200b}' | '\u{2060}' | '\u{feff}' }
 
+// Cuts a text at every space. Each piece that has anything visible is a word.
 fn split(text: Str, block: Size, part: Part) -> List<Word> {
   claim are_words_in(result, text, block, part)
   claim every word in result { not is_unseen(word.print) }
 
-  var words = List<Word>(), end: Size = 0, after_space: Size = 0, joins_next = false
+  var words = List<Word>(), piece = Source { block, part, start: 0, end: 0 }
+  var is_visible = false, is_joined = false  // These are about that piece, so far.
   for char in text.chars {
-    invariant end <= text.size and _rest == text.bytes[end..]
-    invariant are_words_in(words, text.bytes[..end], block, part)
-    invariant joins_next == ends_in_join(words, text.bytes[..end])
-    invariant every word in words { not is_unseen(word.print) }
+    invariant piece.block == block and piece.part == part
+    invariant is_split_up_to(words, text, piece, is_visible, is_joined)
+    invariant _rest == text.bytes[piece.end..]
 
-    // Outside a word, there are only invisible characters since the last space.
-    invariant words.last()?.source.end == end
-      or (after_space <= end
-        and is_unseen(text.bytes[after_space..end])
-        and are_words_in(words, text.bytes[..after_space], block, part)
-        and may_begin_word(words, text.bytes[..after_space])
-        and joins_next == ends_in_join(words, text.bytes[..after_space]))
-
-    start = end
-    end += char.utf8_size()
-    prove text.bytes[start..end] == "{char}"
-    prove utf8_chars("{char}") == [Int(char)]
+    end = piece.end + char.utf8_size()
     if char.is_space() {
-      proof gap_grows(words, text.bytes[..start], "{char}", block, part)
-      prove text.bytes[..end] == text.bytes[..start] + "{char}".bytes
-      if char is not '\u{a0}' | '\u{2007}' | '\u{202f}' { joins_next = false }
-      after_space = end
-      continue
+      spec before = words
+      if is_visible { words.push(word_at(text, piece, is_joined)) }
+      proof piece_is_added(words, before, text, piece, is_visible, is_joined)
+      proof space_is_added(words, text, piece.end, char, block, part)
+      is_joined = (is_visible or is_joined) and is_no_break(char)
+      (piece.start, is_visible) = (end, false)
+    } else {
+      proof piece_grows(text, piece.start, piece.end, char)
+      if not is_invisible(char) { is_visible = true }
     }
 
-    spec before = words
-    if words.last()?.source.end != start {
-      // A word takes in the invisible characters that come straight before its first other one.
-      if is_invisible(char) {
-        proof gap_grows(words, text.bytes[..start], "{char}", block, part)
-        prove text.bytes[..end] == text.bytes[..start] + "{char}".bytes
-        prove text.bytes[after_space..end] == text.bytes[after_space..start] + "{char}".bytes
-        proof utf8_join(text.bytes[after_space..start], "{char}")
-        proof utf8_chars_join(text.bytes[after_space..start], "{char}")
-        continue
-      }
-
-      source = Source { block, part, start: after_space, end: start }
-      words.push(Word { print: text[after_space..start], source, is_joined: joins_next })
-    }
-
-    edit word = words[words.size - 1]
-    proof utf8_chars_join(word.print, "{char}")
-    word.print.push_char(char)
-    word.source.end = end
-    joins_next = true
+    piece.end = end
   }
 
+  spec before = words
+  if is_visible { words.push(word_at(text, piece, is_joined)) }
+  proof piece_is_added(words, before, text, piece, is_visible, is_joined)
   words
 }
+
+fn word_at(text: Str, source: Source, is_joined: Bool) -> Word {
+  Word { print: text[source.start..source.end], source, is_joined }
+}
+
+fn is_no_break(space: Char) -> Bool { space is '\u{a0}' | '\u{2007}' | '\u{202f}' }
