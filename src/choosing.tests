@@ -1,5 +1,7 @@
 import ./contractions { Contraction, Places }
-import ./helpers { anywhere, contraction, dots_of, shown, small_table, symbols_of }
+import ./helpers {
+  anywhere, contraction, dots_of, shown, small_table, symbols_of, table_of_accepted,
+}
 import ./reading
 import ./writing
 
@@ -86,17 +88,10 @@ type Letters = List<Letter> where 1 <= it.size <= 3
 type Cells = List<Dots> where 1 <= it.size <= 3
 data Row { letters: Letters, cells: Cells, is_lower: Bool, places: Places }
 
-// Leaves out the rows that a table refuses.
-fn table_of(rows: [Row]) -> Table {
-  var given = List<Contraction>()
-  for row in rows {
-    print = row.letters.map(letter => letter.name).join("")
-    cells = if row.is_lower { row.cells.map(cell => Dots(cell & 0b110110)) } else { row.cells }
-    given.push(Contraction { print, cells, places: row.places })
-    _ = Table(given) catch _ { _ = given.pop() }
-  }
-
-  Table(given)
+fn contraction_of(row: Row) -> Contraction {
+  print = row.letters.map(letter => letter.name).join("")
+  cells = if row.is_lower { row.cells.map(cell => Dots(cell & 0b110110)) } else { row.cells }
+  Contraction { print, cells, places: row.places }
 }
 
 // The rest is a slow model, for words made of a and b, in either case, and a few marks.
@@ -203,21 +198,21 @@ fn words_up_to(longest: Int, letters: Str = "ab") -> List<Text> {
 }
 
 test "the spelling is the table's for the whole word, or else the best there is" (rows: List<Row>) {
-  table = table_of(rows)
+  table = table_of_accepted(rows.map(contraction_of))
   for word in words_up_to(5) {
     expect chosen(table, word.char_list()) == modeled(table, word.char_list())
   }
 }
 
 test "with capitals, it's the best that their indicators leave" (rows: List<Row>) {
-  table = table_of(rows)
+  table = table_of_accepted(rows.map(contraction_of))
   for word in words_up_to(4, "abAB") {
     expect chosen(table, word.char_list()) == modeled(table, word.char_list())
   }
 }
 
 test "beside punctuation, it's the best that UEB's rules leave" (rows: List<Row>) {
-  table = table_of(rows)
+  table = table_of_accepted(rows.map(contraction_of))
   for letters in words_up_to(3) {
     for before in ["", "(", `"`, `"(`, "/", "a-"] {
       for after in ["", ")", ".", ").", "/", "-a"] {

@@ -26,6 +26,17 @@ pub fn contraction(print: Str, numbers: Str, places: Places) -> Contraction {
   Contraction { print, cells: dots.parse(numbers) else panic("bad dot numbers"), places }
 }
 
+// Makes a table of generated entries, leaving out each one that it would refuse.
+pub fn table_of_accepted(given: [Contraction]) -> Table {
+  var accepted = List<Contraction>()
+  for entry in given {
+    accepted.push(entry)
+    _ = Table(accepted) catch _ { _ = accepted.pop() }
+  }
+
+  Table(accepted)
+}
+
 // Some of UEB's contractions, with each kind of place.
 pub fn small_table() -> Table {
   alone = Places { alone: true }

@@ -6,8 +6,8 @@ import ../braille { read_cells, translate }
 import ../src/contractions { Table }
 import ../src/dots { Dots }
 import ../src/helpers { dots_of, sample_table, shown }
-import ../src/pages { Layout }
 import ../src/signs { Kind, Sign }
+import ./embossing { one_line }
 
 // Each print is followed by its braille.
 const letters = """
@@ -42,8 +42,6 @@ fn pairs(chart: Str) -> List<(Text, Text)> {
 fn cells_of(braille: Str) -> List<Dots> {
   braille.char_list().map(cell => Dots(Int(cell) - 0x2800))
 }
-
-const one_line = Layout { cells_per_line: 1000, lines_per_page: 1, has_page_numbers: false }
 
 // Returns the cells of a paragraph, without its indent.
 fn written(table: Table, print: Str) -> List<Dots> {

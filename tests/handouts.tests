@@ -1,26 +1,6 @@
 // Paragraphs as they're embossed with the sample table, in Braille ASCII.
 
-import ../braille { read_brf, translate }
-import ../src/helpers { sample_table }
-import ../src/pages { Layout }
-
-const one_line = Layout { cells_per_line: 1000, lines_per_page: 1, has_page_numbers: false }
-
-fn read_back(file: Str) -> Text { read_brf(sample_table(), file, false).trim() }
-
-fn straightened(print: Str) -> Text { print.replace("“", `"`).replace("”", `"`) }
-
-// Leaves out the indent. The paragraph has to read back as its print, but with straight quotes, and
-// just the words that have curly ones are flagged.
-fn embossed(print: Str) -> Text {
-  document = translate(sample_table(), [:paragraph(print)], one_line)
-  expect read_back(document.brf()) == straightened(print)
-  curly = print.words().filter(word => straightened(word) != word)
-  expect document.flags.map(flag => "{flag.print} {flag.reason}")
-    == curly.map(word => "{word} typography")
-
-  document.brf().trim()
-}
+import ./embossing { embossed, read_back }
 
 test "a lower sign isn't used for a whole word that touches any punctuation but a bracket" {
   expect embossed(`It was. his? were, enough. would-be "Was"`)

@@ -1,33 +1,20 @@
 // Joined words as they're embossed with the sample table, in Braille ASCII. In the print here, a ~
 // stands for U+00A0.
 
-import ../braille { Document, read_brf, translate }
+import ../braille { read_brf, translate }
 import ../src/cells { Cell }
 import ../src/helpers { sample_table }
 import ../src/pages { Layout }
-import ../src/worksheet { Block, Question, Source }
-
-fn typed(print: Str) -> Text { print.replace("~", "\u{a0}") }
-fn heading(print: Str) -> Block { :heading(typed(print)) }
-fn paragraph(print: Str) -> Block { :paragraph(typed(print)) }
-fn question(print: Str) -> Block { :question(Question { number: 1, text: typed(print) }) }
-
-fn embossed(block: Block, cells_per_line: Int) -> Document {
-  layout = Layout { cells_per_line, lines_per_page: 25, has_page_numbers: false }
-  translate(sample_table(), [block], layout)
-}
-
-// Leaves out the empty lines at the end of the page.
-fn lines_of(block: Block, cells_per_line: Int) -> List<Text> {
-  embossed(block, cells_per_line).brf().trim_end().lines().map(line => "{line}")
-}
+import ../src/worksheet { Source }
+import ./embossing { heading, lines_of, on_pages, paragraph, question }
 
 test "a number moves to the next line with its unit" {
-  expect lines_of(paragraph("The rope is 12~m long."), 18) == ["  ,! ROPE IS", "#AB ;M L;G4"]
+  expect lines_of(on_pages([paragraph("The rope is 12~m long.")], 18))
+    == ["  ,! ROPE IS", "#AB ;M L;G4"]
 }
 
 test "the blank between joined words is a space like any other" {
-  document = embossed(paragraph("The rope is 12~m long."), 18)
+  document = on_pages([paragraph("The rope is 12~m long.")], 18)
   expect document.pages[0].lines[1].cells[3]
     == Cell { dots: 0, role: :space, source: Source { block: 0, part: :text, start: 14, end: 16 } }
 
@@ -36,32 +23,34 @@ test "the blank between joined words is a space like any other" {
 }
 
 test "joined words that just fit stay where they are" {
-  expect lines_of(paragraph("The rope is 12~m long."), 19) == ["  ,! ROPE IS #AB ;M", "L;G4"]
+  expect lines_of(on_pages([paragraph("The rope is 12~m long.")], 19))
+    == ["  ,! ROPE IS #AB ;M", "L;G4"]
 }
 
 test "any no-break spaces join words, but not with a plain space among them" {
   gap = each("\u{202f}", "\u{2007}~")
-  expect lines_of(paragraph("The rope is 12{gap}m long."), 18) == ["  ,! ROPE IS", "#AB ;M L;G4"]
-  expect lines_of(paragraph("The rope is 12~ m long."), 18) == ["  ,! ROPE IS #AB", ";M L;G4"]
+  expect lines_of(on_pages([paragraph("The rope is 12{gap}m long.")], 18))
+    == ["  ,! ROPE IS", "#AB ;M L;G4"]
+  expect lines_of(on_pages([paragraph("The rope is 12~ m long.")], 18))
+    == ["  ,! ROPE IS #AB", ";M L;G4"]
 }
 
 test "each answer stays with its letter" {
-  expect lines_of(question("Pick one. A.~3¼~cups B.~3½~cups"), 24)
+  expect lines_of(on_pages([question(1, "Pick one. A.~3¼~cups B.~3½~cups")], 24))
     == [`#A4 ,PICK "O4`, "    ,A4 #C#A/D CUPS", "    ;,B4 #C#A/B CUPS"]
 }
 
 test "a heading keeps joined words together" {
-  expect lines_of(heading("Maps in Unit~12"), 20) == ["      ,MAPS 9", "     ,UNIT #AB"]
+  expect lines_of(on_pages([heading("Maps in Unit~12")], 20)) == ["      ,MAPS 9", "     ,UNIT #AB"]
 }
 
 test "a no-break space at either end of a text joins nothing" {
-  expect lines_of(paragraph("~Go to Room~4B~"), 14) == ["  ,G TO", ",ROOM #D,B"]
+  expect lines_of(on_pages([paragraph("~Go to Room~4B~")], 14)) == ["  ,G TO", ",ROOM #D,B"]
 }
 
 test "a question's label isn't joined to its text" {
-  expect lines_of(question("~Room~4B"), 12) == ["#A4", "    ,ROOM", "    #D,B"]
-  expect lines_of(:question(Question { number: 12, text: typed("~Room~4B") }), 14)
-    == ["#AB4", "    ,ROOM #D,B"]
+  expect lines_of(on_pages([question(1, "~Room~4B")], 12)) == ["#A4", "    ,ROOM", "    #D,B"]
+  expect lines_of(on_pages([question(12, "~Room~4B")], 14)) == ["#AB4", "    ,ROOM #D,B"]
 }
 
 test "a flag follows joined words to the next page" {
@@ -75,17 +64,17 @@ test "a flag follows joined words to the next page" {
 }
 
 test "joined words that no line can hold begin a line, and break between words" {
-  expect lines_of(question("B.~no C.~six~big~red~maps or"), 20)
+  expect lines_of(on_pages([question(1, "B.~no C.~six~big~red~maps or")], 20))
     == ["#A4 ;,B4 NO", "    ;,C4 SIX BIG R$", "    MAPS OR"]
 
-  expect lines_of(heading("A big~red~map"), 12) == ["     ,A", "   BIG R$", "    MAP"]
+  expect lines_of(on_pages([heading("A big~red~map")], 12)) == ["     ,A", "   BIG R$", "    MAP"]
 }
 
 test "a paragraph keeps its indent, even if that parts the joined words that begin it" {
-  expect lines_of(paragraph("Room~4B Room~4B"), 10) == ["  ,ROOM", "#D,B", ",ROOM #D,B"]
+  expect lines_of(on_pages([paragraph("Room~4B Room~4B")], 10)) == ["  ,ROOM", "#D,B", ",ROOM #D,B"]
 }
 
 test "a joined word is divided only if no line can hold it" {
-  expect lines_of(paragraph("a 1~mmmmmmmm"), 8) == ["  A", "#A", "MMMMMMMM"]
-  expect lines_of(paragraph("a 1~mmmmmmmmm~a"), 8) == ["  A", "#A", `MMMMMMM"`, "MM A"]
+  expect lines_of(on_pages([paragraph("a 1~mmmmmmmm")], 8)) == ["  A", "#A", "MMMMMMMM"]
+  expect lines_of(on_pages([paragraph("a 1~mmmmmmmmm~a")], 8)) == ["  A", "#A", `MMMMMMM"`, "MM A"]
 }

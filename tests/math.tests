@@ -1,28 +1,17 @@
 // School math as it's embossed with the sample table, in Braille ASCII.
 
-import ../braille { Document, read_brf, read_cells, translate }
+import ../braille { read_cells, translate }
 import ../src/cells { Cell, Role }
 import ../src/contractions { Table }
 import ../src/helpers { anywhere, contraction, dots_of, sample_table, shown }
 import ../src/pages { Layout }
-
-const one_line = Layout { cells_per_line: 1000, lines_per_page: 1, has_page_numbers: false }
-
-fn paragraph(print: Str) -> Document { translate(sample_table(), [:paragraph(print)], one_line) }
-fn read_back(file: Str) -> Text { read_brf(sample_table(), file, false).trim() }
-
-// Leaves out the indent. The paragraph has to read back as its print, with no flags.
-fn embossed(print: Str) -> Text {
-  document = paragraph(print)
-  expect read_back(document.brf()) == print and document.flags.is_empty()
-  document.brf().trim()
-}
+import ./embossing { embossed, on_one_line, one_line, read_back }
 
 fn flags_of(print: Str) -> List<Text> {
-  paragraph(print).flags.map(flag => "{flag.print} {flag.read_back} {flag.reason}")
+  on_one_line(print).flags.map(flag => "{flag.print} {flag.read_back} {flag.reason}")
 }
 
-fn cells_of(print: Str) -> List<Cell> { copy paragraph(print).pages[0].lines[0].cells[2..] }
+fn cells_of(print: Str) -> List<Cell> { copy on_one_line(print).pages[0].lines[0].cells[2..] }
 fn roles_of(print: Str) -> List<Role> { cells_of(print).map(cell => cell.role) }
 
 // Shows the cells that lead to each range of bytes.
@@ -62,7 +51,7 @@ test "a fraction is a single character only if one has exactly its digits" {
 }
 
 test "a fraction or a slash that reads back in another form is flagged as typography" {
-  file = paragraph("¹/₂ ⁵/₁₆ 5\u{2044}8").brf()
+  file = on_one_line("¹/₂ ⁵/₁₆ 5\u{2044}8").brf()
   expect file.trim() == "#A/B #E/AF #E_/#H" and read_back(file) == "½ ⁵\u{2044}₁₆ 5/8"
   expect flags_of("¹/₂ ⁵/₁₆ 5\u{2044}8")
     == ["¹/₂ ½ typography", "⁵/₁₆ ⁵\u{2044}₁₆ typography", "5\u{2044}8 5/8 typography"]
@@ -109,11 +98,11 @@ test "each raised or lowered character has its usual sign" {
 }
 
 test "other raised print still has no sign" {
-  file = paragraph("√16 ∠ABC π≈3.14 3·4 x²ⁿ").brf()
+  file = on_one_line("√16 ∠ABC π≈3.14 3·4 x²ⁿ").brf()
   expect file.trim() == `"%#AF _[,,ABC .P^9#C4AD #C"4#D ;;X9#B?`
   expect read_back(file) == "√16 ∠ABC π≈3.14 3·4 x²⠹"
   expect flags_of("√16 ∠ABC π≈3.14 3·4 x²ⁿ") == ["x²ⁿ x²⠹ no_sign"]
-  expect paragraph(each("ⁱ", "⁼", "⁽", "₌", "₍", "ₐ", "ª")).flags[0].reason == :no_sign
+  expect on_one_line(each("ⁱ", "⁼", "⁽", "₌", "₍", "ₐ", "ª")).flags[0].reason == :no_sign
 }
 
 test "a superscript or subscript is grouped unless it's all digits or a single sign" {
@@ -147,8 +136,8 @@ test "a fraction takes just the digits on each side of its slash" {
 
 test "a fraction is on the line, and never part of a power" {
   expect embossed("x⁻½") == `X;9"-#A/B`
-  expect paragraph("x⁻¹\u{2044}₂").brf().trim() == `X;9"-#A/B`
-  expect paragraph("x¹\u{2044}₂").brf().trim() == "X#A/B"
+  expect on_one_line("x⁻¹\u{2044}₂").brf().trim() == `X;9"-#A/B`
+  expect on_one_line("x¹\u{2044}₂").brf().trim() == "X#A/B"
 }
 
 test "an indicator leads to the character after it, but one that closes a group to the last" {

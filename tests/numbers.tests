@@ -5,7 +5,7 @@
 import ../braille { translate }
 import ../src/contractions { Table }
 import ../src/helpers { sample_table }
-import ../src/pages { Layout }
+import ./embossing { one_line }
 
 // Takes as many of these characters as there are from the front of a word.
 fn take_run(edit rest: List<Char>, chars: Str) -> Text {
@@ -108,10 +108,9 @@ const pieces: List<Text> = ["5", "½", "²", "⁻", "₃", "/", ".", ",", "-", "
 type Piece = Int where 0 <= it < 11
 
 fn check_numbers(table: Table, words: [Text]) {
-  layout = Layout { cells_per_line: 1000, lines_per_page: 1, has_page_numbers: false }
-  document = translate(table, [:paragraph(words.join(" "))], layout)
-  embossed = document.brf().replace("\"\r\n\u{c}", "").replace("\u{c}", "")
-  expect embossed.words().map(numbers_in_braille) == words.map(word => numbers_in_print(word))
+  document = translate(table, [:paragraph(words.join(" "))], one_line)
+  file = document.brf().replace("\"\r\n\u{c}", "").replace("\u{c}", "")
+  expect file.words().map(numbers_in_braille) == words.map(word => numbers_in_print(word))
 
   // Only a fraction with a plain slash reads back in another form.
   expect document.flags.map(flag => "{flag.print} {flag.reason}")

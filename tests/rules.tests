@@ -6,7 +6,7 @@ import ../braille { Document, read_brf, translate }
 import ../src/cells { Cell }
 import ../src/contractions { Contraction, Places, Table }
 import ../src/dots { Dots }
-import ../src/helpers { dots_of, sample_table, shown }
+import ../src/helpers { dots_of, sample_table, shown, table_of_accepted }
 import ../src/pages { Layout }
 import ../src/proofreading { Flag }
 import ../src/worksheet { Block, Part, Question, Source }
@@ -50,16 +50,8 @@ fn block_of(draft: Draft) -> Block {
   }
 }
 
-// Leaves out the rows that a table refuses.
-fn table_of(rows: [Row]) -> Table {
-  var entries = List<Contraction>()
-  for row in rows {
-    cells = dots_of(signs[row.sign])
-    entries.push(Contraction { print: prints[row.print], cells, places: row.places })
-    _ = Table(entries) catch _ { _ = entries.pop() }
-  }
-
-  Table(entries)
+fn contraction_of(row: Row) -> Contraction {
+  Contraction { print: prints[row.print], cells: dots_of(signs[row.sign]), places: row.places }
 }
 
 fn print_of(block: Block, part: Part) -> Text {
@@ -384,7 +376,7 @@ test "the rules hold with the sample table" (drafts: List<Draft>, shape: Shape) 
 }
 
 test "the rules hold with any table" (rows: List<Row>, drafts: List<Draft>, shape: Shape) {
-  check_rules(table_of(rows), drafts.map(block_of), shape)
+  check_rules(table_of_accepted(rows.map(contraction_of)), drafts.map(block_of), shape)
 }
 
 // Each no-break space becomes another space of as many bytes, so that no source moves.
@@ -526,7 +518,7 @@ test "invisible characters change no cell, wherever they are" (
 ) {
   blocks = drafts.map(draft => with_insertions(block_of(draft), insertions))
   check_invisibles(sample_table(), blocks, shape)
-  check_invisibles(table_of(rows), blocks, shape)
+  check_invisibles(table_of_accepted(rows.map(contraction_of)), blocks, shape)
 }
 
 test "nor do they on every side of any three pieces" {
