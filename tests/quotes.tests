@@ -1,10 +1,23 @@
 // Both of a quotation's marks read back as the same straight quote, so no flag shows one that faces
-// the wrong way. These tests put quotations together, and so know which mark is which.
+// the wrong way. So these tests give the cells, or put quotations together and know which mark is
+// which.
 
 import ../braille { translate }
 import ../src/contractions { Table }
 import ../src/helpers { sample_table, shown }
 import ../src/pages { Layout }
+import ./embossing { embossed }
+
+test "a curly quote faces as it does in print" {
+  expect embossed("said:“Stop” wait—”she") == "SAID3^8,/OP0 WAIT,-0%E"
+  expect embossed("“ a ” ”a“") == ";;^8 A ;;0 0A^8"
+}
+
+test "a straight quote's direction is guessed, and a curly one counts as the way that it faces" {
+  expect embossed(`said:"Hi"`) == "SAID30,HI0"
+  expect embossed(`a:“un-"a ”a/"a`) == "A3^8UN-0A 0A_/^8A"
+  expect embossed(`a/"...” "“a”"s ”".`) == "A_/^84440 88A00S ;;004"
+}
 
 // Checks the two marks of a quotation, with straight quotes, curly ones and one of each.
 fn check_quotation(table: Table, before: Str, quoted: Str, after: Str) {
