@@ -1,10 +1,17 @@
-// Text that has invisible characters, as it's embossed with the sample table. In the print here, a
-// | stands for one of them, and a ~ for U+00A0.
+// Text that has invisible characters: first examples in Braille ASCII, whose print has a | for one
+// of them and a ~ for U+00A0, and then generated worksheets.
 
-import ../braille { Document }
+import ../braille { Document, translate }
+import ../src/contractions { Table }
+import ../src/helpers { sample_table, table_of_accepted }
 import ../src/proofreading { Flag }
-import ../src/worksheet { Source }
+import ../src/worksheet { Block, Source }
 import ./embossing { lines_of, on_pages, paragraph }
+import ./generated {
+  Draft, Row, Shape, block_of, contraction_of, invisibles, layout_of, pieces, print_of, with_text,
+  without_invisibles,
+}
+import ./page_checks { check_flags }
 
 fn pasted(print: Str, invisible: Str = "\u{ad}", cells_per_line: Int = 40) -> Document {
   on_pages([paragraph(print.replace("|", invisible))], cells_per_line)
@@ -64,3 +71,77 @@ test "a space's source takes in the invisible characters beside it, and so do th
 }
 
 fn bytes(start: Size, end: Size) -> Source { Source { block: 0, part: :text, start, end } }
+
+// Where this print is once the invisible characters are gone.
+fn visible_source(blocks: [Block], source: Source) -> Source {
+  text = print_of(blocks[source.block], source.part)
+  Source {
+    ..source,
+    start: without_invisibles(text[..source.start]).size,
+    end: without_invisibles(text[..source.end]).size,
+  }
+}
+
+// The pages have the cells that they would without the invisible characters, for the same print.
+// So are the flags the same, but that any other word which has such a character is `typography`.
+fn check_invisibles(table: Table, blocks: [Block], shape: Shape) {
+  visible_blocks = blocks.map(block => with_text(block, without_invisibles(print_of(block, :text))))
+  plain = translate(table, visible_blocks, layout_of(shape))
+  var document = translate(table, blocks, layout_of(shape))
+  check_flags(table, blocks, document, shape.has_page_numbers)
+  for flag in document.flags {
+    source = visible_source(blocks, flag.source)
+    expect flag.reason
+      == (plain.flags.first_where(old_flag => old_flag.source == source)?.reason else :typography)
+    expect flag.print
+      == print_of(blocks[source.block], source.part)[flag.source.start..flag.source.end]
+  }
+
+  for edit page in document.pages {
+    for edit line in page.lines {
+      for edit cell in line.cells {
+        cell.source = cell.source.map(source => visible_source(blocks, source))
+      }
+    }
+  }
+
+  expect document.pages == plain.pages
+}
+
+type InvisibleIndex = Int where 0 <= it < 4
+data Insertion { at: u8, invisible: InvisibleIndex }
+
+fn with_insertions(block: Block, insertions: [Insertion]) -> Block {
+  var chars = print_of(block, :text).char_list()
+  for insertion in insertions {
+    chars.insert(Int(insertion.at) % (chars.size + 1), invisibles[insertion.invisible])
+  }
+
+  with_text(block, Text.from_chars(chars))
+}
+
+test "invisible characters change no cell, wherever they are" (
+  rows: List<Row>,
+  drafts: List<Draft>,
+  insertions: List<Insertion>,
+  shape: Shape,
+) {
+  blocks = drafts.map(draft => with_insertions(block_of(draft), insertions))
+  check_invisibles(sample_table(), blocks, shape)
+  check_invisibles(table_of_accepted(rows.map(contraction_of)), blocks, shape)
+}
+
+test "nor do they on every side of any three pieces" {
+  set_time_limit(120s)
+  table = sample_table()
+  for at, first in pieces {
+    mark = invisibles[at % 4]
+    blocks = pieces.flat_map(second => {
+      pieces.map(third => Block.paragraph("{mark}{first}{mark}{second}{mark}{third}{mark}"))
+    })
+
+    for some_blocks in blocks.chunks(24) {
+      check_invisibles(table, some_blocks, Shape { width: 9, height: 8, has_page_numbers: true })
+    }
+  }
+}

@@ -1,12 +1,17 @@
-// Joined words as they're embossed with the sample table, in Braille ASCII. In the print here, a ~
-// stands for U+00A0.
+// Words that no-break spaces join: first examples in Braille ASCII, whose print has a ~ for U+00A0,
+// and then generated worksheets.
 
 import ../braille { read_brf, translate }
 import ../src/cells { Cell }
+import ../src/contractions { Table }
 import ../src/helpers { sample_table }
 import ../src/pages { Layout }
-import ../src/worksheet { Source }
+import ../src/proofreading { Flag }
+import ../src/worksheet { Block, Question, Source }
 import ./embossing { heading, lines_of, on_pages, paragraph, question }
+import ./generated { Draft, Shape, block_of, layout_of, print_of, with_text }
+import ./page_checks { words_of }
+import ./rules { check_rules }
 
 test "a number moves to the next line with its unit" {
   expect lines_of(on_pages([paragraph("The rope is 12~m long.")], 18))
@@ -77,4 +82,54 @@ test "a paragraph keeps its indent, even if that parts the joined words that beg
 test "a joined word is divided only if no line can hold it" {
   expect lines_of(on_pages([paragraph("a 1~mmmmmmmm")], 8)) == ["  A", "#A", "MMMMMMMM"]
   expect lines_of(on_pages([paragraph("a 1~mmmmmmmmm~a")], 8)) == ["  A", "#A", `MMMMMMM"`, "MM A"]
+}
+
+// Each no-break space becomes another space of as many bytes, so that no source moves.
+fn unjoined(block: Block) -> Block {
+  text = print_of(block, :text)
+    .replace("\u{a0}", "\u{85}")
+    .replace("\u{2007}", "\u{2003}")
+    .replace("\u{202f}", "\u{2003}")
+
+  with_text(block, text)
+}
+
+fn check_joins_change_no_word(table: Table, blocks: [Block], shape: Shape) {
+  layout = layout_of(shape)
+  joined = translate(table, blocks, layout)
+  apart = translate(table, blocks.map(unjoined), layout)
+  expect words_of(joined) == words_of(apart)
+  expect joined.flags.map(flag => Flag { ..flag, page: 0, line: 0 })
+    == apart.flags.map(flag => Flag { ..flag, page: 0, line: 0 })
+}
+
+test "joining words changes neither their cells nor their flags" (
+  drafts: List<Draft>,
+  shape: Shape,
+) {
+  check_joins_change_no_word(sample_table(), drafts.map(block_of), shape)
+}
+
+// Generated worksheets seldom have many joins in a row, or ones that just fill a line.
+test "the rules hold for every way of joining four words that are short, long or too long" {
+  set_time_limit(120s)
+  table = sample_table()
+  words = ["a", "in’", "12345", "mmmmmmmmmmm"]
+  gaps = [" ", "\u{a0}"]
+  texts = List.filled_by(8.pow(4), code => {
+    List
+      .filled_by(4, at => code / 8.pow(at) % 8)
+      .map(part => gaps[part % 2] + words[part / 2])
+      .join("")
+  })
+
+  blocks = texts.flat_map(text => {
+    [Block.heading(text), :paragraph(text), :question(Question { number: 1, text })]
+  })
+
+  shape = Shape { width: each(8, 10, 13, 16), height: 3, has_page_numbers: true }
+  for some_blocks in blocks.chunks(24) {
+    check_rules(table, some_blocks, shape)
+    check_joins_change_no_word(table, some_blocks, shape)
+  }
 }
