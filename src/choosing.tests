@@ -31,7 +31,7 @@ test "only an opening bracket, a quote, a hyphen or a dash may come before a wor
   expect marks_where(mark => is_alone(mark, "")) == `"'(-[{—‘’“”–`
 }
 
-test "only closing punctuation, a hyphen or a dash may come after it" {
+test "only closing punctuation, a hyphen or a dash may come after a word that's alone" {
   expect marks_where(mark => mark != "“" and is_alone("", mark)) == `!"'),-.:;?]}—‘’”–…`
 }
 
@@ -40,7 +40,7 @@ test "a word sign would be misread before an opening quote, so the word is spell
   expect reading.read_word(small_table(), dots_of("x^8")) == `x"`
 }
 
-test "only a hyphen or a dash parts it from another word" {
+test "only a hyphen or a dash may part a word that's alone from another" {
   expect marks_where(mark => is_alone("a{mark}", "")) == "-—–"
   expect marks_where(mark => is_alone("", "{mark}a")) == "-—–"
 }
@@ -55,7 +55,7 @@ test "only a bracket may touch a lower sign for a whole word" {
   }
 }
 
-test "a later entry for that word is used instead, unless letters are shorter" {
+test "a later entry replaces a lower sign beside punctuation, unless letters are shorter" {
   alone = Places { alone: true }
   for (numbers, expected) in [("2456-234", "ws4"), ("2456-1-1-234", "was4")] {
     table = Table([contraction("was", "356", alone), contraction("was", numbers, alone)])
@@ -63,7 +63,7 @@ test "a later entry for that word is used instead, unless letters are shorter" {
   }
 }
 
-test "just six endings may follow an apostrophe" {
+test "a word is alone before just six endings that follow an apostrophe" {
   alphabet = "abcdefghijklmnopqrstuvwxyz".char_list()
   endings = alphabet.flat_map(first => ["{first}"] + alphabet.map(second => "{first}{second}"))
   expect endings.filter(ending => ending != "it" and is_alone("", "'{ending}"))
@@ -204,14 +204,14 @@ test "the spelling is the table's for the whole word, or else the best there is"
   }
 }
 
-test "with capitals, it's the best that their indicators leave" (rows: List<Row>) {
+test "the spelling is the best that a word's capital indicators leave" (rows: List<Row>) {
   table = table_of_accepted(rows.map(contraction_of))
   for word in words_up_to(4, "abAB") {
     expect chosen(table, word.char_list()) == modeled(table, word.char_list())
   }
 }
 
-test "beside punctuation, it's the best that UEB's rules leave" (rows: List<Row>) {
+test "the spelling beside punctuation is the best that UEB's rules leave" (rows: List<Row>) {
   table = table_of_accepted(rows.map(contraction_of))
   for letters in words_up_to(3) {
     for before in ["", "(", `"`, `"(`, "/", "a-"] {

@@ -44,6 +44,6 @@ test "Braille ASCII reads back in either case" {
   expect from_ascii(to_ascii(dots).lower_ascii()) == dots
 }
 
-test "other characters aren't Braille ASCII" {
+test "a control character or an accented letter isn't Braille ASCII" {
   expect from_ascii(each('\t', '\u{7f}', 'é')) is none
 }

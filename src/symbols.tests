@@ -17,7 +17,7 @@ test "a character that only resembles a capital has no sign" {
   expect symbols_of(each("\u{212a}", "İ", "Π"))[0].kind == :unknown
 }
 
-test "a hyphen starts afresh, and a number lasts until then" {
+test "a symbol is after a number until a hyphen, which also gives the word a new opening" {
   found = symbols_of("(3rd-a")
   expect found.map(symbol => symbol.is_at_opening) == [true, true, false, false, false, true]
   expect found.map(symbol => symbol.is_after_number) == [false, false, true, true, true, false]

@@ -16,13 +16,13 @@ test "a table's text gives the same table as its entries" {
   expect parse_table(text).entries == expected.entries
 }
 
-test "a line's fourth place counts" {
+test "the fourth place on a table's line counts" {
   expect written("the 2346 alone start middle end", "bathe") == "ba!"
 }
 
 type Place = alone | start | middle | end | anywhere
 
-test "every place on a line counts" (first: Place, more: List<Place>) {
+test "every place on a table's line counts" (first: Place, more: List<Place>) {
   listed = [first] + more
   line = "the 2346 " + listed.map(place => place.name).join(" ")
   expect parse_table(line).entries[0].places

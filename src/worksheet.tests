@@ -30,7 +30,7 @@ test "words are joined by one or more no-break spaces" {
   expect joins_in(:paragraph("a{gap}b{gap}c d")) == [false, true, true, false]
 }
 
-test "any other white space undoes a join, wherever it is in the gap" {
+test "white space that isn't a no-break space undoes a join, wherever it is in the gap" {
   for code in 0..=0x3000 {
     char = Char.of(u32(code)) else panic("not a character")
     if not char.is_space() or code is 0xa0 | 0x2007 | 0x202f { continue }

@@ -75,7 +75,7 @@ test "a run of capitals is ended before every small letter that has a sign, and 
   }
 }
 
-test "no other character has a sign, and each sign is of the right kind" {
+test "only the characters in these charts have signs, and each sign is of the right kind" {
   var found = List<Sign>()
   for code in 0..0x11_0000 {
     char = Char.of(u32(code)) else continue

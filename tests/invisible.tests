@@ -38,21 +38,21 @@ test "a number goes on through an invisible character" {
   expect document.flags.map(flag => flag.reason) == [:typography, :typography]
 }
 
-test "so do a fraction, a power and a blank" {
+test "a fraction, a power and a blank go on through invisible characters" {
   document = pasted("¹|²|/|₃|₄ x⁻|³ _|_", each("\u{ad}", "\u{200b}", "\u{2060}", "\u{feff}"))
   expect lines_of(document) == [`  #AB/CD ;;X9<"-#C> .-`]
 }
 
-test "one at either end of a word is flagged too, unless the word has a more serious flag" {
+test "an invisible character at a word's end or start is flagged, unless there's a worse flag" {
   expect pasted("|a b| | ☃|").flags.map(flag => (flag.print, flag.reason))
     == [("\u{ad}a", :typography), ("b\u{ad}", :typography), ("☃\u{ad}", :no_sign)]
 }
 
-test "a text that has nothing else takes no room" {
+test "a text of only invisible characters and spaces takes no room" {
   expect pasted("|| |~|") == Document { pages: [], flags: [] }
 }
 
-test "they neither join words nor undo a join" {
+test "invisible characters neither join words nor undo a join" {
   expect lines_of(pasted("The rope is 12{each("~|~", "|~|")}m long.", cells_per_line: 18))
     == ["  ,! ROPE IS", "#AB ;M L;G4"]
 
@@ -131,7 +131,7 @@ test "invisible characters change no cell, wherever they are" (
   check_invisibles(table_of_accepted(rows.map(contraction_of)), blocks, shape)
 }
 
-test "nor do they on every side of any three pieces" {
+test "invisible characters change no cell on every side of any three pieces" {
   set_time_limit(120s)
   table = sample_table()
   for at, first in pieces {

@@ -111,7 +111,7 @@ test "joining words changes neither their cells nor their flags" (
 }
 
 // Generated worksheets seldom have many joins in a row, or ones that just fill a line.
-test "the rules hold for every way of joining four words that are short, long or too long" {
+test "every way of joining four short, long or too long words keeps the rules in NOTES.md" {
   set_time_limit(120s)
   table = sample_table()
   words = ["a", "in’", "12345", "mmmmmmmmmmm"]

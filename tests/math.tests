@@ -30,7 +30,7 @@ test "a root, an angle, an approximation and a dot are just marks" {
   expect embossed("√.5 √x it≈ 3·a") == `"%#4E "%X IT^9 #C"4A`
 }
 
-test "of those, only the dot is a lower sign" {
+test "of √, ∠, ≈ and ·, only the dot is a lower sign" {
   expect embossed("in√ in∠ in≈ in·") == `9"% 9_[ 9^9 IN"4`
 }
 
@@ -63,7 +63,7 @@ test "a fraction is a number of its own, even past commas and periods" {
   expect embossed(".½ 3.½ $.½ ½5.5") == "4#A/B #C4#A/B @S4#A/B #A/B#E4E"
 }
 
-test "its digits mark a letter and stop contractions" {
+test "a fraction's digits mark a letter and stop contractions" {
   expect embossed("½.b ½k ⅕th ½-the the½ it½") == "#A/B4;B #A/BK #A/ETH #A/B-! !#A/B IT#A/B"
 }
 
@@ -97,7 +97,7 @@ test "each raised or lowered character has its usual sign" {
   expect embossed("1₀₁₂₃₄₅₆₇₈₉₊₋") == `#A5<#JABCDEFGHI"6"->`
 }
 
-test "other raised print still has no sign" {
+test "raised or lowered print has no sign unless it's a digit, a plus or a minus" {
   file = on_one_line("√16 ∠ABC π≈3.14 3·4 x²ⁿ").brf()
   expect file.trim() == `"%#AF _[,,ABC .P^9#C4AD #C"4#D ;;X9#B?`
   expect read_back(file) == "√16 ∠ABC π≈3.14 3·4 x²⠹"

@@ -131,6 +131,9 @@ test "a student finds the print's numbers in every word of up to five pieces" {
   }
 }
 
-test "and in longer words" (first: Piece, rest: List<Piece>) {
+test "a student finds the print's numbers in a word of any length" (
+  first: Piece,
+  rest: List<Piece>,
+) {
   check_numbers(sample_table(), [pieces[first] + rest.map(piece => pieces[piece]).join("")])
 }

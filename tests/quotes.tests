@@ -62,7 +62,7 @@ test "a quotation within a word opens and closes, whatever it holds" {
   }
 }
 
-test "so does one of several words" {
+test "a quotation of several words opens and closes" {
   set_time_limit(120s)
   table = sample_table()
   for first in `a his $5 -ing ...a 'a (a)`.words() {
@@ -74,7 +74,7 @@ test "so does one of several words" {
   }
 }
 
-test "one of several words may begin with an ellipsis, or break off" {
+test "a quotation of several words may begin with an ellipsis, or break off" {
   table = sample_table()
   for quoted in ["... a", ". . . a", "a so—", "a un-", "a and/", "a 'so—'"] {
     for before in ["", "a ", "(", "['"] {

@@ -24,15 +24,22 @@ pub fn check_rules(table: Table, blocks: [Block], shape: Shape) {
   for word in words_of(document) { check_word(table, blocks, word) }
 }
 
-test "the rules hold with the sample table" (drafts: List<Draft>, shape: Shape) {
+test "a worksheet keeps the rules in NOTES.md with the sample table" (
+  drafts: List<Draft>,
+  shape: Shape,
+) {
   check_rules(sample_table(), drafts.map(block_of), shape)
 }
 
-test "the rules hold with any table" (rows: List<Row>, drafts: List<Draft>, shape: Shape) {
+test "a worksheet keeps the rules in NOTES.md with any table" (
+  rows: List<Row>,
+  drafts: List<Draft>,
+  shape: Shape,
+) {
   check_rules(table_of_accepted(rows.map(contraction_of)), drafts.map(block_of), shape)
 }
 
-test "the rules hold for every word of three pieces" {
+test "every word of three pieces keeps the rules in NOTES.md" {
   set_time_limit(120s)
   table = sample_table()
   for first in pieces {

@@ -9,10 +9,10 @@ test "a sign that's only for a start needs a space, a hyphen or a dash before it
   expect embossed(`so—["'connect`) == `S,-.<8'3NECT`
 }
 
-test "a closing quote may come before a word's start too" {
+test "a closing quote may come between a dash and a sign that's only for a start" {
   expect embossed("wait—”connect") == "WAIT,-03NECT"
 }
 
-test "a file that has such a sign after other punctuation still reads back" {
+test "a file reads back whatever punctuation is before a sign that's only for a start" {
   expect read_back("AGREE_/4AGREE ,O',3NOR") == "agree/disagree O'Connor"
 }
