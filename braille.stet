@@ -2,19 +2,16 @@
 
 import ./src/brf { NotBraille }
 import ./src/cells
+import ./src/composing { write_block }
 import ./src/contractions { Table }
 import ./src/dots { Dots }
-import ./src/flow
 import ./src/indents
 import ./src/joins
-import ./src/lines { WrittenWord }
-import ./src/pages { BadLayout, Layout, Page, Passage }
+import ./src/pages { BadLayout, Layout, Page }
 import ./src/proofreading { Flag }
 import ./src/spelling
-import ./src/symbols
 import ./src/table_text
-import ./src/worksheet { Block, Word }
-import ./src/writing
+import ./src/worksheet { Block }
 
 // The flags are in reading order.
 pub data Document { pages: List<Page>, flags: List<Flag> }
@@ -27,6 +24,7 @@ export fn translate(table: Table, blocks: [Block], layout: Layout) -> Document f
     succeeds or (layout.has_page_numbers and layout.cells_per_line < 20 and fails :too_many_pages)
   }
 
+  // Every page has just the lines that were asked for, and none is too long.
   claim if succeeds {
     every page in result.pages { pages.fits(page, layout) }
   }
@@ -68,6 +66,7 @@ export fn translate(table: Table, blocks: [Block], layout: Layout) -> Document f
     every page in result.pages { pages.has_true_gaps(page, layout) }
   }
 
+  // A word is flagged just when it reads back differently, or has a character with no sign.
   claim if succeeds {
     proofreading.are_flags_for(
       result.flags,
@@ -78,78 +77,14 @@ export fn translate(table: Table, blocks: [Block], layout: Layout) -> Document f
   }
 
   layout.check()
-  var passages = List<Passage>()
-  for index, block in blocks {
-    // The passages so far spell the blocks so far.
-    invariant spelling.spell_blocks(pages.flow_of_passages(passages), table, blocks[..index])
-    invariant passages.size == index and every at, passage in passages {
-      joins.are_kept(
-        passage.lines,
-        blocks[at],
-        write_block(table, blocks[at], at),
-        layout.cells_per_line,
-      )
-    }
-
-    invariant every at, passage in passages {
-      indents.suit(passage.lines, blocks[at])
-        and flow.of(passage.lines) == flow.of_words(write_block(table, blocks[at], at))
-    }
-
-    spec before = pages.flow_of_passages(passages)
-    block_lines = lines.of_block(block, write_block(table, block, index), layout.cells_per_line)
-    passages.push(Passage { lines: block_lines, is_heading: block is :heading(_) })
-    spec run = pages.flow_of_passages(passages)
-    prove run[..before.size] == before
-      and spelling.spell_block(run[before.size..], table, block, index)
-  }
-
-  proof spelling.blocks_have_clear_numbers(pages.flow_of_passages(passages), table, blocks)
-  spec all_passages = passages
+  passages = composing.passages_of(table, blocks, layout.cells_per_line)
+  spec composed = passages
   finished = pages.paginate(passages, layout)
-  prove every index, block in blocks {
-    joins.are_kept(
-      pages.lines_of(finished),
-      block,
-      write_block(table, block, index),
-      layout.cells_per_line,
-    )
-  } by {
-    joins.lines_may_move(
-      pages.lines_of(finished),
-      all_passages[index].lines,
-      block,
-      write_block(table, block, index),
-      layout.cells_per_line,
-    )
-  }
-
-  prove every index, block in blocks {
-    indents.are_kept(pages.lines_of(finished), block, write_block(table, block, index))
-  }
+  proof composing.lines_reach_pages(finished, composed, table, blocks, layout.cells_per_line)
 
   found = proofreading.words_on(proofreading.sheets_of(finished), layout.has_page_numbers)
   flags = proofreading.find_flags(table, worksheet.words_of(blocks), found)
   Document { pages: finished, flags }
-}
-
-// Returns the cells of each of a block's words.
-fn write_block(table: Table, block: Block, index: Size) -> List<WrittenWord> {
-  claim spelling.spell_block(flow.of_words(result), table, block, index)
-  claim every word in result { cells.are_one_word(word.cells) }
-  claim result.map(word => word.is_joined) == block.words(index).map(word => word.is_joined)
-
-  words = block.words(index)
-  written = words.map(word => write_word(table, word))
-  proof spelling.words_add_up(written, table, words)
-  written
-}
-
-fn write_word(table: Table, word: Word) -> WrittenWord {
-  proved require not worksheet.is_unseen(word.print)
-  claim spelling.spell_word(result.cells, table, word)
-
-  WrittenWord { cells: writing.write(table, symbols.of(word)), is_joined: word.is_joined }
 }
 
 // Returns the file that an embosser takes: Braille ASCII, with CR LF after each line and a form

@@ -1,19 +1,13 @@
+import ./composing { write_block }
 import ./helpers { shown, small_table }
-import ./symbols
 import ./worksheet { Question }
-import ./writing
 
-fn lines_of(block: Block, width: Size) -> List<Line> {
-  table = small_table()
-  words = block.words(0).map(word => {
-    WrittenWord { cells: writing.write(table, symbols.of(word)), is_joined: word.is_joined }
-  })
-
-  of_block(block, words, width)
+fn wrapped(block: Block, width: Size) -> List<Line> {
+  of_block(block, write_block(small_table(), block, 0), width)
 }
 
 fn laid_out(block: Block, width: Size) -> List<Text> {
-  lines_of(block, width).map(line => shown(line.cells))
+  wrapped(block, width).map(line => shown(line.cells))
 }
 
 test "a paragraph indents its first line, and fills each to the last cell" {
@@ -42,7 +36,7 @@ test "a division keeps a sign with its indicator where there's room" {
 }
 
 test "a space leads back to the white space that it stands for" {
-  [line] = lines_of(:question(Question { number: 1, text: "a \t a" }), 40) else panic("one line")
+  [line] = wrapped(:question(Question { number: 1, text: "a \t a" }), 40) else panic("one line")
   expect line.cells.filter(cell => cell.dots == 0).map(cell => (cell.role, cell.source))
     == [(:margin, none), (:space, Source { block: 0, part: :text, start: 1, end: 4 })]
 }
