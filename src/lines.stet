@@ -18,6 +18,16 @@ pub spec fn are_among(some_lines: [Line], others: [Line]) -> Bool {
   every line in some_lines { line.cells.is_empty() or others.has(line) }
 }
 
+spec fn are_well_formed(
+  some_lines: [Line],
+  first_indent: Int,
+  later_indent: Int,
+  width: Int,
+) -> Bool {
+  indents.are(some_lines, first_indent, later_indent)
+    and every line in some_lines { line.cells.size <= width and flow.has_true_gaps(line.cells) }
+}
+
 const paragraph_indent = 2
 const question_indent = 4
 const heading_margin = 3
@@ -55,6 +65,7 @@ pub fn margin(size: Size) -> List<Cell> {
   List.filled(size, Cell { dots: signs.blank, role: :margin, source: none })
 }
 
+// Puts each word on the last line if there's room, and otherwise begins another.
 fn wrap(words: [WrittenWord], first_indent: Size, later_indent: Size, width: Size) -> List<Line> {
   require first_indent + 2 <= width, later_indent + 2 <= width
   proved require every word in words { cells.are_one_word(word.cells) }
@@ -69,47 +80,31 @@ fn wrap(words: [WrittenWord], first_indent: Size, later_indent: Size, width: Siz
   for at, word in words {
     invariant flow.of(lines) == flow.of_words(words[..at])
     invariant joins.will_be_kept(lines, words, at, width, room)
-    invariant indents.are(lines, first_indent, later_indent)
-    invariant every line in lines { line.cells.size <= width and flow.has_true_gaps(line.cells) }
+    invariant are_well_formed(lines, first_indent, later_indent, width)
     invariant if lines.last() is some(line) {
       line.cells.last() is some(end) and end.dots is not 0 | 0b010000
     }
 
-    // The first of some joined words needs room for them all. So the others only begin a line if a
-    // whole one is too short.
-    needed = if word.is_joined { word.cells.size } else { joined_size(words[at..]) }
     spec before = lines
-    if edit lines.last() is some(last) and last.cells.size + 1 + needed <= width {
+    if edit lines.last() is some(last) and has_room(last, words[at..], width) {
       add_word(edit last, word.cells)
       prove before == before[..before.size - 1] + [before[before.size - 1]]
       prove lines == before[..before.size - 1] + [lines[before.size - 1]]
       proof joins.word_is_added(lines, before, words, at, width, room)
-      continue
+    } else {
+      begin_line(edit lines, word.cells, first_indent, later_indent, width)
+      proof joins.word_begins_line(lines, before, words, at, width, room)
     }
-
-    // The word begins a line, and is divided only if a whole line can't hold it.
-    var rest = word.cells[..], start = if lines.is_empty() { first_indent } else { later_indent }
-    spec first_start = start
-    while start + rest.size > width {
-      invariant cells.are_one_word(rest) and indents.are(lines, first_indent, later_indent)
-      invariant start == if lines.is_empty() { first_indent } else { later_indent }
-      invariant flow.of(lines) + rest == flow.of(before) + word.cells
-      invariant every line in lines { line.cells.size <= width and flow.has_true_gaps(line.cells) }
-
-      // Nothing is cut from a word that fits.
-      invariant first_start + word.cells.size > width
-        or (rest == word.cells and start == first_start)
-
-      cut = division(rest, width - start - 1)
-      lines.push(divided_line(start, rest[..cut]))
-      (rest, start) = (rest[cut..], later_indent)
-    }
-
-    lines.push(new_line(start, rest))
-    proof joins.word_begins_line(lines, before, words, at, width, room)
   }
 
   lines
+}
+
+// Whether the first of these words goes on this line. The first of some joined words needs room for
+// them all, so the others only begin a line if a whole one is too short.
+fn has_room(line: Line, words: [WrittenWord], width: Size) -> Bool {
+  needed = if words[0].is_joined { words[0].cells.size } else { joined_size(words) }
+  line.cells.size + 1 + needed <= width
 }
 
 // Returns the cells that a line needs for the first of these words and all that are joined to it.
@@ -124,6 +119,40 @@ fn joined_size(words: [WrittenWord]) -> Int {
   }
 
   size
+}
+
+// Puts a word on a new line, or divides it among several if a whole one can't hold it.
+fn begin_line(
+  edit lines: List<Line>,
+  word: [Cell],
+  first_indent: Size,
+  later_indent: Size,
+  width: Size,
+) {
+  proved require first_indent + 2 <= width, later_indent + 2 <= width, cells.are_one_word(word)
+  proved require are_well_formed(lines, first_indent, later_indent, width)
+  spec before = old lines
+  spec indent = if before.is_empty() { first_indent } else { later_indent }
+  claim are_well_formed(lines, first_indent, later_indent, width)
+  claim flow.of(lines) == flow.of(before) + word + [flow.gap]
+  claim lines.last() is some(line) and line.cells.last() == word.last()
+  claim joins.begins_line(lines, before, word, width, width - indent)
+
+  var rest = word[..], start = if lines.is_empty() { first_indent } else { later_indent }
+  while start + rest.size > width {
+    invariant cells.are_one_word(rest) and are_well_formed(lines, first_indent, later_indent, width)
+    invariant start == if lines.is_empty() { first_indent } else { later_indent }
+    invariant flow.of(lines) + rest == flow.of(before) + word
+
+    // Nothing is cut from a word that fits.
+    invariant indent + word.size > width or (rest == word and start == indent)
+
+    cut = division(rest, width - start - 1)
+    lines.push(divided_line(start, rest[..cut]))
+    (rest, start) = (rest[cut..], later_indent)
+  }
+
+  lines.push(new_line(start, rest))
 }
 
 fn new_line(start: Size, word: [Cell]) -> Line {

@@ -81,6 +81,20 @@ pub proof fn word_is_added(
   word_follows(now, before, words[..at + 1], room)
 }
 
+// Whether `now` is `before` and then some lines that end with a word. If a new line has room for
+// the word, it's whole on the last.
+pub spec fn begins_line(now: [Line], before: [Line], word: [Cell], width: Int, room: Int) -> Bool {
+  last = now.last() else return false
+  along = flow.along(last.cells)
+  before.size < now.size
+    and before.is_prefix_of(now)
+    and along.size > 0
+    and ends_with(word + [flow.gap], along)
+    and if word.size <= room {
+      along == word + [flow.gap] and width - last.cells.size == room - word.size
+    }
+}
+
 pub proof fn word_begins_line(
   now: [Line],
   before: [Line],
@@ -90,15 +104,14 @@ pub proof fn word_begins_line(
   room: Room,
 ) {
   require at < words.size, will_be_kept(before, words, at, width, room)
-  require not has_room(before, words, at, width), before.size < now.size, before.is_prefix_of(now)
-  require flow.along(now[now.size - 1].cells).size > 0,
-    ends_with(words[at].cells + [flow.gap], flow.along(now[now.size - 1].cells))
-  require if words[at].cells.size <= (if at == 0 { room.first } else { room.later }) {
-    flow.along(now[now.size - 1].cells) == words[at].cells + [flow.gap]
-      and width - now[now.size - 1].cells.size
-        == (if at == 0 { room.first } else { room.later }) - words[at].cells.size
-  }
-
+  require not has_room(before, words, at, width)
+  require begins_line(
+    now,
+    before,
+    words[at].cells,
+    width,
+    if at == 0 { room.first } else { room.later },
+  )
   claim will_be_kept(now, words, at + 1, width, room)
 
   prove if at > 0 and words[at].is_joined { spare_room(words[..at + 1], room) < 0 }
