@@ -122,7 +122,7 @@ pub fn of_print(print: Char) -> read Sign? {
 }
 
 pub fn cells_of(print: Char) -> [Dots] {
-  of_print(print)?.cells else panic("every letter and digit has a sign")
+  of_print(print)?.cells else panic("every letter, digit and quote has a sign")
 }
 
 // Finds the longest letter or punctuation mark that these cells begin with.

@@ -6,11 +6,12 @@ import ./choosing
 import ./contractions { Table }
 import ./dots { Dots }
 import ./numbers { student_after }
+import ./quotes { Quotations }
 import ./reading
 import ./scripts
 import ./signs { Kind }
 import ./spelling
-import ./symbols { Symbol }
+import ./symbols { Facing, Symbol }
 import ./worksheet { Source }
 
 // `grade_1` is spelled out too, after an indicator which says that nothing in it is a contraction.
@@ -65,7 +66,7 @@ fn write_in(style: Style, table: Table, word: [Symbol]) -> List<Cell> {
     List<Size?>.filled(word.size, none)
   }
 
-  var writer = Writer.new(), at = 0, open_quotes = 0, group_end = 0
+  var writer = Writer.new(), quotations = Quotations.new(), at = 0, group_end = 0
   while at < word.size {
     // The cells so far spell the symbols so far. This loop's steps save a long search.
     invariant 0 <= at <= word.size and spelling.spell(writer.cells, table, word, at)
@@ -91,15 +92,11 @@ fn write_in(style: Style, table: Table, word: [Symbol]) -> List<Cell> {
     if choices[at] is some(index) {
       put_contraction(edit writer, table, index, word, at)
       at += table.entries[index].letters.size
+    } else if word[at].print == '"' {
+      put_quote(edit writer, style, word, at, quotations.pass(word, at))
+      at += 1
     } else {
-      is_opening_quote = opens_quotation(word, at, open_quotes > 0)
-      if is_opening_quote {
-        open_quotes += 1
-      } else if word[at].print == '"' and open_quotes > 0 {
-        open_quotes -= 1
-      }
-
-      put_symbol(edit writer, style, word, at, is_opening_quote)
+      put_symbol(edit writer, style, word, at)
       at += 1
     }
 
@@ -240,17 +237,34 @@ fn put_group_end(edit writer: Writer, source: Source) {
   writer.put(signs.group_end, :grouping_indicator, source)
 }
 
-fn put_symbol(edit writer: Writer, style: Style, word: [Symbol], at: Size, is_opening_quote: Bool) {
-  proved require if is_opening_quote {
-    word.get(at)?.print == '"' and word[at].level != :fraction_line
+fn put_quote(edit writer: Writer, style: Style, word: [Symbol], at: Size, facing: Facing) {
+  proved require symbols.are_sound(word) and numbers.is_ready(writer.cells, word, at)
+  proved require word[at].print == '"' and (word[at].facing else facing) == facing
+  claim numbers.has_found(writer.cells, word, at + 1)
+    and numbers.moves_on(writer.cells, old writer.cells)
+  claim writer.cells.last() is some(last) and last.role is not :contraction(_)
+  claim every table: Table {
+    spelling.adds_symbols(writer.cells, old writer.cells, table, word, at, at + 1)
   }
 
-  proved require if word.get(at) is some(quote)
-      and quote.print == '"'
-      and quote.facing is some(facing) {
-    is_opening_quote == (facing == :opening)
+  source = word[at].source
+  if facing == :closing {
+    put_sign(edit writer, signs.cells_of('"'), :punctuation, source)
+  } else if is_place_for_quote(style, word[at]) {
+    put_sign(edit writer, [signs.opening_quote], :punctuation, source)
+  } else {
+    put_sign(edit writer, signs.long_opening_quote, :punctuation, source)
   }
+}
 
+// Whether dots 236 would be read as an opening quote here. Anywhere else they're a question mark.
+fn is_place_for_quote(style: Style, symbol: Symbol) -> Bool {
+  symbol.is_at_opening and style != :grade_1
+}
+
+// Puts the sign of any symbol but a double quote.
+fn put_symbol(edit writer: Writer, style: Style, word: [Symbol], at: Size) {
+  proved require word.get(at)?.print != '"'
   proved require symbols.are_sound(word) and numbers.is_ready(writer.cells, word, at)
   claim numbers.has_found(writer.cells, word, at + 1)
     and numbers.moves_on(writer.cells, old writer.cells)
@@ -261,16 +275,7 @@ fn put_symbol(edit writer: Writer, style: Style, word: [Symbol], at: Size, is_op
 
   symbol = word[at]
   source = symbol.source
-
-  // Dots 236 are read as an opening quote here, and anywhere else as a question mark.
-  is_place_for_quote = symbol.is_at_opening and style != :grade_1
-  if is_opening_quote {
-    sign = if is_place_for_quote { [signs.opening_quote] } else { signs.long_opening_quote }
-    put_sign(edit writer, sign, :punctuation, source)
-    return
-  }
-
-  if symbol.print == '?' and is_place_for_quote {
+  if symbol.print == '?' and is_place_for_quote(style, symbol) {
     writer.put(signs.grade_1_indicator, :grade_1_indicator, source)
   }
 
@@ -291,30 +296,6 @@ fn put_symbol(edit writer: Writer, style: Style, word: [Symbol], at: Size, is_op
     spelling.adds_symbols(writer.cells, old writer.cells, table, word, at, at + 1)
   }
 }
-
-// Whether this is an opening double quote. A straight one doesn't say, so that's guessed from
-// what's around it.
-fn opens_quotation(word: [Symbol], at: Size, is_in_quotation: Bool) -> Bool {
-  if word[at].print != '"' { return false }
-  if word[at].facing is some(facing) { return facing == :opening }
-  if at + 1 == word.size { return false }
-
-  // It closes the word's quotation, unless two begin together.
-  if is_in_quotation {
-    return word[at - 1].print == '"'
-      and may_open(word[at - 1])
-      and word[at + 1].kind != :punctuation
-  }
-
-  // Before mere punctuation, it opens `"... and so"` but closes `"and so—".`
-  if word[at + 1..].all(symbol => signs.is_closing(symbol.print) and symbol.print != '"') {
-    return word[..at].all(may_open)
-  }
-
-  word[at].is_at_opening or word[at - 1].print is '(' | '[' | '{' | '/'
-}
-
-fn may_open(symbol: Symbol) -> Bool { signs.is_opening(symbol.print) and symbol.facing != :closing }
 
 // A number has its own indicator even straight after another, as in "2½".
 fn begins_number(word: [Symbol], at: Size) -> Bool {
