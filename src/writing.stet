@@ -66,24 +66,20 @@ fn write_in(style: Style, table: Table, word: [Symbol]) -> List<Cell> {
     List<Size?>.filled(word.size, none)
   }
 
-  var writer = Writer.new(), quotations = Quotations.new(), at = 0, group_end = 0
+  var writer = Writer.new(), quotations = Quotations.new(), at = 0
   while at < word.size {
     // The cells so far spell the symbols so far. This loop's steps save a long search.
     invariant 0 <= at <= word.size and spelling.spell(writer.cells, table, word, at)
     invariant (at == 0 and writer.cells.is_empty()) or cells.are_one_word(writer.cells)
     invariant spelling.will_be_clear(writer.cells, choices, table, word, at)
-    invariant numbers.keeps_up(writer.cells, word, at, group_end)
+    invariant numbers.keeps_up(writer.cells, word, at)
 
     spec (before, start) = (writer.cells, at)
     source = word[at].source
     put_marks(edit writer, style, table, word, choices, at)
     if scripts.beginning_at(word, at) is some(script) {
       put_level(edit writer, style, script)
-      prove numbers.is_script(word, at, at + script.size, word[at].level)
-      if scripts.needs_group(script) { group_end = at + script.size }
-      proof if not scripts.needs_group(script) {
-        numbers.digits_are_plain(word, at, at + script.size, word[at].level)
-      }
+      proof numbers.script_is_grouped(word, at, at + script.size)
     }
 
     spec marked = writer.cells
@@ -105,7 +101,7 @@ fn write_in(style: Style, table: Table, word: [Symbol]) -> List<Cell> {
     prove writer.cells[..before.size] == before
     prove spelling.spell(writer.cells, table, word, at) and cells.are_one_word(writer.cells)
     prove numbers.has_found(writer.cells, word, at) and numbers.moves_on(writer.cells, marked)
-    if at == group_end {
+    if scripts.ends_group(word, at) {
       spec open = writer.cells
       put_group_end(edit writer, word[at - 1].source)
       proof spelling.group_may_end(writer.cells, open, choices, table, word, at)

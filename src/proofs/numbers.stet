@@ -3,18 +3,12 @@
 part of numbers
 
 // Whether a student who has read the signs for the symbols up to `at` has found their numbers, and
-// is at the right level for what's next. Any group that's open ends at `group_end`.
-pub spec fn keeps_up(written: [Cell], word: [Symbol], at: Int, group_end: Int) -> Bool {
+// is at the right level for what's next.
+pub spec fn keeps_up(written: [Cell], word: [Symbol], at: Int) -> Bool {
   student = student_after(written)
   has_found(written, word, at)
-    and student.is_in_group == (at < group_end)
-    and if at < group_end {
-      0 < at
-        and student.level is :raised | :lowered
-        and is_script(word, at - 1, group_end, student.level)
-    } else {
-      student.level == :base and is_plain_rest(word, at)
-    }
+    and student.is_in_group == (is_mid_script(word, at) and is_grouped(word, at))
+    and student.level == if student.is_in_group { word[at].level } else { :base }
 }
 
 // A leading point has started its number already, and a number that goes on is still open.
@@ -43,11 +37,12 @@ pub spec fn follows_point(word: [Symbol], at: Int) -> Bool {
         and word[at - 2].print is not '.' | ','))
 }
 
-// Whether these symbols are at this level, and the next isn't.
-pub spec fn is_script(word: [Symbol], start: Int, end: Int, level: Level) -> Bool {
+// Whether these symbols are a whole superscript or subscript.
+spec fn is_script(word: [Symbol], start: Int, end: Int) -> Bool {
   0 <= start < end <= word.size
-    and (every at in start..end { word[at].level == level })
-    and (end == word.size or word[end].level != level)
+    and (every at in start + 1..end { is_mid_script(word, at) })
+    and not is_mid_script(word, start)
+    and not is_mid_script(word, end)
 }
 
 // Whether this goes on from raised or lowered print at the same level.
@@ -57,8 +52,21 @@ pub spec fn is_mid_script(word: [Symbol], at: Int) -> Bool {
     and word[at].level == word[at - 1].level
 }
 
+// Whether this symbol is in a script that has more than a single sign or number.
+pub spec fn is_grouped(word: [Symbol], at: Int) -> Bool {
+  not (is_plain_start(word, at) and is_plain_rest(word, at + 1))
+}
+
+// Whether any script that goes on here has only digits, from its start to this symbol.
+spec fn is_plain_start(word: [Symbol], at: Int) -> Bool {
+  decreases at
+
+  not is_mid_script(word, at)
+    or (word[at - 1].kind == :digit and word[at].kind == :digit and is_plain_start(word, at - 1))
+}
+
 // Whether any script that goes on here has only digits, from the symbol before this to its end.
-pub spec fn is_plain_rest(word: [Symbol], at: Int) -> Bool {
+spec fn is_plain_rest(word: [Symbol], at: Int) -> Bool {
   decreases word.size - at
 
   not is_mid_script(word, at)
@@ -78,13 +86,37 @@ pub spec fn moves_on(now: [Cell], before: [Cell]) -> Bool {
     and student_after(now).is_in_group == student_after(before).is_in_group
 }
 
-pub proof fn digits_are_plain(word: [Symbol], start: Int, end: Int, level: Level) {
-  require is_script(word, start, end, level)
-  require end == start + 1 or every at in start..end { word[at].kind == :digit }
-  decreases end - start
-  claim is_plain_rest(word, start + 1)
+// A script needs a group or it doesn't, whichever end it's seen from.
+pub proof fn script_is_grouped(word: [Symbol], start: Int, end: Int) {
+  require is_script(word, start, end)
+  claim is_grouped(word, start) == not has_one_item(word, start, end)
+  claim is_grouped(word, end - 1) == not has_one_item(word, start, end)
 
-  if start + 1 < end { digits_are_plain(word, start + 1, end, level) }
+  start_is_plain(word, start, end)
+  rest_is_plain(word, start, end)
+}
+
+pub spec fn has_one_item(word: [Symbol], start: Int, end: Int) -> Bool {
+  0 <= start < end <= word.size
+    and (end == start + 1 or every at in start..end { word[at].kind == :digit })
+}
+
+proof fn start_is_plain(word: [Symbol], start: Int, end: Int) {
+  require 0 <= start < end <= word.size, not is_mid_script(word, start)
+  require every at in start + 1..end { is_mid_script(word, at) }
+  decreases end - start
+  claim is_plain_start(word, end - 1) == has_one_item(word, start, end)
+
+  if start + 1 < end { start_is_plain(word, start, end - 1) }
+}
+
+proof fn rest_is_plain(word: [Symbol], start: Int, end: Int) {
+  require 0 <= start < end <= word.size, not is_mid_script(word, end)
+  require every at in start + 1..end { is_mid_script(word, at) }
+  decreases end - start
+  claim is_plain_rest(word, start + 1) == has_one_item(word, start, end)
+
+  if start + 1 < end { rest_is_plain(word, start + 1, end) }
 }
 
 pub proof fn letters_have_no_numbers(word: [Symbol], start: Int, end: Int) {
