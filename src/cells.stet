@@ -29,19 +29,18 @@ pub type Role =
 // the character that it comes after.
 pub data Cell { dots: Dots, role: Role, source: Source? }
 
-// Collects the cells of one word, and adds the indicators that tell digits from letters.
+// Collects the cells of one word, and marks any that would be taken for more digits.
 pub type Writer { pub readonly cells: List<Cell> = [], is_in_number: Bool = false }
   claim @is_in_number == ends_in_number(@cells)
   claim has_clear_numbers(@cells)
 
 pub fn Writer.new() -> Writer { Writer {} }
 
+// A digit's number has to have begun already, since only the print says where one begins.
 pub fn Writer.put(edit self, dots: Dots, role: Role, source: Source) {
   require role != :digit or signs.digit_of(dots) is not none
-  claim if role != :digit or ends_in_number(old @cells) {
-    student_after(@cells) == step(student_after(old @cells), dots, role)
-  }
-
+  proved require role != :digit or ends_in_number(@cells)
+  claim student_after(@cells) == step(student_after(old @cells), dots, role)
   claim if dots == signs.number_indicator
       or (ends_in_number(old @cells)
         and signs.continues_number(dots)
@@ -49,9 +48,7 @@ pub fn Writer.put(edit self, dots: Dots, role: Role, source: Source) {
     ends_in_number(@cells)
   }
 
-  if role == :digit and not @is_in_number {
-    @push(Cell { dots: signs.number_indicator, role: :number_indicator, source })
-  } else if role != :digit and @is_in_number and signs.digit_of(dots) is not none {
+  if role != :digit and @is_in_number and signs.digit_of(dots) is not none {
     @push(Cell { dots: signs.grade_1_indicator, role: :grade_1_indicator, source })
   }
 

@@ -176,6 +176,7 @@ fn put_contraction(edit writer: Writer, table: Table, index: Size, word: [Symbol
 fn put_sign(edit writer: Writer, sign: [Dots], role: Role, source: Source) {
   proved require role is not :capital_indicator | :number_indicator | :grade_1_indicator
     | :level_indicator | :grouping_indicator
+  proved require role != :digit or (sign.size == 1 and cells.ends_in_number(writer.cells))
   claim spelling.adds_sign(writer.cells, old writer.cells, sign, role, source)
   claim numbers.takes_sign(writer.cells, old writer.cells, sign, role)
 
@@ -281,11 +282,13 @@ fn put_symbol(edit writer: Writer, style: Style, word: [Symbol], at: Size) {
 
   spec marked = writer.cells
   prove spelling.adds_marks(marked, old writer.cells, source)
-  match signs.of_print(symbol.print) {
-    _ if symbol.level == :fraction_line =>
-      put_sign(edit writer, [signs.fraction_line], :fraction_line, source)
-    some(sign) => put_sign(edit writer, sign.cells, role_of(sign.kind), source)
-    none => put_sign(edit writer, [signs.placeholder], :placeholder, source)
+  if symbol.level == :fraction_line {
+    // Its print is a slash, but it doesn't have the slash's sign.
+    put_sign(edit writer, [signs.fraction_line], :fraction_line, source)
+  } else if signs.of_print(symbol.print) is some(sign) {
+    put_sign(edit writer, sign.cells, role_of(sign.kind), source)
+  } else {
+    put_sign(edit writer, [signs.placeholder], :placeholder, source)
   }
 
   prove every table: Table {
@@ -293,7 +296,8 @@ fn put_symbol(edit writer: Writer, style: Style, word: [Symbol], at: Size) {
   }
 }
 
-// A number has its own indicator even straight after another, as in "2½".
+// Whether a number indicator goes here. A number has its own even straight after another, as in
+// "2½".
 fn begins_number(word: [Symbol], at: Size) -> Bool {
   if word[at].kind != :digit { return is_leading_point(word, at) }
   not (word[at].continues_number or (at > 0 and is_leading_point(word, at - 1)))

@@ -132,11 +132,8 @@ pub proof fn letters_have_no_numbers(word: [Symbol], start: Int, end: Int) {
 pub spec fn takes_sign(now: [Cell], before: [Cell], sign: [Dots], role: Role) -> Bool {
   if sign.is_empty() { return now == before }
 
-  was_in_number = cells.ends_in_number(before)
-  (if role != :digit or (sign.size == 1 and was_in_number) {
-    student_after(now) == step(student_after(before), sign[0], role)
-  })
-    and if was_in_number
+  student_after(now) == step(student_after(before), sign[0], role)
+    and if cells.ends_in_number(before)
         and sign.size == 1
         and (role == :digit or sign[0] is 0b000010 | 0b110010 | 0b001100) {
           cells.ends_in_number(now)
