@@ -93,12 +93,17 @@ fn shortest(table: Table, word: [Symbol]) -> List<Size?> {
 
       place = position(word, start, end)
       letters = prints[start..end]
-      index = table.find_suitable(letters, place, entry => is_clear(entry, place, word, start, end))
-        else continue
+      index = table.find_by_letters(
+        letters,
+        place,
+        entry => may_write(entry, place, word, start, end),
+      ) else continue
       cost = costs[end].plus(table.entries[index].cells)
 
-      // The first entry for the whole word wins if it's clear, which lets a table list exceptions.
-      is_exception = place is :alone | :attached and table.find_by_letters(letters, place) == index
+      // The first entry for the whole word wins if it may be written, so a table can list
+      // exceptions.
+      is_exception =
+        place is :alone | :attached and table.find_by_letters(letters, place, _ => true) == index
       if cost <= costs[start] or is_exception { (costs[start], choices[start]) = (cost, index) }
     }
   }
@@ -108,23 +113,33 @@ fn shortest(table: Table, word: [Symbol]) -> List<Size?> {
 
 // Whether a reader could tell this entry from punctuation here. Only writing has these limits,
 // since files that were made without them still have to read back.
-fn is_clear(entry: Entry, place: Position, word: [Symbol], start: Size, end: Size) -> Bool {
+fn may_write(entry: Entry, place: Position, word: [Symbol], start: Size, end: Size) -> Bool {
   match place {
-    :alone => entry.places.allow(:attached)
-      or not (signs.is_lower(entry.cells) and (is_mark(word, start - 1) or is_mark(word, end)))
-    :start => (entry.places.middle or word[start].is_at_opening) and may_end(entry, word, end)
-    :middle => may_start(entry, word, start) and may_end(entry, word, end)
-    :end => may_start(entry, word, start)
+    :alone => suits_marks_beside(entry, word, start, end)
+    :start => suits_marks_before(entry, word[start]) and suits_capital_after(entry, word, end)
+    :middle => suits_capital_before(entry, word, start) and suits_capital_after(entry, word, end)
+    :end => suits_capital_before(entry, word, start)
     :attached => true
   }
 }
 
+// A lower sign for a whole word may touch only brackets, unless it's allowed anywhere.
+fn suits_marks_beside(entry: Entry, word: [Symbol], start: Size, end: Size) -> Bool {
+  entry.places.are_anywhere()
+    or not (signs.is_lower(entry.cells) and (is_mark(word, start - 1) or is_mark(word, end)))
+}
+
+// A sign that isn't allowed in the middle may follow only opening punctuation, a hyphen or a dash.
+fn suits_marks_before(entry: Entry, first: Symbol) -> Bool {
+  entry.places.middle or first.is_at_opening
+}
+
 // To a reader, a capital indicator between two letters ends one word and starts another.
-fn may_start(entry: Entry, word: [Symbol], start: Size) -> Bool {
+fn suits_capital_before(entry: Entry, word: [Symbol], start: Size) -> Bool {
   entry.places.start or capitals.mark_at(word, start) is none
 }
 
-fn may_end(entry: Entry, word: [Symbol], end: Size) -> Bool {
+fn suits_capital_after(entry: Entry, word: [Symbol], end: Size) -> Bool {
   entry.places.end or capitals.mark_at(word, end) is none
 }
 

@@ -18,13 +18,15 @@ pub data Contraction { print: Text, cells: List<Dots>, places: Places }
 // such as the t in "don't" or either word in "and/or".
 pub type Position = alone | start | middle | end | attached
 
+pub fn Places.are_anywhere(self) -> Bool { @alone and @start and @middle and @end }
+
 pub fn Places.allow(self, position: Position) -> Bool {
   match position {
     :alone => @alone
     :start => @start
     :middle => @middle
     :end => @end
-    :attached => @alone and @start and @middle and @end
+    :attached => @are_anywhere()
   }
 }
 
@@ -133,33 +135,25 @@ fn add_count(edit counts: List<Size>, count: Size) {
   if counts.get(at) != count { counts.insert(at, count) }
 }
 
-// Finds the first entry for these letters that's allowed in this position.
-pub fn Table.find_by_letters(self, letters: [Char], position: Position) -> Size? {
+// Finds the first entry for these letters that's allowed in this position, and suits the caller.
+pub fn Table.find_by_letters(
+  self,
+  letters: [Char],
+  position: Position,
+  suits: fn(Entry) -> Bool,
+) -> Size? {
   claim if result is some(index) {
     index < @entries.size
       and @entries[index].letters == letters
       and @entries[index].places.allow(position)
   }
 
-  @first_allowed(try @by_letters.get(letters), position)
-}
-
-// Does the same, but passes over the entries that don't suit the caller.
-pub fn Table.find_suitable(
-  self,
-  letters: [Char],
-  position: Position,
-  suits: fn(Entry) -> Bool,
-) -> Size? {
   indexes = try @by_letters.get(letters)
   indexes.first_where(index => @entries[index].places.allow(position) and suits(@entries[index]))
 }
 
 // Finds the first entry with these cells that's allowed in this position.
 pub fn Table.find_by_cells(self, cells: [Dots], position: Position) -> Size? {
-  @first_allowed(try @by_cells.get(cells), position)
-}
-
-fn Table.first_allowed(self, indexes: [Size], position: Position) -> Size? {
+  indexes = try @by_cells.get(cells)
   indexes.first_where(index => @entries[index].places.allow(position))
 }

@@ -8,8 +8,9 @@ test "the same cells can mean different things in different positions" {
 
   cells = table.entries[0].cells
   expect Position.all.map(at => table.find_by_cells(cells, at)) == [none, 0, 1, none, none]
-  expect table.find_by_letters(['c', 'c'], :middle) == 1
-  expect table.find_by_letters(['c', 'c'], :start) is none
+  expect table.find_by_letters(['c', 'c'], :middle, _ => true) == 1
+  expect table.find_by_letters(['c', 'c'], :start, _ => true) is none
+  expect table.find_by_letters(['c', 'c'], :middle, _ => false) is none
   expect table.letter_counts == [2, 3] and table.cell_counts == [1]
 }
 
