@@ -23,7 +23,7 @@ fn Cost.plus(self, cells: [Dots]) -> Cost {
 pub fn choose(table: Table, word: [Symbol]) -> List<Size?> {
   proved require symbols.are_sound(word)
   claim are_allowed(result, table, word)
-  claim are_clear(result, table, word)
+  claim keep_lower_sign_rule(result, table, word)
 
   var choices = shortest(table, word)
   if last_of_lower_signs(table, word, choices) is some((start, end)) {
@@ -41,7 +41,7 @@ fn last_of_lower_signs(table: Table, word: [Symbol], choices: [Size?]) -> (Size,
   proved require are_allowed(choices, table, word)
   claim match result {
     some((start, end)) => are_reached(start, end, choices, table, word)
-    none => are_clear(choices, table, word)
+    none => keep_lower_sign_rule(choices, table, word)
   }
 
   var last: (Size, Size)? = none, at: Size = 0

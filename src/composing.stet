@@ -51,7 +51,7 @@ pub fn write_block(table: Table, block: Block, index: Size) -> List<WrittenWord>
 }
 
 fn write_word(table: Table, word: Word) -> WrittenWord {
-  proved require not worksheet.is_unseen(word.print)
+  proved require not worksheet.is_all_invisible_in_claims(word.print)
   claim spelling.spell_word(result.cells, table, word)
 
   WrittenWord { cells: writing.write(table, symbols.of(word)), is_joined: word.is_joined }

@@ -1,5 +1,5 @@
-// Says what a reader meets in going along some lines. Only claims use this. It goes by the dots
-// alone, as the reader has to, and not by the cells' roles.
+// Says what a reader meets in going along some lines, which is called their flow. Only claims use
+// this. It goes by the dots alone, as the reader has to, and not by the cells' roles.
 
 import ./cells { Cell }
 import ./lines { Line, WrittenWord }
@@ -8,7 +8,7 @@ import ./worksheet { Source }
 // This stands for any blank between words, and for the end of a line.
 pub const gap = Cell { dots: 0, role: :margin, source: none }
 
-// The cells of some lines, as one run. Indents are passed over, and a word goes on in the next line
+// The flow of some lines. Indents are passed over, and a word goes on in the next line
 // if its own ends with dot 5.
 pub spec fn of(some_lines: [Line]) -> [Cell] { some_lines.flat_map(line => along(line.cells)) }
 
@@ -21,11 +21,11 @@ pub spec fn along(line: [Cell]) -> [Cell] {
   }
 }
 
-spec fn with_gaps(run: [Cell]) -> [Cell] {
-  run.map(cell => if cell.dots == 0 { gap } else { cell })
+spec fn with_gaps(line: [Cell]) -> [Cell] {
+  line.map(cell => if cell.dots == 0 { gap } else { cell })
 }
 
-// The run that has just these words.
+// The flow that has just these words.
 pub spec fn of_words(words: [WrittenWord]) -> [Cell] { words.flat_map(word => word.cells + [gap]) }
 
 // Whether the cells that `along` passes over or replaces have the right roles and sources.

@@ -27,7 +27,7 @@ pub spec fn are_kept_within(some_lines: [Line], words: [WrittenWord], room: Room
 spec fn share_lines(some_lines: [Line], words: [WrittenWord], room: Room) -> Bool {
   every end in 1..=words.size {
     if spare_room(words[..end], room) >= 0 {
-      any line in some_lines { has_run(flow.along(line.cells), last_joined(words[..end])) }
+      any line in some_lines { contains(flow.along(line.cells), last_joined(words[..end])) }
     }
   }
 }
@@ -43,17 +43,18 @@ spec fn leave_none_behind(some_lines: [Line], words: [WrittenWord]) -> Bool {
 }
 
 spec fn shows_join(line: [Cell], before: [WrittenWord], word: WrittenWord) -> Bool {
-  has_run(line, [flow.gap] + word.cells) or (line.size > 0 and ends_with(last_joined(before), line))
+  contains(line, [flow.gap] + word.cells)
+    or (line.size > 0 and ends_with(last_joined(before), line))
 }
 
-// The run that has the last of these words, and all that it's joined to.
+// The flow that has the last of these words, and all that it's joined to.
 spec fn last_joined(words: [WrittenWord]) -> [Cell] {
   last = words.last() else return []
   before = if last.is_joined { last_joined(words[..words.size - 1]) } else { [] }
   before + last.cells + [flow.gap]
 }
 
-// How many cells would be left if that run had a line to itself.
+// How many cells would be left if those words had a line to themselves.
 spec fn spare_room(words: [WrittenWord], room: Room) -> Int {
   last = words.last() else return 0
   if words.size == 1 { return room.first - last.cells.size }
@@ -61,10 +62,10 @@ spec fn spare_room(words: [WrittenWord], room: Room) -> Int {
   spare_room(words[..words.size - 1], room) - 1 - last.cells.size
 }
 
-spec fn has_run(whole: [Cell], run: [Cell]) -> Bool {
-  any start in 0..=whole.size { run.is_prefix_of(whole[start..]) }
+spec fn contains(whole: [Cell], piece: [Cell]) -> Bool {
+  any start in 0..=whole.size { piece.is_prefix_of(whole[start..]) }
 }
 
-spec fn ends_with(whole: [Cell], run: [Cell]) -> Bool {
-  run.size <= whole.size and whole[whole.size - run.size..] == run
+spec fn ends_with(whole: [Cell], piece: [Cell]) -> Bool {
+  piece.size <= whole.size and whole[whole.size - piece.size..] == piece
 }

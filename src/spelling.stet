@@ -14,31 +14,31 @@ import ./signs
 import ./symbols { Symbol }
 import ./worksheet { Block, Source, Word }
 
-// Whether a run of cells has the words of these blocks, each once and in order, and nothing else.
-pub spec fn spell_blocks(run: [Cell], table: Table, blocks: [Block]) -> Bool {
+// Whether a flow of cells has the words of these blocks, each once and in order, and nothing else.
+pub spec fn spell_blocks(cell_flow: [Cell], table: Table, blocks: [Block]) -> Bool {
   decreases blocks.size
 
-  block = blocks.last() else return run.is_empty()
+  block = blocks.last() else return cell_flow.is_empty()
   index = blocks.size - 1
-  any cut in 0..=run.size {
-    spell_blocks(run[..cut], table, blocks[..index])
-      and spell_block(run[cut..], table, block, index)
+  any cut in 0..=cell_flow.size {
+    spell_blocks(cell_flow[..cut], table, blocks[..index])
+      and spell_block(cell_flow[cut..], table, block, index)
   }
 }
 
-pub spec fn spell_block(run: [Cell], table: Table, block: Block, index: Int) -> Bool {
+pub spec fn spell_block(cell_flow: [Cell], table: Table, block: Block, index: Int) -> Bool {
   any words: List<Word> {
-    worksheet.are_block_words(words, block, index) and spell_words(run, table, words)
+    worksheet.are_block_words(words, block, index) and spell_words(cell_flow, table, words)
   }
 }
 
-pub spec fn spell_words(run: [Cell], table: Table, words: [Word]) -> Bool {
+pub spec fn spell_words(cell_flow: [Cell], table: Table, words: [Word]) -> Bool {
   decreases words.size
 
-  word = words.last() else return run.is_empty()
-  run.last() == flow.gap and any cut in 0..run.size {
-    spell_words(run[..cut], table, words[..words.size - 1])
-      and spell_word(run[cut..run.size - 1], table, word)
+  word = words.last() else return cell_flow.is_empty()
+  cell_flow.last() == flow.gap and any cut in 0..cell_flow.size {
+    spell_words(cell_flow[..cut], table, words[..words.size - 1])
+      and spell_word(cell_flow[cut..cell_flow.size - 1], table, word)
   }
 }
 

@@ -33,7 +33,7 @@ pub fn words_of(blocks: [Block]) -> List<Word> {
 // Returns the words of the block that's at `index` in its worksheet.
 pub fn Block.words(self, index: Size) -> List<Word> {
   claim are_block_words(result, self, index)
-  claim every word in result { not is_unseen(word.print) }
+  claim every word in result { not is_all_invisible_in_claims(word.print) }
 
   match self {
     :heading(text) | :paragraph(text) => split(text, index, :text)
@@ -47,13 +47,14 @@ pub fn Block.words(self, index: Size) -> List<Word> {
   }
 }
 
-// Text from the web has these characters, which a teacher can't see. They get no cell.
+// Text from the web has these characters, which a teacher can't see. They get no cell. Claims
+// have a list of their own, in `is_invisible_in_claims`.
 pub fn is_invisible(char: Char) -> Bool { char is '\u{ad}' | '\u{200b}' | '\u{2060}' | '\u{feff}' }
 
 // Cuts a text at every space. Each piece that has anything visible is a word.
 fn split(text: Str, block: Size, part: Part) -> List<Word> {
   claim are_words_in(result, text, block, part)
-  claim every word in result { not is_unseen(word.print) }
+  claim every word in result { not is_all_invisible_in_claims(word.print) }
 
   var words = List<Word>(), piece = Source { block, part, start: 0, end: 0 }
   var is_visible = false, is_joined = false  // These are about that piece, so far.

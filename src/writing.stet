@@ -71,7 +71,7 @@ fn write_in(style: Style, table: Table, word: [Symbol]) -> List<Cell> {
     // The cells so far spell the symbols so far. This loop's steps save a long search.
     invariant 0 <= at <= word.size and spelling.spell(writer.cells, table, word, at)
     invariant (at == 0 and writer.cells.is_empty()) or cells.are_one_word(writer.cells)
-    invariant spelling.will_be_clear(writer.cells, choices, table, word, at)
+    invariant spelling.will_keep_lower_sign_rule(writer.cells, choices, table, word, at)
     invariant numbers.keeps_up(writer.cells, word, at)
 
     spec (before, start) = (writer.cells, at)
@@ -97,7 +97,7 @@ fn write_in(style: Style, table: Table, word: [Symbol]) -> List<Cell> {
     }
 
     proof spelling.marks_may_come_first(writer.cells, marked, before, table, word, start, at)
-    proof spelling.stays_clear(writer.cells, before, choices, table, word, start, at)
+    proof spelling.sign_keeps_lower_sign_rule(writer.cells, before, choices, table, word, start, at)
     prove writer.cells[..before.size] == before
     prove spelling.spell(writer.cells, table, word, at) and cells.are_one_word(writer.cells)
     prove numbers.has_found(writer.cells, word, at) and numbers.moves_on(writer.cells, marked)

@@ -55,7 +55,7 @@ spec fn cover(symbols: [Symbol], word: Word, size: Int) -> Bool {
 
   if not 0 <= size <= word.print.size { return false }
 
-  last = symbols.last() else return worksheet.is_unseen(word.print.bytes[..size])
+  last = symbols.last() else return worksheet.is_all_invisible_in_claims(word.print.bytes[..size])
   (start, end) = (last.source.start - word.source.start, last.source.end - word.source.start)
   if not 0 <= start < end <= size { return false }
 
@@ -64,7 +64,7 @@ spec fn cover(symbols: [Symbol], word: Word, size: Int) -> Bool {
   count = if parts is some(chars) { chars.size } else if print == "…" { 3 } else { 1 }
   last.source.block == word.source.block
     and last.source.part == word.source.part
-    and worksheet.is_unseen(word.print.bytes[end..size])
+    and worksheet.is_all_invisible_in_claims(word.print.bytes[end..size])
     and 0 < count <= symbols.size
     and (every at in symbols.size - count..symbols.size {
       symbols[at].source == last.source and match parts {
@@ -146,7 +146,7 @@ spec fn stands_on_line_for(symbol: Symbol, print: [u8]) -> Bool {
     '/' => print == "/" or print == "\u{2044}"
     '…' | '“' | '”' | '\u{2044}' | '¼'..='¾' | '⅐'..='⅞' => false
     '⁰' | '¹' | '²' | '³' | '⁴'..='⁻' | '₀'..='₋' => false
-    _ if worksheet.is_unseen_code(Int(symbol.print)) => false
+    _ if worksheet.is_invisible_in_claims(Int(symbol.print)) => false
     else => print == "{symbol.print}" and not is_capital_letter(symbol.print)
   }
 }
@@ -156,7 +156,7 @@ spec fn is_blank(print: [u8]) -> Bool {
   is_utf8(print)
     and print.first() == '_'
     and print.last() == '_'
-    and utf8_chars(print).all(code => code == Int('_') or worksheet.is_unseen_code(code))
+    and utf8_chars(print).all(code => code == Int('_') or worksheet.is_invisible_in_claims(code))
 }
 
 spec fn is_capital_letter(char: Char) -> Bool {

@@ -34,7 +34,7 @@ spec fn are_words_in(words: [Word], text: [u8], block: Int, part: Part) -> Bool 
     and source.start < source.end <= text.size
     and last.print == text[source.start..source.end]
     and utf8_chars(last.print).all(code => not is_space(code))
-    and not is_unseen(last.print)
+    and not is_all_invisible_in_claims(last.print)
     and is_gap(text[source.end..])
     and utf8_chars(text[source.end..]).first_items(1).all(is_space)
     and may_begin_word(earlier, text[..source.start])
@@ -55,19 +55,21 @@ spec fn ends_in_join(words: [Word], text: [u8]) -> Bool {
   last.source.end <= text.size and utf8_chars(text[last.source.end..]).all(keeps_join)
 }
 
-spec fn keeps_join(code: Int) -> Bool { code is 0xa0 | 0x2007 | 0x202f or is_unseen_code(code) }
+spec fn keeps_join(code: Int) -> Bool {
+  code is 0xa0 | 0x2007 | 0x202f or is_invisible_in_claims(code)
+}
 
 spec fn is_gap(text: [u8]) -> Bool {
-  is_utf8(text) and utf8_chars(text).all(code => is_space(code) or is_unseen_code(code))
+  is_utf8(text) and utf8_chars(text).all(code => is_space(code) or is_invisible_in_claims(code))
 }
 
 // Whether this print has only invisible characters.
-pub spec fn is_unseen(print: [u8]) -> Bool {
-  is_utf8(print) and utf8_chars(print).all(is_unseen_code)
+pub spec fn is_all_invisible_in_claims(print: [u8]) -> Bool {
+  is_utf8(print) and utf8_chars(print).all(is_invisible_in_claims)
 }
 
 // Claims use this list, so that a slip in `is_invisible` can't change them.
-pub spec fn is_unseen_code(code: Int) -> Bool { code is 0xad | 0x200b | 0x2060 | 0xfeff }
+pub spec fn is_invisible_in_claims(code: Int) -> Bool { code is 0xad | 0x200b | 0x2060 | 0xfeff }
 
 // Unicode's White_Space characters.
 spec fn is_space(code: Int) -> Bool {

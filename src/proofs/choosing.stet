@@ -4,7 +4,7 @@
 part of choosing
 
 // Whether these choices give a sign that isn't lower, or just one sign, or no contraction.
-pub spec fn are_clear(choices: [Size?], table: Table, word: [Symbol]) -> Bool {
+pub spec fn keep_lower_sign_rule(choices: [Size?], table: Table, word: [Symbol]) -> Bool {
   reaches_upper(choices, table, word, 0)
     or is_one_sign(choices, table, word)
     or every choice in choices { choice is none }

@@ -23,14 +23,14 @@ pub spec fn will_be_kept(
 
   last = some_lines.last() else return false
   spare = spare_room(words[..at], room)
-  run = flow.along(last.cells)
+  last_flow = flow.along(last.cells)
   are_kept_within(some_lines, words[..at], room)
     and joins_stay_shown(some_lines, words[..at])
-    and run.last() == flow.gap
-    and (ends_with(last_joined(words[..at]), run)
+    and last_flow.last() == flow.gap
+    and (ends_with(last_joined(words[..at]), last_flow)
       or width - last.cells.size >= still_to_come(words[at..]))
     and if spare >= 0 {
-      ends_with(run, last_joined(words[..at]))
+      ends_with(last_flow, last_joined(words[..at]))
         and width - last.cells.size >= min(spare, still_to_come(words[at..]))
     }
 }
@@ -44,7 +44,7 @@ spec fn joins_stay_shown(some_lines: [Line], words: [WrittenWord]) -> Bool {
 
 spec fn join_stays_shown(some_lines: [Line], before: [WrittenWord], word: WrittenWord) -> Bool {
   any at in 0..some_lines.size {
-    has_run(flow.along(some_lines[at].cells), [flow.gap] + word.cells)
+    contains(flow.along(some_lines[at].cells), [flow.gap] + word.cells)
       or (at < some_lines.size - 1 and shows_join(flow.along(some_lines[at].cells), before, word))
   }
 }
@@ -72,7 +72,7 @@ pub proof fn word_is_added(
     == flow.along(before[now.size - 1].cells) + words[at].cells + [flow.gap]
   claim will_be_kept(now, words, at + 1, width, room)
 
-  prove has_run(flow.along(now[now.size - 1].cells), [flow.gap] + words[at].cells) by {
+  prove contains(flow.along(now[now.size - 1].cells), [flow.gap] + words[at].cells) by {
     prove ([flow.gap] + words[at].cells).is_prefix_of(
       flow.along(now[now.size - 1].cells)[flow.along(before[now.size - 1].cells).size - 1..]
     )
@@ -85,13 +85,13 @@ pub proof fn word_is_added(
 // the word, it's whole on the last.
 pub spec fn begins_line(now: [Line], before: [Line], word: [Cell], width: Int, room: Int) -> Bool {
   last = now.last() else return false
-  along = flow.along(last.cells)
+  last_flow = flow.along(last.cells)
   before.size < now.size
     and before.is_prefix_of(now)
-    and along.size > 0
-    and ends_with(word + [flow.gap], along)
+    and last_flow.size > 0
+    and ends_with(word + [flow.gap], last_flow)
     and if word.size <= room {
-      along == word + [flow.gap] and width - last.cells.size == room - word.size
+      last_flow == word + [flow.gap] and width - last.cells.size == room - word.size
     }
 }
 

@@ -55,7 +55,7 @@ pub proof fn marks_may_come_first(
 
 // Whether these cells, which are for the symbols up to `at`, will have clear contractions once the
 // rest of the choices are written.
-pub spec fn will_be_clear(
+pub spec fn will_keep_lower_sign_rule(
   written: [Cell],
   choices: [Size?],
   table: Table,
@@ -71,7 +71,7 @@ pub spec fn will_be_clear(
 }
 
 // Writing the sign that was chosen keeps that true.
-pub proof fn stays_clear(
+pub proof fn sign_keeps_lower_sign_rule(
   now: [Cell],
   before: [Cell],
   choices: [Size?],
@@ -86,8 +86,8 @@ pub proof fn stays_clear(
     else => choices[start] is none
   }
 
-  require will_be_clear(before, choices, table, word, start)
-  claim will_be_clear(now, choices, table, word, end)
+  require will_keep_lower_sign_rule(before, choices, table, word, start)
+  claim will_keep_lower_sign_rule(now, choices, table, word, end)
 
   added = now[before.size..]
   prove if choices[start] is some(index) and not signs.is_lower(table.entries[index].cells) {
@@ -108,10 +108,10 @@ pub proof fn group_may_end(
 ) {
   require 0 < at <= word.size
     and spell(before, table, word, at)
-    and will_be_clear(before, choices, table, word, at)
+    and will_keep_lower_sign_rule(before, choices, table, word, at)
   require now
     == before + [Cell { dots: 0b011100, role: :grouping_indicator, source: word[at - 1].source }]
-  claim spell(now, table, word, at) and will_be_clear(now, choices, table, word, at)
+  claim spell(now, table, word, at) and will_keep_lower_sign_rule(now, choices, table, word, at)
 }
 
 pub proof fn words_add_up(written: [WrittenWord], table: Table, words: [Word]) {
@@ -123,56 +123,59 @@ pub proof fn words_add_up(written: [WrittenWord], table: Table, words: [Word]) {
   if not words.is_empty() {
     count = words.size - 1
     words_add_up(written[..count], table, words[..count])
-    (run, before) = (flow.of_words(written), flow.of_words(written[..count]))
-    prove run[..before.size] == before and run[before.size..run.size - 1] == written[count].cells
+    (cell_flow, before) = (flow.of_words(written), flow.of_words(written[..count]))
+    prove cell_flow[..before.size] == before
+      and cell_flow[before.size..cell_flow.size - 1] == written[count].cells
   }
 }
 
-// Numbers that are clear in each word are clear in the whole run.
-pub proof fn blocks_have_clear_numbers(run: [Cell], table: Table, blocks: [Block]) {
-  require spell_blocks(run, table, blocks)
+// Numbers that are clear in each word are clear in the whole flow.
+pub proof fn blocks_have_clear_numbers(cell_flow: [Cell], table: Table, blocks: [Block]) {
+  require spell_blocks(cell_flow, table, blocks)
   decreases blocks.size
-  claim is_clear(run)
+  claim are_words_with_clear_numbers(cell_flow)
 
   if blocks.last() is some(block) {
     index = blocks.size - 1
-    prove every cut in 0..=run.size {
-      if spell_blocks(run[..cut], table, blocks[..index])
-          and spell_block(run[cut..], table, block, index) {
-        is_clear(run)
+    prove every cut in 0..=cell_flow.size {
+      if spell_blocks(cell_flow[..cut], table, blocks[..index])
+          and spell_block(cell_flow[cut..], table, block, index) {
+        are_words_with_clear_numbers(cell_flow)
       }
     } by {
-      blocks_have_clear_numbers(run[..cut], table, blocks[..index])
+      blocks_have_clear_numbers(cell_flow[..cut], table, blocks[..index])
       prove every words: List<Word> {
-        if spell_words(run[cut..], table, words) { is_clear(run[cut..]) }
+        if spell_words(cell_flow[cut..], table, words) {
+          are_words_with_clear_numbers(cell_flow[cut..])
+        }
       } by {
-        words_have_clear_numbers(run[cut..], table, words)
+        words_have_clear_numbers(cell_flow[cut..], table, words)
       }
 
-      cells.numbers_stay_clear(run[..cut], run[cut..])
+      cells.numbers_stay_clear(cell_flow[..cut], cell_flow[cut..])
     }
   }
 }
 
-proof fn words_have_clear_numbers(run: [Cell], table: Table, words: [Word]) {
-  require spell_words(run, table, words)
+proof fn words_have_clear_numbers(cell_flow: [Cell], table: Table, words: [Word]) {
+  require spell_words(cell_flow, table, words)
   decreases words.size
-  claim is_clear(run)
+  claim are_words_with_clear_numbers(cell_flow)
 
   if words.last() is some(word) {
     earlier = words[..words.size - 1]
-    prove every cut in 0..run.size {
-      if spell_words(run[..cut], table, earlier)
-          and spell_word(run[cut..run.size - 1], table, word) {
-        is_clear(run)
+    prove every cut in 0..cell_flow.size {
+      if spell_words(cell_flow[..cut], table, earlier)
+          and spell_word(cell_flow[cut..cell_flow.size - 1], table, word) {
+        are_words_with_clear_numbers(cell_flow)
       }
     } by {
-      words_have_clear_numbers(run[..cut], table, earlier)
-      cells.numbers_stay_clear(run[..cut], run[cut..run.size - 1])
+      words_have_clear_numbers(cell_flow[..cut], table, earlier)
+      cells.numbers_stay_clear(cell_flow[..cut], cell_flow[cut..cell_flow.size - 1])
     }
   }
 }
 
-spec fn is_clear(run: [Cell]) -> Bool {
-  cells.has_clear_numbers(run) and (run.is_empty() or run.last() == flow.gap)
+spec fn are_words_with_clear_numbers(cell_flow: [Cell]) -> Bool {
+  cells.has_clear_numbers(cell_flow) and (cell_flow.is_empty() or cell_flow.last() == flow.gap)
 }

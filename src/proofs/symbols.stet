@@ -37,7 +37,7 @@ proof fn char_is_covered(now: [Symbol], before: [Symbol], word: Word, char: Char
   require source.block == word.source.block and source.part == word.source.part
   require 0 <= from < to <= word.print.size and word.print.bytes[from..to] == "{char}"
   require are_sound(before) and cover(before, word, from)
-  require if worksheet.is_unseen_code(Int(char)) {
+  require if worksheet.is_invisible_in_claims(Int(char)) {
     now == before
   } else {
     adds_char(now, before, char, source)
@@ -46,7 +46,7 @@ proof fn char_is_covered(now: [Symbol], before: [Symbol], word: Word, char: Char
   claim cover(now, word, to)
 
   prove utf8_chars("{char}") == [Int(char)]
-  if worksheet.is_unseen_code(Int(char)) {
+  if worksheet.is_invisible_in_claims(Int(char)) {
     invisible_is_covered(before, word, from, to)
   } else if char == '_' and before.last()?.print == '_' {
     blank_grows(now, before, word, from)
@@ -60,7 +60,8 @@ proof fn char_is_covered(now: [Symbol], before: [Symbol], word: Word, char: Char
 
 proof fn invisible_is_covered(symbols: [Symbol], word: Word, from: Int, to: Int) {
   require 0 <= from <= to <= word.print.size
-  require cover(symbols, word, from), worksheet.is_unseen(word.print.bytes[from..to])
+  require cover(symbols, word, from),
+    worksheet.is_all_invisible_in_claims(word.print.bytes[from..to])
   claim cover(symbols, word, to)
 
   print = word.print.bytes

@@ -22,10 +22,10 @@ spec fn is_split_up_to(
 
   (before, print) = (text[..piece.start], text[piece.start..piece.end])
   are_words_in(words, before, piece.block, piece.part)
-    and (every word in words { not is_unseen(word.print) })
+    and (every word in words { not is_all_invisible_in_claims(word.print) })
     and may_begin_word(words, before)
     and has_no_space(print)
-    and is_visible == not is_unseen(print)
+    and is_visible == not is_all_invisible_in_claims(print)
     and is_joined == ends_in_join(words, before)
 }
 
@@ -36,7 +36,8 @@ proof fn piece_grows(text: [u8], start: Int, at: Int, char: Char) {
   require has_no_space(text[start..at]), not is_space(Int(char))
 
   claim has_no_space(text[start..end])
-  claim is_unseen(text[start..end]) == (is_unseen(text[start..at]) and is_unseen_code(Int(char)))
+  claim is_all_invisible_in_claims(text[start..end])
+    == (is_all_invisible_in_claims(text[start..at]) and is_invisible_in_claims(Int(char)))
 
   prove utf8_chars("{char}") == [Int(char)]
   prove text[start..end] == text[start..at] + "{char}".bytes
