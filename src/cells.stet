@@ -4,6 +4,7 @@ part claims/cells, proofs/cells
 
 import ./dots { Dots }
 import ./numbers { step, student_after }
+import ./patterns
 import ./signs
 import ./worksheet { Source }
 

@@ -5,6 +5,7 @@ part claims/choosing, proofs/choosing
 import ./capitals
 import ./contractions { Entry, Position, Table }
 import ./dots { Dots }
+import ./patterns
 import ./signs
 import ./symbols { Symbol, is_letter }
 

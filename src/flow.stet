@@ -3,6 +3,7 @@
 
 import ./cells { Cell }
 import ./lines { Line, WrittenWord }
+import ./patterns
 import ./worksheet { Source }
 
 // This stands for any blank between words, and for the end of a line.
@@ -14,7 +15,7 @@ pub spec fn of(some_lines: [Line]) -> [Cell] { some_lines.flat_map(line => along
 
 pub spec fn along(line: [Cell]) -> [Cell] {
   first = line.find_where(cell => cell.dots != 0) else return []
-  if line[line.size - 1].dots == 0b010000 {
+  if line[line.size - 1].dots == patterns.dot_5 {
     with_gaps(line[first..line.size - 1])
   } else {
     with_gaps(line[first..]) + [gap]
@@ -31,7 +32,7 @@ pub spec fn of_words(words: [WrittenWord]) -> [Cell] { words.flat_map(word => wo
 // Whether the cells that `along` passes over or replaces have the right roles and sources.
 pub spec fn has_true_gaps(line: [Cell]) -> Bool {
   (every at, cell in line { cell.dots != 0 or is_true_blank(line, at) })
-    and if line.last() is some(last) and last.dots == 0b010000 {
+    and if line.last() is some(last) and last.dots == patterns.dot_5 {
       last.role == :continuation and last.source is none
     }
 }

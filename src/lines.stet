@@ -4,6 +4,7 @@ import ./cells { Cell }
 import ./flow
 import ./indents
 import ./joins
+import ./patterns
 import ./signs
 import ./worksheet { Block, Source }
 
@@ -82,7 +83,7 @@ fn wrap(words: [WrittenWord], first_indent: Size, later_indent: Size, width: Siz
     invariant joins.will_be_kept(lines, words, at, width, room)
     invariant are_well_formed(lines, first_indent, later_indent, width)
     invariant if lines.last() is some(line) {
-      line.cells.last() is some(end) and end.dots is not 0 | 0b010000
+      line.cells.last() is some(end) and end.dots is not 0 | patterns.dot_5
     }
 
     spec before = lines
@@ -175,7 +176,7 @@ fn divided_line(start: Size, piece: [Cell]) -> Line {
 }
 
 fn add_word(edit line: Line, word: [Cell]) {
-  proved require line.cells.last() is some(end) and end.dots is not 0 | 0b010000
+  proved require line.cells.last() is some(end) and end.dots is not 0 | patterns.dot_5
   proved require cells.are_one_word(word) and flow.has_true_gaps(line.cells)
   claim line.cells.size == old line.cells.size + 1 + word.size and line.cells.last() == word.last()
   claim flow.along(line.cells) == flow.along(old line.cells) + word + [flow.gap]

@@ -6,6 +6,7 @@ part proofs/numbers
 import ./cells { Cell, Role }
 import ./dots { Dots }
 import ./levels { Level }
+import ./patterns
 import ./symbols { Symbol }
 
 // A word's numbers are listed as the start of each, and then an item for each of its digits. A
@@ -51,9 +52,9 @@ pub spec fn step(student: Student, dots: Dots, role: Role) -> Student {
     :grade_1_indicator | :capital_indicator => student
     :level_indicator => Student {
       ..student,
-      level: if dots == 0b010100 { :raised } else { :lowered },
+      level: if dots == patterns.dots_35 { :raised } else { :lowered },
     }
-    :grouping_indicator if dots == 0b100011 => Student { ..student, is_in_group: true }
+    :grouping_indicator if dots == patterns.dots_126 => Student { ..student, is_in_group: true }
     :grouping_indicator => Student { ..student, level: :base, is_in_group: false }
     :number_indicator => Student {
       ..moved_on(student),

@@ -1,6 +1,7 @@
 // The signs of Unified English Braille that don't depend on the table of contractions.
 
 import ./dots { Dots }
+import ./patterns
 
 pub const blank: Dots = 0
 pub const hyphen: Dots = 0b100100             // Dots 36.
@@ -35,7 +36,7 @@ pub fn has_case(print: Char) -> Bool { is_letter(print) or print == 'π' }
 // Whether a reader would keep these cells in one word: there are some, none is blank, and the last
 // isn't dot 5, which would join them to the next line.
 pub spec fn are_unbroken(cells: [Dots]) -> Bool {
-  cells.size > 0 and not cells.has(0) and cells[cells.size - 1] != 0b010000
+  cells.size > 0 and not cells.has(0) and cells[cells.size - 1] != patterns.dot_5
 }
 
 fn Sign.is_sound(self, print: Char) -> Bool {
@@ -45,15 +46,17 @@ fn Sign.is_sound(self, print: Char) -> Bool {
     and @cells.last() is some(last)
     and last != continuation
     and not @cells.has(blank)
-    and (print != '"' or @cells == [0b110100])
+    and (print != '"' or @cells == [patterns.dots_356])
     and (@kind != :digit or @cells.size == 1)
-    and (print is not ',' | '.' or @cells is [0b000010 | 0b110010])
+    and (print is not ',' | '.' or @cells is [patterns.dot_2 | patterns.dots_256])
     and (has_top_dot(@cells) or (@kind == :punctuation and is_lower(@cells)))
 }
 
 // Whether a cell has dot 1 or 4. An opening quote can have dots 45 too, so those count only in ≈.
+// Only claims and the chart's check use this.
 pub fn has_top_dot(cells: [Dots]) -> Bool {
-  cells.any(cell => (cell & 0b001001) != 0 and cell != 0b011000) or cells == [0b011000, 0b010100]
+  cells.any(cell => (cell & patterns.dots_14) != 0 and cell != patterns.dots_45)
+    or cells == [patterns.dots_45, patterns.dots_35]
 }
 
 // The chart is too large for the prover to work through, so the build checks what proofs rely on.
@@ -109,13 +112,16 @@ fn parse(text: Str, kind: Kind) -> List<Sign> {
 pub fn of_print(print: Char) -> read Sign? {
   claim (result?.kind == :letter) == is_letter(print)
   claim (result?.kind == :digit) == (print is '0'..='9')
-  claim print != '"' or (result is some(quote) and quote.cells == [0b110100])
+  claim print != '"' or (result is some(quote) and quote.cells == [patterns.dots_356])
   claim if result is some(sign) {
     has_top_dot(sign.cells) or (sign.kind == :punctuation and is_lower(sign.cells))
   }
 
   claim if print is '0'..='9' { result is some(digit) and digit.cells.size == 1 }
-  claim if print is ',' | '.' { result is some(mark) and mark.cells is [0b000010 | 0b110010] }
+  claim if print is ',' | '.' {
+    result is some(mark) and mark.cells is [patterns.dot_2 | patterns.dots_256]
+  }
+
   claim if result is some(sign) { sign.kind != :unknown and are_unbroken(sign.cells) }
 
   chart.by_print.get(print)

@@ -10,6 +10,7 @@ import ./dots { Dots }
 import ./flow
 import ./lines { WrittenWord }
 import ./numbers
+import ./patterns
 import ./signs
 import ./symbols { Symbol }
 import ./worksheet { Block, Source, Word }
@@ -59,8 +60,11 @@ pub spec fn spell(written: [Cell], table: Table, word: [Symbol], count: Int) -> 
   decreases written.size
 
   if not 0 < count <= word.size { return count == 0 and written.is_empty() }
-  if written.last()
-      == Cell { dots: 0b011100, role: :grouping_indicator, source: word[count - 1].source } {
+  if written.last() == Cell {
+    dots: patterns.dots_345,
+    role: :grouping_indicator,
+    source: word[count - 1].source,
+  } {
     return spell(written[..written.size - 1], table, word, count)
   }
 
@@ -108,16 +112,16 @@ spec fn is_right_sign(
 }
 
 spec fn is_plain_sign(sign: [Dots], role: Role, symbol: Symbol) -> Bool {
-  if symbol.level == :fraction_line { return role == :fraction_line and sign == [0b001100] }
+  if symbol.level == :fraction_line { return role == :fraction_line and sign == [patterns.dots_34] }
 
   print = symbol.print
-  listed = signs.of_print(print) else return role == :placeholder and sign == [0b111001]
+  listed = signs.of_print(print) else return role == :placeholder and sign == [patterns.dots_1456]
   if signs.is_letter(print) { return role == :letter and sign == listed.cells }
   if print is '0'..='9' { return role == :digit and sign == listed.cells }
   if print != '"' { return role == :punctuation and sign == listed.cells }
 
-  opens = sign == [0b100110] or sign == [0b011000, 0b100110]
-  closes = sign == [0b110100]
+  opens = sign == [patterns.dots_236] or sign == [patterns.dots_45, patterns.dots_236]
+  closes = sign == [patterns.dots_356]
   role == :punctuation and match symbol.facing {
     some(:opening) => opens
     some(:closing) => closes
@@ -133,11 +137,11 @@ spec fn sign_in(written: [Cell]) -> [Dots] {
 // dots.
 spec fn is_indicator(cell: Cell) -> Bool {
   match cell.role {
-    :capital_indicator => cell.dots is 0b100000 | 0b000100
-    :number_indicator => cell.dots == 0b111100
-    :grade_1_indicator => cell.dots == 0b110000
-    :level_indicator => cell.dots is 0b010100 | 0b100010
-    :grouping_indicator => cell.dots == 0b100011
+    :capital_indicator => cell.dots is patterns.dot_6 | patterns.dot_3
+    :number_indicator => cell.dots == patterns.dots_3456
+    :grade_1_indicator => cell.dots == patterns.dots_56
+    :level_indicator => cell.dots is patterns.dots_35 | patterns.dots_26
+    :grouping_indicator => cell.dots == patterns.dots_126
     else => false
   }
 }

@@ -7,14 +7,17 @@ part of cells
 // and goes on through the cells of a to j, commas, periods and dots 34.
 pub spec fn ends_in_number(cells: [Cell]) -> Bool {
   last = cells.last() else return false
-  if last.dots == 0b111100 { return true }
-  (looks_like_digit(last.dots) or last.dots is 0b000010 | 0b110010 | 0b001100)
+  if last.dots == patterns.dots_3456 { return true }
+  (looks_like_digit(last.dots)
+      or last.dots is patterns.dot_2 | patterns.dots_256 | patterns.dots_34)
     and ends_in_number(cells[..cells.size - 1])
 }
 
 // The cells of a to j have dot 1 or 4, no dot 3 or 6, and aren't dot 4 or dots 45 by themselves.
 spec fn looks_like_digit(dots: Dots) -> Bool {
-  (dots & 0b001001) != 0 and (dots & 0b100100) == 0 and dots is not 0b001000 | 0b011000
+  (dots & patterns.dots_14) != 0
+    and (dots & patterns.dots_36) == 0
+    and dots is not patterns.dot_4 | patterns.dots_45
 }
 
 // Whether the cells that a reader takes for digits are exactly those that were meant as digits.
@@ -28,7 +31,7 @@ pub spec fn has_clear_numbers(cells: [Cell]) -> Bool {
 // isn't dot 5, which would join them to the next line.
 pub spec fn are_one_word(cells: [Cell]) -> Bool {
   cells.size > 0
-    and cells[cells.size - 1].dots != 0b010000
+    and cells[cells.size - 1].dots != patterns.dot_5
     and every cell in cells { cell.dots != 0 }
 }
 
@@ -46,16 +49,16 @@ pub spec fn has_clear_contractions(word: [Cell]) -> Bool {
 pub spec fn has_upper_sign(word: [Cell]) -> Bool {
   word.any(is_upper) or any first in word {
     first.role == :punctuation
-      and first.dots == 0b011000
-      and word.has(Cell { ..first, dots: 0b010100 })
+      and first.dots == patterns.dots_45
+      and word.has(Cell { ..first, dots: patterns.dots_35 })
   }
 }
 
 // Whether this cell keeps its sign from being lower. The dots 45 of an opening quote don't.
 pub spec fn is_upper(cell: Cell) -> Bool {
   is_in_sign(cell)
-    and (cell.dots & 0b001001) != 0
-    and not (cell.role == :punctuation and cell.dots == 0b011000)
+    and (cell.dots & patterns.dots_14) != 0
+    and not (cell.role == :punctuation and cell.dots == patterns.dots_45)
 }
 
 spec fn is_in_sign(cell: Cell) -> Bool {

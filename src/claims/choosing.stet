@@ -40,7 +40,7 @@ spec fn changes_case(word: [Symbol], at: Int) -> Bool {
 
 // Whether no cell of this entry has dot 1 or 4, and its letters touch anything but a bracket.
 spec fn is_lower_beside_mark(entry: Entry, word: [Symbol], start: Int, end: Int) -> Bool {
-  (every cell in entry.cells { (cell & 0b001001) == 0 }) and [start - 1, end].any(at => {
+  (every cell in entry.cells { (cell & patterns.dots_14) == 0 }) and [start - 1, end].any(at => {
     0 <= at < word.size and word[at].print is not '(' | ')' | '[' | ']' | '{' | '}'
   })
 }

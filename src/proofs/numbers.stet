@@ -135,7 +135,7 @@ pub spec fn takes_sign(now: [Cell], before: [Cell], sign: [Dots], role: Role) ->
   student_after(now) == step(student_after(before), sign[0], role)
     and if cells.ends_in_number(before)
         and sign.size == 1
-        and (role == :digit or sign[0] is 0b000010 | 0b110010 | 0b001100) {
+        and (role == :digit or sign[0] is patterns.dot_2 | patterns.dots_256 | patterns.dots_34) {
           cells.ends_in_number(now)
         }
 }

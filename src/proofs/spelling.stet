@@ -110,7 +110,8 @@ pub proof fn group_may_end(
     and spell(before, table, word, at)
     and will_keep_lower_sign_rule(before, choices, table, word, at)
   require now
-    == before + [Cell { dots: 0b011100, role: :grouping_indicator, source: word[at - 1].source }]
+    == before
+      + [Cell { dots: patterns.dots_345, role: :grouping_indicator, source: word[at - 1].source }]
   claim spell(now, table, word, at) and will_keep_lower_sign_rule(now, choices, table, word, at)
 }
 
