@@ -183,7 +183,8 @@ type Reader {
   is_grade_1_sign: Bool = false,
 }
 
-// Reads the next sign or indicator.
+// Reads the next sign or indicator. The same cells can mean several things, and the first branch
+// that fits wins, so each has to come before those that would also take its cells.
 fn Reader.step(edit self, word: Scan) {
   rest = word.cells[@at..]
   cell = rest[0]
@@ -191,11 +192,15 @@ fn Reader.step(edit self, word: Scan) {
   may_contract = not (@is_grade_1_word or @is_after_number or @is_grade_1_sign)
 
   if @is_in_number and signs.digit_of(cell) is some(digit) {
+    // The chart would take a digit for one of the letters a to j.
     @add_other(levels.put_at(@level, digit), 1)
   } else if may_contract and word.contraction(@at, @before) is some(index) {
+    // A contraction may have the cells of almost anything below: "but" has a letter's, "his" a
+    // quote's, and "ence" begins with the grade 1 indicator's.
     entry = word.table.entries[index]
     @add_letters(entry.letters, entry.cells.size)
   } else if cell == signs.opening_quote and @before == :opening and may_contract {
+    // The chart would take this for a question mark.
     @add_other('"', 1)
   } else if rest.starts_with(signs.long_opening_quote) {
     @add_other('"', signs.long_opening_quote.size)
@@ -213,6 +218,7 @@ fn Reader.step(edit self, word: Scan) {
   } else if @level_here(word) is some(level) and word.script(@at + 1, level) is some((print, end)) {
     @add_math(print, level, word.cells[@at..end])
   } else if word.fraction(@at) is some((print, end)) {
+    // The next branch would take its numerator for a whole number.
     @add_math(print, :denominator, word.cells[@at..end])
   } else if cell == signs.number_indicator
       and rest.get(1) is some(next)
@@ -224,6 +230,7 @@ fn Reader.step(edit self, word: Scan) {
     @is_grade_1_sign = true
     @at += 1
   } else {
+    // Nothing else fits, so this cell has no meaning here.
     @add_other(dots.to_unicode(cell), 1)
   }
 }

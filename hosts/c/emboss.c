@@ -119,6 +119,9 @@ static braille_Block parse_block(const char *line, size_t size) {
 // Each line is a block, so a block's index gives its line. An empty block takes no room in braille.
 static braille_BlockSlice parse_worksheet(braille_Str text) {
   const char *at = text.data, *end = at + text.size;
+
+  // parse_block would pass over a byte order mark too, but only to tell the line's kind. A paragraph
+  // would keep it in its text, and its first word would be flagged for what an editor put there.
   if (strncmp(at, "\xef\xbb\xbf", 3) == 0) at += 3;
 
   braille_Block *blocks = NULL;
