@@ -34,6 +34,16 @@ test "of √, ∠, ≈ and ·, only the dot is a lower sign" {
   expect embossed("in√ in∠ in≈ in·") == `9"% 9_[ 9^9 IN"4`
 }
 
+test "an en dash is a dash, even where it's meant as a minus" {
+  expect on_one_line("–5 −5").brf().trim() == `,-#E "-#E`
+  expect flags_of("–5 −5") == ["–5 —5 typography"]
+}
+
+test "a number that's grouped by no-break spaces is several, but one with commas isn't" {
+  document = on_one_line("1\u{202f}000\u{a0}000 1,000,000")
+  expect document.brf().trim() == "#A #JJJ #JJJ #A1JJJ1JJJ" and document.flags.is_empty()
+}
+
 test "a fraction is one number, with dots 34 for its line" {
   expect embossed("½ 2½ ⅒ 3⁵\u{2044}₁₆ ½-inch ¾c 3/4")
     == "#A/B #B#A/B #A/AJ #C#E/AF #A/B-9* #C/D;C #C_/#D"
