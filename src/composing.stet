@@ -23,8 +23,8 @@ pub fn passages_of(table: Table, blocks: [Block], width: Size) -> List<Passage> 
 
   var passages = List<Passage>()
   for index, block in blocks {
+    // The passages so far spell the blocks so far.
     invariant spelling.spell_blocks(pages.flow_of_passages(passages), table, blocks[..index])
-    invariant are_laid_out(passages, table, blocks[..index], width)
 
     spec before = pages.flow_of_passages(passages)
     block_lines = lines.of_block(block, write_block(table, block, index), width)

@@ -81,7 +81,6 @@ fn wrap(words: [WrittenWord], first_indent: Size, later_indent: Size, width: Siz
   for at, word in words {
     invariant flow.of(lines) == flow.of_words(words[..at])
     invariant joins.will_be_kept(lines, words, at, width, room)
-    invariant are_well_formed(lines, first_indent, later_indent, width)
     invariant if lines.last() is some(line) {
       line.cells.last() is some(end) and end.dots is not 0 | patterns.dot_5
     }

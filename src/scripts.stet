@@ -22,7 +22,6 @@ pub fn ends_group(word: [Symbol], end: Size) -> Bool {
   if not level.is_script() or word.get(end)?.level == level { return false }
 
   start = 1 + (word[..end].find_last_where(symbol => symbol.level != level) else -1)
-  proof numbers.script_is_grouped(word, start, end)
   needs_group(word[start..end])
 }
 

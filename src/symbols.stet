@@ -48,8 +48,9 @@ pub fn of(word: Word) -> List<Symbol> {
 
   var symbols = List<Symbol>(), fractions = FractionFinder.new(), end = word.source.start
   for char in word.print.chars {
-    invariant 0 <= end - word.source.start <= word.print.size
     invariant _rest == word.print.bytes[end - word.source.start..]
+
+    // The symbols so far stand for the print so far.
     invariant are_sound(symbols) and cover(symbols, word, end - word.source.start)
 
     spec before = symbols

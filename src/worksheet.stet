@@ -59,7 +59,6 @@ fn split(text: Str, block: Size, part: Part) -> List<Word> {
   var words = List<Word>(), piece = Source { block, part, start: 0, end: 0 }
   var is_visible = false, is_joined = false  // These are about that piece, so far.
   for char in text.chars {
-    invariant piece.block == block and piece.part == part
     invariant is_split_up_to(words, text, piece, is_visible, is_joined)
     invariant _rest == text.bytes[piece.end..]
 

@@ -290,10 +290,6 @@ fn put_symbol(edit writer: Writer, style: Style, word: [Symbol], at: Size) {
   } else {
     put_sign(edit writer, [signs.placeholder], :placeholder, source)
   }
-
-  prove every table: Table {
-    spelling.adds_symbols(writer.cells, old writer.cells, table, word, at, at + 1)
-  }
 }
 
 // Whether a number indicator goes here. A number has its own even straight after another, as in

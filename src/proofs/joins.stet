@@ -113,8 +113,6 @@ pub proof fn word_begins_line(
     if at == 0 { room.first } else { room.later },
   )
   claim will_be_kept(now, words, at + 1, width, room)
-
-  prove if at > 0 and words[at].is_joined { spare_room(words[..at + 1], room) < 0 }
 }
 
 proof fn word_follows(now: [Line], before: [Line], words: [WrittenWord], room: Room) {

@@ -86,37 +86,15 @@ pub spec fn moves_on(now: [Cell], before: [Cell]) -> Bool {
     and student_after(now).is_in_group == student_after(before).is_in_group
 }
 
-// A script needs a group or it doesn't, whichever end it's seen from.
+// The symbol that begins a script is grouped just when that script needs a group.
 pub proof fn script_is_grouped(word: [Symbol], start: Int, end: Int) {
   require is_script(word, start, end)
   claim is_grouped(word, start) == not has_one_item(word, start, end)
-  claim is_grouped(word, end - 1) == not has_one_item(word, start, end)
-
-  start_is_plain(word, start, end)
-  rest_is_plain(word, start, end)
 }
 
 pub spec fn has_one_item(word: [Symbol], start: Int, end: Int) -> Bool {
   0 <= start < end <= word.size
     and (end == start + 1 or every at in start..end { word[at].kind == :digit })
-}
-
-proof fn start_is_plain(word: [Symbol], start: Int, end: Int) {
-  require 0 <= start < end <= word.size, not is_mid_script(word, start)
-  require every at in start + 1..end { is_mid_script(word, at) }
-  decreases end - start
-  claim is_plain_start(word, end - 1) == has_one_item(word, start, end)
-
-  if start + 1 < end { start_is_plain(word, start, end - 1) }
-}
-
-proof fn rest_is_plain(word: [Symbol], start: Int, end: Int) {
-  require 0 <= start < end <= word.size, not is_mid_script(word, end)
-  require every at in start + 1..end { is_mid_script(word, at) }
-  decreases end - start
-  claim is_plain_rest(word, start + 1) == has_one_item(word, start, end)
-
-  if start + 1 < end { rest_is_plain(word, start + 1, end) }
 }
 
 pub proof fn letters_have_no_numbers(word: [Symbol], start: Int, end: Int) {

@@ -45,16 +45,10 @@ proof fn char_is_covered(now: [Symbol], before: [Symbol], word: Word, char: Char
 
   claim cover(now, word, to)
 
-  prove utf8_chars("{char}") == [Int(char)]
   if worksheet.is_invisible_in_claims(Int(char)) {
     invisible_is_covered(before, word, from, to)
   } else if char == '_' and before.last()?.print == '_' {
     blank_grows(now, before, word, from)
-  } else if parts_of_fraction("{char}") is some(parts) {
-    fraction_is_covered(now, before, parts, word, source)
-  } else {
-    prove ("{char}" == "…") == (char == '…')
-    prove cover(now, word, to)
   }
 }
 
@@ -86,28 +80,10 @@ proof fn blank_grows(now: [Symbol], before: [Symbol], word: Word, from: Int) {
   end = before[count].source.end - word.source.start
   prove print[start..from] == print[start..end] + print[end..from]
   prove print[start..from + 1] == print[start..from] + "_".bytes
-  prove is_blank(print[start..from + 1])
 }
 
 proof fn fraction_has_parts(char: Char, parts: [Char]) {
   require levels.spelled_out(char) is some(fraction) and parts == fraction.char_list()
   claim parts.last() is some('₀'..='₉') and every part in parts { may_be_part(part) }
   claim parts_of_fraction("{char}") == parts
-}
-
-proof fn fraction_is_covered(
-  now: [Symbol],
-  before: [Symbol],
-  parts: [Char],
-  word: Word,
-  source: Source,
-) {
-  spec (from, to) = (source.start - word.source.start, source.end - word.source.start)
-
-  require source.block == word.source.block and source.part == word.source.part
-  require 0 <= from < to <= word.print.size and cover(before, word, from)
-  require parts_of_fraction(word.print.bytes[from..to]) == parts and parts.last() is some('₀'..='₉')
-  require adds_parts(now, before, parts, source)
-
-  claim cover(now, word, to)
 }

@@ -42,7 +42,6 @@ proof fn piece_grows(text: [u8], start: Int, at: Int, char: Char) {
   prove utf8_chars("{char}") == [Int(char)]
   prove text[start..end] == text[start..at] + "{char}".bytes
   utf8_join(text[start..at], "{char}")
-  utf8_chars_join(text[start..at], "{char}")
 }
 
 // A piece is a word if it's visible, and otherwise just more of the gap.
@@ -70,7 +69,6 @@ proof fn piece_is_added(
   claim are_words_in(now, text[..end], piece.block, piece.part)
   claim ends_in_join(now, text[..end]) == (is_visible or is_joined)
 
-  prove text[..end] == text[..start] + text[start..end]
   if not is_visible and start < end {
     gap_grows(before, text[..start], text[start..end], piece.block, piece.part)
   }
@@ -86,7 +84,6 @@ proof fn space_is_added(words: [Word], text: [u8], at: Int, space: Char, block: 
     == (ends_in_join(words, text[..at]) and keeps_join(Int(space)))
 
   prove utf8_chars("{space}") == [Int(space)]
-  prove text[..end] == text[..at] + "{space}".bytes
   gap_grows(words, text[..at], "{space}", block, part)
 }
 
